@@ -1,0 +1,34 @@
+// What the store needs from a disk: one file of pages. Only `grow` takes disk space, as long as
+// every `write` is inside the file.
+
+pub const page_size = 4096
+
+// The disk failed, or a simulated process was killed.
+pub data Fault { message: Text }
+
+pub Fault is Shown {
+  fn text(self) -> Text { @message }
+}
+
+pub port Medium {
+  // The number of whole pages in the file.
+  page_count() readonly -> Size fails Fault
+
+  // How many more pages the disk has room for, or none if it doesn't say.
+  free_pages() readonly -> Size? fails Fault
+
+  // Returns none if the file ends first.
+  read(number: Int) readonly -> List<u8>? fails Fault
+
+  write(number: Int, bytes: [u8]) keeps fails Fault
+
+  // Makes the writes so far survive a power cut.
+  sync() keeps fails Fault
+
+  // Makes the file this long, with real disk space behind every page, so that a power cut keeps
+  // it. If there isn't room, it leaves the file as it was and returns false.
+  grow(page_count: Int) keeps -> Bool fails Fault
+
+  // Gives back whatever the file has beyond this many pages.
+  shrink(page_count: Int) keeps fails Fault
+}

@@ -1,0 +1,107 @@
+// A phone's disk in memory. It holds the store's file, other apps can fill it, and it can kill the
+// store at any change or lose power. It knows nothing of reservations, so it can judge them.
+import random
+import ./medium { Fault, Medium, page_size }
+
+// A power cut keeps or loses each sector of an unsynced page separately.
+const sector_size = 512
+
+pub type SimulatedDisk {
+  pub readonly pages: List<List<u8>>,
+  pub free: Size,                  // pages that nobody has taken
+  pub changes_left: Size? = none,  // how many more changes work before the store is killed
+  pub pages_reached: Size = 0,     // where the furthest write has ended
+  pub readonly is_killed: Bool = false,
+  synced: Map<Int, List<u8>> = Map(),  // what each page held before its unsynced writes
+}
+
+pub fn SimulatedDisk.new(take pages: List<List<u8>>, free: Size) -> SimulatedDisk {
+  SimulatedDisk { pages, free }
+}
+
+// Lets the store run again after a kill. What it had written stays.
+pub fn SimulatedDisk.restart(edit self) {
+  @changes_left = none
+  @is_killed = false
+}
+
+// Loses some of what wasn't synced.
+pub fn SimulatedDisk.cut_power(edit self, edit rng: random.Rng) {
+  for number, before in replace(edit @synced, Map()) {
+    edit bytes = @pages.get(number) else continue
+    loss = [0.0, 0.5, 1.0][rng.below(3)]
+    for at in 0..page_size by sector_size {
+      if rng.chance(loss) {
+        bytes[at..at + sector_size].copy_from(before[at..at + sector_size])
+      }
+    }
+  }
+}
+
+fn SimulatedDisk.begin_change(edit self) {
+  left = @changes_left else return
+  if left == 0 {
+    @is_killed = true
+    fail Fault { message: "the store was killed" }
+  }
+
+  @changes_left = left - 1
+}
+
+// Takes a page from the disk, and returns false if there's none left.
+fn SimulatedDisk.add_page(edit self) -> Bool {
+  if @free == 0 { return false }
+  @free -= 1
+  @pages.push(List.filled(page_size, u8(0)))
+  true
+}
+
+fn SimulatedDisk.cut_to(edit self, page_count: Int) {
+  if page_count >= @pages.size { return }
+  @free += @pages.size - page_count
+  @pages.truncate(page_count)
+  @synced.retain((number, _) => number < page_count)
+}
+
+pub SimulatedDisk is Medium {
+  fn page_count(self) -> Size { @pages.size }
+
+  fn free_pages(self) -> Size? { @free }
+
+  fn read(self, number: Int) -> List<u8>? { try @pages.get(number) }
+
+  // As on a real disk, a write past the end makes the file longer if there's room.
+  fn write(edit self, number: Int, bytes: [u8]) {
+    @begin_change()
+    while @pages.size <= number {
+      if not @add_page() { fail Fault { message: "no space is left on the disk" } }
+    }
+
+    before = replace(edit @pages[number], copy bytes)
+    if not @synced.has(number) { @synced[number] = before }
+    @pages_reached = max(@pages_reached, number + 1)
+  }
+
+  fn sync(edit self) {
+    @begin_change()
+    @synced = Map()
+  }
+
+  fn grow(edit self, page_count: Int) -> Bool {
+    before = @pages.size
+    while @pages.size < page_count {
+      @begin_change()
+      if not @add_page() {
+        @cut_to(before)
+        return false
+      }
+    }
+
+    true
+  }
+
+  fn shrink(edit self, page_count: Int) {
+    @begin_change()
+    @cut_to(page_count)
+  }
+}

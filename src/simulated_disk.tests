@@ -1,0 +1,46 @@
+fn filled(byte: u8) -> List<u8> { List.filled(page_size, byte) }
+
+test "a full disk allows overwriting, and nothing more" {
+  var disk = SimulatedDisk([filled(1)], free: 1)
+  with Medium = edit disk {
+    expect not Medium.grow(3)
+    expect Medium.page_count() == 1 and Medium.free_pages() == 1
+    expect Medium.grow(2)
+    Medium.write(1, filled(2))
+    expect Medium.write(2, filled(3)) fails Fault { .. }
+    expect Medium.read(1) == filled(2) and Medium.read(2) is none
+    Medium.shrink(1)
+  }
+
+  expect disk.free == 1 and disk.pages_reached == 2
+}
+
+test "a kill stops every later change, and keeps the earlier ones" {
+  var disk = SimulatedDisk([filled(1)], free: 0)
+  disk.changes_left = 1
+  with Medium = edit disk {
+    Medium.write(0, filled(2))
+    expect Medium.write(0, filled(3)) fails Fault { .. }
+    expect Medium.sync() fails Fault { .. }
+  }
+
+  expect disk.is_killed and disk.pages == [filled(2)]
+}
+
+test "a power cut keeps synced pages, and keeps, loses or tears the others" {
+  var outcomes = Set<(Bool, Bool)>()
+  for seed in 0..20 {
+    var disk = SimulatedDisk([filled(1), filled(1)], free: 0), rng = random.new(seed)
+    with Medium = edit disk {
+      Medium.write(0, filled(2))
+      Medium.sync()
+      Medium.write(1, filled(2))
+    }
+
+    disk.cut_power(edit rng)
+    expect disk.pages[0] == filled(2)
+    outcomes.add((disk.pages[1].has(1), disk.pages[1].has(2)))
+  }
+
+  expect outcomes == Set.of([(true, false), (true, true), (false, true)])
+}
