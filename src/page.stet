@@ -12,6 +12,7 @@ pub table Problem | description: Str {
   missing         | "is missing"
   bad_checksum    | "doesn't match its checksum"
   malformed       | "can't be understood"
+  misplaced       | "doesn't fit its place in the tree"
 }
 
 pub Damaged is Shown {
