@@ -8,6 +8,7 @@ pub type Draft {
   pub readonly tree: Tree,
   nodes: Map<Int, Node> = Map(),  // every node that has been read or made
   changed: Set<Int> = Set(),
+  holes: List<Int> = [],  // pages that the tree no longer uses
   splits: Int = 0,
   latest: Slot? = none,  // the slot that was inserted last
 }
@@ -34,11 +35,25 @@ fn Draft.mark_changed(edit self, number: Int) {
 }
 
 fn Draft.add_node(edit self, take added: Node) -> Int {
-  number = @tree.page_count
-  @tree.page_count += 1
+  if @holes.is_empty() {
+    @holes.push(@tree.page_count)
+    @tree.page_count += 1
+  }
+
+  number = @holes.remove(@holes.size - 1)
   @nodes[number] = added
   @mark_changed(number)
   number
+}
+
+fn Draft.take_node(edit self, number: Int) -> Node {
+  _ = @changed.swap_remove(number)
+  @nodes.swap_remove(number) else panic("a node is loaded before it's taken")
+}
+
+fn Draft.release(edit self, number: Int) -> Node {
+  @holes.push(number)
+  @take_node(number)
 }
 
 pub fn Draft.put(edit self, key: Key, value: [u8]) {
@@ -48,11 +63,20 @@ pub fn Draft.put(edit self, key: Key, value: [u8]) {
     content = value[piece * size..].first_items(size)
     @insert(Entry { slot: Slot { key, piece: u32(piece) }, content: copy content })
   }
+
+  @remove_from(key, piece_count)  // The old value may have been longer.
 }
 
-// What an insertion did to a node, which its parent then has to deal with. If the node has to
+pub fn Draft.delete(edit self, key: Key) { @remove_from(key, 0) }
+
+fn Draft.remove_from(edit self, key: Key, first_piece: Int) {
+  var slot = Slot { key, piece: u32(first_piece) }
+  while @remove(slot) { slot.piece += 1 }
+}
+
+// What an edit did to a node, which its parent then has to deal with. If the node has to
 // split, it should keep its first `keep` entries.
-type Effect = same_size | grew(keep: Int)
+type Effect = same_size | shrank | grew(keep: Int)
 
 fn Draft.insert(edit self, take entry: Entry) {
   root = @tree.root
@@ -63,6 +87,8 @@ fn Draft.insert(edit self, take entry: Entry) {
     @tree.height += 1
     @split_child(@tree.root, 0, keep)
   }
+
+  if effect is :shrank { @lower_root() }
 }
 
 // `is_last` says that the node is on the tree's right edge.
@@ -85,6 +111,7 @@ fn Draft.insert_below(
       :grew(if keep > 0 { position + 2 } else { 0 })
     }
     :grew(_) | :same_size => :same_size
+    :shrank => @merge_child(number, position, level - 1)
   }
 }
 
@@ -93,8 +120,9 @@ fn Draft.insert_in_leaf(edit self, number: Int, take entry: Entry, is_last: Bool
   edit leaf = @nodes[number]
   position = leaf.position(entry.slot)
   if leaf.has_at(position, entry.slot) {
+    is_shorter = entry.content.size < leaf.entries[position].content.size
     leaf.entries[position] = entry
-    return :grew(0)
+    return if is_shorter { :shrank } else { :grew(0) }
   }
 
   // When entries arrive in order, splitting after the latest leaves full pages behind. Splitting
@@ -116,7 +144,130 @@ fn Draft.split_child(edit self, parent: Int, position: Int, keep: Int) {
   @splits += 1
 }
 
+// Returns whether the slot was there. A removal merges nodes, and never moves entries between two
+// that both stay. That would change a bound in their parent, and a longer bound could split it.
+pub fn Draft.remove(edit self, slot: Slot) -> Bool {
+  if @remove_below(@tree.root, @tree.height - 1, slot) is none { return false }
+  @lower_root()
+  true
+}
+
+// Returns none if the slot isn't there.
+fn Draft.remove_below(edit self, number: Int, level: Int, slot: Slot) -> Effect? {
+  @load(number, level)
+  if level == 0 {
+    position = @nodes[number].position(slot)
+    if not @nodes[number].has_at(position, slot) { return none }
+    @nodes[number].remove(position)
+    @mark_changed(number)
+    return :shrank
+  }
+
+  position = @nodes[number].route(slot)
+  effect = try @remove_below(@nodes[number].entries[position].child(), level - 1, slot)
+  if effect is :shrank { @merge_child(number, position, level - 1) } else { effect }
+}
+
+// Frees a page if this child is empty, or fits in one page with a neighbor.
+fn Draft.merge_child(edit self, parent: Int, position: Int, level: Int) -> Effect {
+  child = @nodes[parent].entries[position].child()
+  if @nodes[child].entries.is_empty() {
+    _ = @release_child(parent, position)
+    return :shrank
+  }
+
+  if position > 0 and @merge_pair(parent, position - 1, level) { return :shrank }
+  has_right = position + 1 < @nodes[parent].entries.size
+  if has_right and @merge_pair(parent, position, level) { :shrank } else { :same_size }
+}
+
+// Merges the child at this position with the next, if one page can hold both.
+fn Draft.merge_pair(edit self, parent: Int, position: Int, level: Int) -> Bool {
+  left = @nodes[parent].entries[position].child()
+  link = copy @nodes[parent].entries[position + 1]
+  @load(left, level)
+  @load(link.child(), level)
+  if not @nodes[left].can_absorb(link.slot, @nodes[link.child()]) { return false }
+
+  right = @release_child(parent, position + 1)
+  @nodes[left].absorb(link.slot, right)
+  @mark_changed(left)
+  true
+}
+
+fn Draft.release_child(edit self, parent: Int, position: Int) -> Node {
+  child = @nodes[parent].entries[position].child()
+  @nodes[parent].remove(position)
+  @mark_changed(parent)
+  @release(child)
+}
+
+// Drops at most one level, so that no single removal costs much. The next one drops another.
+fn Draft.lower_root(edit self) {
+  root = @tree.root
+  if @tree.height == 1 or @nodes[root].entries.size > 1 { return }
+  if @nodes[root].entries.is_empty() {
+    @nodes[root] = tree.empty_root()
+    @mark_changed(root)
+    @tree.height = 1
+  } else {
+    @tree.root = @release(root).entries[0].child()
+    @tree.height -= 1
+  }
+}
+
+// Moves the tree's last pages into the holes, so that the freed space can go back to the disk.
+fn Draft.close_holes(edit self) {
+  @holes.sort()
+  while @holes.pop() is some(hole) {
+    last = @tree.page_count - 1
+    if hole != last { @move_node(last, hole) }
+    @tree.page_count -= 1
+  }
+}
+
+fn Draft.move_node(edit self, from: Int, to: Int) {
+  if not @nodes.has(from) { @nodes[from] = node.read(from) }
+  if from == @tree.root {
+    @tree.root = to
+  } else {
+    (parent, position) = @find_parent(from)
+    @nodes[parent].entries[position].relink(to)
+    @mark_changed(parent)
+  }
+
+  @nodes[to] = @take_node(from)
+  @mark_changed(to)
+}
+
+// Nodes don't point to their parents, so this follows a slot that's under the child down from the
+// root. It returns the parent, and the child's position there.
+fn Draft.find_parent(edit self, child: Int) -> (Int, Int) {
+  slot = @first_slot_under(child)
+  var number = @tree.root
+  for level in reverse 1..@tree.height {
+    @load(number, level)
+    position = @nodes[number].route(slot)
+    next = @nodes[number].entries[position].child()
+    if next == child { return (number, position) }
+    number = next
+  }
+
+  fail Damaged { page: child, problem: :misplaced }
+}
+
+fn Draft.first_slot_under(edit self, top: Int) -> Slot {
+  var number = top
+  for level in reverse 0..@nodes[top].level {
+    number = @nodes[number].entries[0].child()
+    @load(number, level)
+  }
+
+  @nodes[number].entries.first()?.slot else fail Damaged { page: number, problem: :misplaced }
+}
+
 pub fn Draft.finish(take self) -> Outcome {
+  @close_holes()
   var writes = List<PageWrite>()
   for number in @changed {
     finished = @nodes.swap_remove(number) else panic("a changed node is in memory")

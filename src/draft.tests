@@ -1,4 +1,5 @@
 import random
+import ./audit
 import ./medium { Medium }
 import ./samples { KeyLength, key, value }
 import ./simulated_disk { SimulatedDisk }
@@ -20,6 +21,7 @@ fn save(take draft: Draft) -> Tree {
 }
 
 fn expect_records(saved: Tree, model: Map<Key, List<u8>>) {
+  expect audit.count_records(saved) == model.size
   listing = model.map((name, bytes) => Listing { key: name, size: bytes.size })
   expect saved.list("") == listing.sorted_by(record => record.key)
   for name, bytes in model { expect saved.get(name) == bytes }
@@ -62,4 +64,61 @@ test "a large value fills its pages, even between other records" with Medium = n
   for id in [1, 3] { draft.put(key(id), "small") }
   draft.put(key(2), value(400_000))
   expect save(draft).page_count <= 400_000 / 4000 + 6
+}
+
+test "deleting every record gives every page back" with Medium = new_disk() {
+  var rng = random.new(2), ids = List.filled_by(300, id => id), model = Map<Key, List<u8>>()
+  var first = Draft(tree.empty)
+  for id in ids {
+    model[key(id, :longest)] = value(id * 4, id)
+    first.put(key(id, :longest), value(id * 4, id))
+  }
+
+  var saved = save(first)
+  expect saved.height >= 4
+  rng.shuffle(edit ids)
+  for group in ids.chunks(30) {
+    var draft = Draft(saved)
+    for id in group {
+      draft.delete(key(id, :longest))
+      _ = model.swap_remove(key(id, :longest))
+    }
+
+    before = saved.page_count
+    saved = save(draft)
+    expect saved.page_count < before
+    expect_records(saved, model)
+  }
+
+  expect saved == tree.empty
+}
+
+test "shorter values give pages back" with Medium = new_disk() {
+  var draft = Draft(tree.empty)
+  for size in [3000, 1] {
+    for id in 0..40 { draft.put(key(id), value(size)) }
+  }
+
+  expect save(draft) == tree.empty
+}
+
+test "random edits agree with a Map" (seed: u32) with Medium = new_disk() {
+  var rng = random.new(seed), saved = tree.empty, model = Map<Key, List<u8>>()
+  for round in 0..8 {
+    var draft = Draft(saved)
+    for _ in 0..rng.below(40) {
+      name = key(rng.below(12), KeyLength.all[rng.below(3)])
+      if rng.below(8) < round {
+        draft.delete(name)
+        _ = model.swap_remove(name)
+      } else {
+        bytes = rng.bytes(rng.below([10, 1200, 12_000][rng.below(3)]))
+        draft.put(name, bytes)
+        model[name] = bytes
+      }
+    }
+
+    saved = save(draft)
+    expect_records(saved, model)
+  }
 }

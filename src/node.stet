@@ -38,6 +38,8 @@ pub fn Entry.link(take slot: Slot, child: Int) -> Entry {
 
 pub fn Entry.child(self) -> Int { @content.load_le32(0) }
 
+pub fn Entry.relink(edit self, child: Int) { @content.store_le32(0, u32(child)) }
+
 fn Entry.size(self) -> Int { entry_overhead + @slot.key.size + @content.size }
 
 fn Node.used(self) -> Int { @entries.sum(entry => entry.size()) }

@@ -13,6 +13,7 @@ pub table Problem | description: Str {
   bad_checksum    | "doesn't match its checksum"
   malformed       | "can't be understood"
   misplaced       | "doesn't fit its place in the tree"
+  unused          | "isn't part of the tree"
 }
 
 pub Damaged is Shown {

@@ -1,0 +1,44 @@
+// Checks a whole tree: each page is used exactly once, each entry is where a search would look for
+// it, and no record lacks a piece.
+import ./node { Slot }
+import ./page { Damaged }
+import ./tree { Tree }
+
+type Audit { tree: Tree, seen: Set<Int> = Set(), previous: Slot? = none, records: Int = 0 }
+
+// Fails with Damaged unless the tree is sound.
+pub fn count_records(checked: Tree) -> Int {
+  var audit = Audit { tree: checked }
+  audit.visit(checked.root, checked.height - 1, node.blank_slot(), none)
+  for number in tree.first_page..checked.page_count {
+    if not audit.seen.has(number) { fail Damaged { page: number, problem: :unused } }
+  }
+
+  audit.records
+}
+
+// The node may hold the slots from `low` up to `high`.
+fn Audit.visit(edit self, number: Int, level: Int, low: Slot, high: Slot?) {
+  misplaced = Damaged { page: number, problem: :misplaced }
+  entries = @tree.read_node(number, level).entries
+  if @seen.has(number) or (entries.is_empty() and number != @tree.root) { fail misplaced }
+  @seen.add(number)
+
+  for position, entry in entries {
+    slot = if level > 0 and position == 0 { low } else { entry.slot }
+    if slot < low or (high is some(limit) and slot >= limit) { fail misplaced }
+    if level > 0 {
+      @visit(entry.child(), level - 1, slot, entries.get(position + 1)?.slot else high)
+    } else {
+      if not @can_come_next(slot) { fail misplaced }
+      if slot.piece == 0 { @records += 1 }
+      @previous = slot
+    }
+  }
+}
+
+fn Audit.can_come_next(self, slot: Slot) -> Bool {
+  previous = @previous else return slot.piece == 0
+  if slot.piece == 0 { return previous.key < slot.key }
+  previous.key == slot.key and previous.piece == slot.piece - 1
+}
