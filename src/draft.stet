@@ -1,7 +1,7 @@
 // Rehearses edits to the tree in memory. It reads pages and never writes one, so the store can see
 // what a batch needs before it decides whether to accept it.
 import ./node { Entry, Key, Node, Slot }
-import ./page { Damaged }
+import ./page { Damaged, PageWrite }
 import ./tree { Tree }
 
 pub type Draft {
@@ -12,8 +12,6 @@ pub type Draft {
   splits: Int = 0,
   latest: Slot? = none,  // the slot that was inserted last
 }
-
-pub data PageWrite { number: Int, body: List<u8> }
 
 // The pages to write, and the tree that they make.
 pub data Outcome { tree: Tree, writes: List<PageWrite>, splits: Int }

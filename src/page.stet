@@ -6,6 +6,8 @@ import ./medium { Medium, page_size }
 const seal_size = 8
 pub const body_size = page_size - seal_size
 
+pub data PageWrite { number: Int, body: List<u8> }
+
 pub data Damaged { page: Int, problem: Problem }
 
 pub table Problem | description: Str {

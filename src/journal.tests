@@ -1,0 +1,88 @@
+import random
+import ./simulated_disk { SimulatedDisk }
+
+fn sealed(text: Str, numbers: [Int]) -> List<List<u8>> {
+  numbers.map(number => page.seal(number, text.repeat(1000)))
+}
+
+// Pages 1 to 3 are in use, and the disk is full.
+fn full_disk() -> SimulatedDisk {
+  SimulatedDisk([idle_marker()] + sealed("old", [1, 2, 3]) + sealed("", [0, 0, 0]), free: 0)
+}
+
+// Overwrites two pages, and adds one.
+fn change() -> Change {
+  writes = [1, 3, 4].map(number => PageWrite { number, body: "new".repeat(1000).into_bytes() })
+  Change { writes, pages_before: 4, pages_after: 5 }
+}
+
+fn recover() {
+  find_undo().roll_back()
+  clear()
+}
+
+fn is_old(disk: SimulatedDisk) -> Bool { disk.pages[1..4] == sealed("old", [1, 2, 3]) }
+
+fn is_new(disk: SimulatedDisk) -> Bool {
+  disk.pages[1..5] == sealed("new", [1]) + sealed("old", [2]) + sealed("new", [3, 4])
+}
+
+test "a commit uses the pages that it says, and leaves nothing to undo" {
+  var disk = full_disk()
+  with Medium = edit disk {
+    commit(change())
+    expect find_undo().copies.is_empty()
+  }
+
+  expect is_new(disk)
+  expect disk.pages_reached == change().journal_start() + change().journal_pages()
+}
+
+test "a change is all or nothing, wherever it and its recovery are stopped" (seed: u32) {
+  var rng = random.new(seed)
+  for stop in 0..=10 {
+    var disk = full_disk()
+    disk.changes_left = stop
+    with Medium = edit disk {
+      commit(change()) catch _ {}
+    }
+
+    is_acknowledged = not disk.is_killed
+    expect is_acknowledged == (stop == 10)
+
+    for changes_left in [some(Size(rng.below(7))), none] {
+      if rng.chance(0.5) { disk.cut_power(edit rng) }
+      disk.restart()
+      disk.changes_left = changes_left
+      with Medium = edit disk {
+        recover() catch _ {}
+      }
+    }
+
+    expect is_new(disk) or (is_old(disk) and not is_acknowledged)
+  }
+}
+
+test "a reader sees the old pages of an unfinished change, and writes nothing" {
+  var disk = full_disk()
+  disk.changes_left = 5
+  with Medium = edit disk {
+    expect commit(change()) fails _
+    expect [1, 2, 3].map(page.read_checked) != sealed("old", [1, 2, 3])
+    with Medium = find_undo() {
+      expect [1, 2, 3].map(page.read_checked) == sealed("old", [1, 2, 3])
+    }
+  }
+}
+
+test "a whole copy from an earlier journal isn't taken for this one's" {
+  var disk = full_disk()
+  disk.changes_left = 3
+  with Medium = edit disk { expect commit(change()) fails _ }
+  disk.restart()
+  with Medium = edit disk {
+    expect find_undo().copies.size == 2
+    Medium.write(5, page.seal(1, "older"))
+    expect find_undo().copies.is_empty()
+  }
+}
