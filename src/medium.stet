@@ -32,3 +32,7 @@ pub port Medium {
   // Gives back whatever the file has beyond this many pages.
   shrink(page_count: Int) keeps fails Fault
 }
+
+// It isn't zeros, which a copy or a backup of the file could store as a hole with no space behind
+// it.
+pub fn spare_page() -> List<u8> { List.filled(page_size, u8(0xa5)) }

@@ -1,0 +1,30 @@
+// The engine's reading side. It sees what a recovery would leave, and never writes.
+import ./audit
+import ./header
+import ./journal
+import ./medium { Medium }
+import ./node { Key }
+import ./tree { Listing, Tree }
+
+pub fn get(key: Key) -> List<u8>? {
+  with Medium = journal.find_undo() { header.read().tree.get(key) }
+}
+
+// Lists the records whose keys start with the prefix, in the order of their bytes.
+pub fn list(prefix: [u8]) -> List<Listing> {
+  with Medium = journal.find_undo() { header.read().tree.list(prefix) }
+}
+
+pub data Summary { records: Int, tree: Tree, file_pages: Int }
+
+// Reads every page of the tree, and fails with Damaged unless it's sound.
+pub fn check() -> Summary {
+  with Medium = journal.find_undo() {
+    saved = header.read()
+    Summary {
+      records: audit.count_records(saved.tree),
+      tree: saved.tree,
+      file_pages: saved.check_file_size(),
+    }
+  }
+}

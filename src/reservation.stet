@@ -1,0 +1,42 @@
+// How many pages a batch needs, and how many are kept for deletions. The file is laid out as:
+//
+//     marker | header | tree ... | spare pages ...
+//
+// A journal goes in the spare pages. At rest there are just `reserve_pages` of them.
+import ./journal { Change }
+import ./tree { Height, Tree }
+
+// The most that removing one entry adds to a journal. At each level it can change a parent and a
+// neighbor, and free a page. Filling that hole overwrites it, and the parent of the page that
+// moves.
+pub fn removal_cost(height: Height) -> Int { 4 * height }
+
+// The emergency reserve holds the header's copy and the worst removal. Three more pages let most
+// small deletions finish in one step.
+pub fn reserve_pages(height: Height) -> Int { 1 + removal_cost(height) + 3 }
+
+// The size of the file while no change is under way.
+pub fn resting_pages(resting: Tree) -> Int { resting.page_count + reserve_pages(resting.height) }
+
+pub data Reservation {
+  total: Int,        // the size of file that the batch needs
+  extra: Int,        // how much of that has to come from the disk
+  tree_growth: Int,  // negative if the tree shrinks
+  splits: Int,
+  journal_pages: Int,  // the copies that a rollback would need
+  reserve_pages: Int,  // the emergency reserve that the batch has to leave
+}
+
+// A journal may borrow the emergency reserve, since it's gone once its batch is finished or undone.
+// New tree pages stay, so they may not.
+pub fn reserve_for(change: Change, after: Tree, splits: Int, file_pages: Int) -> Reservation {
+  total = max(change.journal_start() + change.journal_pages(), resting_pages(after))
+  Reservation {
+    total,
+    extra: max(total - file_pages, 0),
+    tree_growth: change.pages_after - change.pages_before,
+    splits,
+    journal_pages: change.journal_pages(),
+    reserve_pages: reserve_pages(after.height),
+  }
+}

@@ -1,0 +1,162 @@
+import random
+import ./medium { Fault }
+import ./page { Damaged }
+import ./reading
+import ./samples { KeyLength, key, value }
+import ./simulated_disk { SimulatedDisk }
+
+type Records = Map<Key, List<u8>>
+
+const plenty = 1_000_000
+
+fn apply(edit disk: SimulatedDisk, edits: [Edit]) -> Verdict {
+  with Medium = edit disk { open().apply(copy edits) }
+}
+
+// Returns a full disk, whose store has had these edits.
+fn full_disk(edits: [Edit]) -> SimulatedDisk {
+  var disk = SimulatedDisk(empty_file(), free: plenty)
+  expect apply(edit disk, edits).is_accepted
+  disk.free = 0
+  disk
+}
+
+fn records(take disk: SimulatedDisk) -> Records {
+  with Medium = take disk {
+    var found = Records()
+    for listed in reading.list("") {
+      name = Key.of(listed.key) else panic("a listed key is valid")
+      found[name] = reading.get(name) else panic("a listed record can be read")
+    }
+
+    expect reading.check().records == found.size
+    found
+  }
+}
+
+fn after(take model: Records, edits: [Edit]) -> Records {
+  for step in edits {
+    match step {
+      :put(name, bytes) => model[name] = bytes
+      :delete(name) => _ = model.swap_remove(name)
+    }
+  }
+
+  model
+}
+
+fn random_edits(edit rng: random.Rng, count: Int) -> List<Edit> {
+  var edits = List<Edit>()
+  for _ in 0..count {
+    name = key(rng.below(15), KeyLength.all[rng.below(3)])
+    size = rng.below([10, 1200, 9000][rng.below(3)])
+    edits.push(if rng.chance(0.3) { :delete(name) } else { :put(name, rng.bytes(size)) })
+  }
+
+  edits
+}
+
+test "a batch is refused one page short of its need, and fits in exactly its need" (seed: u32) {
+  var rng = random.new(seed), model = Records(), disk = full_disk([])
+  for _ in 0..5 {
+    edits = random_edits(edit rng, rng.below(25))
+    before = copy disk.pages
+    var trial = SimulatedDisk(before, free: plenty)
+    needed = apply(edit trial, edits).reservation
+
+    if needed.extra > 0 {
+      disk.free = needed.extra - 1
+      expect not apply(edit disk, edits).is_accepted
+      expect disk.pages == before and disk.free == needed.extra - 1
+    }
+
+    disk.free = needed.extra
+    disk.pages_reached = 0
+    expect apply(edit disk, edits).is_accepted
+    expect disk.pages_reached <= needed.total <= before.size + needed.extra
+
+    // Nothing is set aside that neither the writes nor the emergency reserve use.
+    expect max(disk.pages_reached, disk.pages.size) == needed.total
+    model = after(model, edits)
+    expect records(disk) == model
+  }
+}
+
+test "a batch is refused if another app takes the space after the disk reported it" {
+  var disk = full_disk([])
+  before = copy disk.pages
+  disk.free = 3
+  with Medium = edit disk {
+    with Medium = Boastful {} {
+      expect not open().apply([:put(key(1), value(50_000))]).is_accepted
+    }
+  }
+
+  expect disk.pages == before and disk.free == 3
+}
+
+type Boastful {}
+
+Boastful is Medium {
+  fn free_pages(self) -> Size? { plenty }
+
+  forward page_count, read, write, sync, grow, shrink
+}
+
+test "on a full disk, puts that need no new page go on, and none takes the reserve" {
+  var disk = full_disk([]), count = 0
+  while apply(edit disk, [:put(key(count), value(100))]).is_accepted { count += 1 }
+  expect count == 35  // That many fill the first leaf.
+  expect apply(edit disk, [:put(key(0), value(100, seed: 1))]).is_accepted
+  expect disk.pages.size == empty_file().size
+}
+
+test "a batch that's killed anywhere is all or nothing, and recovery needs no space" (seed: u32) {
+  var rng = random.new(seed)
+  first = random_edits(edit rng, 12)
+  second = random_edits(edit rng, 5)
+  start = full_disk(first)
+  (older, newer) = (after(Records(), first), after(Records(), first + second))
+  var stop = 0, is_acknowledged = false
+  while not is_acknowledged {
+    var disk = SimulatedDisk(start.pages, free: plenty)
+    disk.changes_left = stop
+    is_acknowledged = apply(edit disk, second).is_accepted catch Fault(_) { false }
+    if rng.chance(0.5) { disk.cut_power(edit rng) }
+
+    seen = records(disk)
+    expect seen == newer or (seen == older and not is_acknowledged)
+    recover_when_full(edit disk, edit rng)
+    expect records(disk) == seen
+    expect disk.pages.size == resting_size(disk)
+    stop += 1
+  }
+}
+
+// The first try is killed too.
+fn recover_when_full(edit disk: SimulatedDisk, edit rng: random.Rng) {
+  disk.restart()
+  disk.free = 0
+  disk.changes_left = Size(rng.below(12))
+  with Medium = edit disk {
+    _ = open() catch Fault(_) {}
+  }
+
+  disk.restart()
+  disk.free = 0
+  with Medium = edit disk { _ = open() }
+}
+
+// The size that the store's file should have at rest.
+fn resting_size(take disk: SimulatedDisk) -> Int {
+  with Medium = take disk { reservation.resting_pages(reading.check().tree) }
+}
+
+test "a file that isn't a store, or has lost its reserve, isn't written to" {
+  foreign = List.filled(20, List.filled(medium.page_size, u8('x')))
+  for pages in [foreign, copy empty_file()[..5]] {
+    var disk = SimulatedDisk(pages, free: plenty)
+    expect apply(edit disk, [:put(key(1), value(1))]) fails Damaged { .. }
+    expect disk.pages_reached == 0 and disk.pages == pages
+  }
+}
