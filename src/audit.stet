@@ -4,11 +4,18 @@ import ./node { Slot }
 import ./page { Damaged }
 import ./tree { Tree }
 
-type Audit { tree: Tree, seen: Set<Int> = Set(), previous: Slot? = none, records: Int = 0 }
+type Audit {
+  tree: Tree,
+  deleting: Slot?,
+  seen: Set<Int> = Set(),
+  previous: Slot? = none,
+  records: Int = 0,
+}
 
-// Fails with Damaged unless the tree is sound.
-pub fn count_records(checked: Tree) -> Int {
-  var audit = Audit { tree: checked }
+// Fails with Damaged unless the tree is sound. A record that's being deleted starts at the slot
+// `deleting`, and isn't counted.
+pub fn count_records(checked: Tree, deleting: Slot? = none) -> Int {
+  var audit = Audit { tree: checked, deleting }
   audit.visit(checked.root, checked.height - 1, node.blank_slot(), none)
   for number in tree.first_page..checked.page_count {
     if not audit.seen.has(number) { fail Damaged { page: number, problem: :unused } }
@@ -38,7 +45,8 @@ fn Audit.visit(edit self, number: Int, level: Int, low: Slot, high: Slot?) {
 }
 
 fn Audit.can_come_next(self, slot: Slot) -> Bool {
-  previous = @previous else return slot.piece == 0
-  if slot.piece == 0 { return previous.key < slot.key }
+  starts_record = slot.piece == 0 or @deleting == slot
+  previous = @previous else return starts_record
+  if starts_record { return previous.key < slot.key }
   previous.key == slot.key and previous.piece == slot.piece - 1
 }

@@ -18,6 +18,10 @@ pub data Outcome { tree: Tree, writes: List<PageWrite>, splits: Int }
 
 pub fn Draft.new(tree: Tree) -> Draft { Draft { tree } }
 
+// The most pages that finishing now could overwrite. Filling a hole overwrites it, and the parent
+// of the page that moves there.
+pub fn Draft.cost(self) -> Int { @changed.size + 2 * @holes.size }
+
 // Makes sure that the node is in `nodes`.
 fn Draft.load(edit self, number: Int, level: Int) {
   if @nodes.get(number) is some(known) {

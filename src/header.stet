@@ -2,18 +2,23 @@
 import bytes { Bytes }
 import ./medium { Medium }
 import ./reservation
+import ./node { Slot }
 import ./page { Damaged, PageWrite }
 import ./tree { Tree }
 
 pub const header_page = 1
 
-pub data Header { tree: Tree }
+// `deleting` is the next piece of a record whose deletion has begun. What's left of that record is
+// hidden from readers, and the next writer removes it.
+pub data Header { tree: Tree, deleting: Slot? = none }
 
 Header is Bytes { is_saved = true }
 
 pub fn Header.as_write(self) -> PageWrite {
   PageWrite { number: header_page, body: bytes.encode(self) }
 }
+
+pub fn Header.hides(self, key: [u8]) -> Bool { @deleting is some(slot) and slot.key == key }
 
 pub fn read() -> Header {
   sealed = page.read_checked(header_page)

@@ -7,12 +7,18 @@ import ./node { Key }
 import ./tree { Listing, Tree }
 
 pub fn get(key: Key) -> List<u8>? {
-  with Medium = journal.find_undo() { header.read().tree.get(key) }
+  with Medium = journal.find_undo() {
+    saved = header.read()
+    if saved.hides(key) { none } else { saved.tree.get(key) }
+  }
 }
 
 // Lists the records whose keys start with the prefix, in the order of their bytes.
 pub fn list(prefix: [u8]) -> List<Listing> {
-  with Medium = journal.find_undo() { header.read().tree.list(prefix) }
+  with Medium = journal.find_undo() {
+    saved = header.read()
+    saved.tree.list(prefix).filter(record => not saved.hides(record.key))
+  }
 }
 
 pub data Summary { records: Int, tree: Tree, file_pages: Int }
@@ -22,7 +28,7 @@ pub fn check() -> Summary {
   with Medium = journal.find_undo() {
     saved = header.read()
     Summary {
-      records: audit.count_records(saved.tree),
+      records: audit.count_records(saved.tree, saved.deleting),
       tree: saved.tree,
       file_pages: saved.check_file_size(),
     }

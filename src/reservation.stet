@@ -15,6 +15,12 @@ pub fn removal_cost(height: Height) -> Int { 4 * height }
 // small deletions finish in one step.
 pub fn reserve_pages(height: Height) -> Int { 1 + removal_cost(height) + 3 }
 
+// Whether a journal of `room` pages could hold the header, what a step has cost so far, and one
+// more removal at its worst.
+pub fn can_afford_removal(cost: Int, height: Height, room: Int) -> Bool {
+  1 + cost + removal_cost(height) <= room
+}
+
 // The size of the file while no change is under way.
 pub fn resting_pages(resting: Tree) -> Int { resting.page_count + reserve_pages(resting.height) }
 

@@ -1,13 +1,16 @@
 // The engine's writing side. Each batch is rehearsed in memory, then gets all its space or is
 // refused, and only then is written.
-import ./draft { Draft }
+import ./draft { Draft, Outcome }
 import ./header { Header }
 import ./journal { Change }
 import ./medium { Medium }
-import ./node { Key }
-import ./page
-import ./reservation { Reservation }
+import ./node { Key, Slot }
+import ./page { PageWrite }
+import ./reservation { Reservation, can_afford_removal }
 import ./tree { Tree }
+
+// A deletion's step holds its pages in memory, so it's kept to this many even if there's more room.
+const max_step_pages = 2048
 
 pub type Edit = put(Key, List<u8>) | delete(Key)
 
@@ -20,9 +23,17 @@ fn Edit.key(self) -> read Key {
 // `free_pages` is what the disk said that it had.
 pub data Verdict { is_accepted: Bool, reservation: Reservation, free_pages: Size? }
 
+// One step of a deletion, whose journal had `room` pages to fit in.
+pub data Step { room: Int, journal_pages: Int, pages_freed: Int }
+
+pub data Deletion { steps: List<Step> = [], deleted: Int = 0, missing: List<Key> = [] }
+
+// A recovery rolls back pages, or takes the steps that a deletion had left, or both.
+pub data Recovery { pages_restored: Int, steps: List<Step> = [] }
+
 // A store that has just been recovered. An edit uses it up, so nothing can go on from an edit that
 // failed without recovering first.
-pub unique type Store { tree: Tree, file_pages: Int, pub readonly pages_restored: Int }
+pub unique type Store { tree: Tree, file_pages: Int, pub readonly recovery: Recovery }
 
 // The pages of a file that has no records.
 pub fn empty_file() -> List<List<u8>> {
@@ -35,7 +46,8 @@ pub fn empty_file() -> List<List<u8>> {
   pages
 }
 
-// Undoes any batch that a kill interrupted, and gives back the space that was set aside for it.
+// Undoes a batch or finishes a deletion that a kill interrupted, and gives back any space that was
+// set aside for it.
 pub fn open() -> Store {
   undo = journal.find_undo()
   undo.roll_back()
@@ -46,14 +58,21 @@ pub fn open() -> Store {
   // would then bring its journal back, over pages that this run has reused.
   journal.clear()
 
-  var store = Store { tree: saved.tree, file_pages, pages_restored: undo.copies.size }
+  recovery = Recovery { pages_restored: undo.copies.size }
+  var store = Store { tree: saved.tree, file_pages, recovery }
   store.trim()
+  store.recovery.steps = store.delete_in_steps(Work { deleting: saved.deleting, keys: [] }).steps
   store
 }
 
 fn Store.trim(edit self) {
   @file_pages = reservation.resting_pages(@tree)
   Medium.shrink(@file_pages)
+}
+
+fn Store.change_to(self, after: Header, take writes: List<PageWrite>) -> Change {
+  writes.push(after.as_write())
+  Change { writes, pages_before: @tree.page_count, pages_after: after.tree.page_count }
 }
 
 // Makes all of the edits or none. If two have the same key, the later one wins.
@@ -67,20 +86,14 @@ pub fn Store.apply(take self, take edits: List<Edit>) -> Verdict {
     }
   }
 
-  var outcome = rehearsal.finish()
-  outcome.writes.push(Header { tree: outcome.tree }.as_write())
-  change = Change {
-    writes: take outcome.writes,
-    pages_before: @tree.page_count,
-    pages_after: outcome.tree.page_count,
-  }
-
-  needed = reservation.reserve_for(change, outcome.tree, outcome.splits, @file_pages)
+  Outcome { tree: after, writes, splits } = rehearsal.finish()
+  change = @change_to(Header { tree: after }, writes)
+  needed = reservation.reserve_for(change, after, splits, @file_pages)
   free_pages = Medium.free_pages()
   is_accepted = set_aside(needed, free_pages)
   if is_accepted {
     journal.commit(change)
-    @tree = outcome.tree
+    @tree = after
     @trim()
   }
 
@@ -93,4 +106,63 @@ fn set_aside(needed: Reservation, free_pages: Size?) -> Bool {
   if needed.extra == 0 { return true }
   if free_pages is some(free) and free < needed.extra { return false }
   Medium.grow(needed.total)
+}
+
+// Deletes the records one after another, with no space but the file's own. A kill leaves each one
+// whole or gone.
+pub fn Store.delete(take self, keys: [Key]) -> Deletion {
+  @delete_in_steps(Work { deleting: none, keys })
+}
+
+// What's left of a deletion: the rest of the record that it has begun, and the records after it.
+type Work { deleting: Slot?, keys: [Key] }
+
+fn Work.is_done(self) -> Bool { @deleting is none and @keys.is_empty() }
+
+fn Work.remove_next_piece(edit self, edit rehearsal: Draft, edit deletion: Deletion) {
+  if @deleting is some(slot) {
+    was_there = rehearsal.remove(slot)
+    @deleting = if was_there { Slot { key: slot.key, piece: slot.piece + 1 } } else { none }
+    return
+  }
+
+  key = @keys[0]
+  @keys = @keys[1..]
+  if rehearsal.remove(Slot { key, piece: 0 }) {
+    @deleting = Slot { key, piece: 1 }
+    deletion.deleted += 1
+  } else {
+    deletion.missing.push(key)
+  }
+}
+
+// The file isn't trimmed between steps. What one step frees is room for the next one's journal, so
+// the steps grow, and a large record takes few.
+fn Store.delete_in_steps(edit self, take work: Work) -> Deletion {
+  var deletion = Deletion {}
+  while not work.is_done() {
+    step = @take_step(edit work, edit deletion)
+    deletion.steps.push(step)
+  }
+
+  if not deletion.steps.is_empty() { @trim() }
+  deletion
+}
+
+fn Store.take_step(edit self, edit work: Work, edit deletion: Deletion) -> Step {
+  room = min(@file_pages - @tree.page_count, max_step_pages)
+  var rehearsal = Draft(@tree)
+  while not work.is_done() and can_afford_removal(rehearsal.cost(), @tree.height, room) {
+    work.remove_next_piece(edit rehearsal, edit deletion)
+  }
+
+  Outcome { tree: after, writes, .. } = rehearsal.finish()
+  change = @change_to(Header { tree: after, deleting: work.deleting }, writes)
+  journal.commit(change)
+  @tree = after
+  Step {
+    room,
+    journal_pages: change.journal_pages(),
+    pages_freed: change.pages_before - change.pages_after,
+  }
 }
