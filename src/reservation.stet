@@ -31,18 +31,20 @@ pub data Reservation {
   splits: Int,
   journal_pages: Int,  // the copies that a rollback would need
   reserve_pages: Int,  // the emergency reserve that the batch has to leave
+  reserve_growth: Int,
 }
 
 // A journal may borrow the emergency reserve, since it's gone once its batch is finished or undone.
 // New tree pages stay, so they may not.
-pub fn reserve_for(change: Change, after: Tree, splits: Int, file_pages: Int) -> Reservation {
+pub fn reserve_for(change: Change, before: Tree, after: Tree, splits: Int) -> Reservation {
   total = max(change.journal_start() + change.journal_pages(), resting_pages(after))
   Reservation {
     total,
-    extra: max(total - file_pages, 0),
+    extra: max(total - resting_pages(before), 0),
     tree_growth: change.pages_after - change.pages_before,
     splits,
     journal_pages: change.journal_pages(),
     reserve_pages: reserve_pages(after.height),
+    reserve_growth: reserve_pages(after.height) - reserve_pages(before.height),
   }
 }

@@ -88,7 +88,7 @@ pub fn Store.apply(take self, take edits: List<Edit>) -> Verdict {
 
   Outcome { tree: after, writes, splits } = rehearsal.finish()
   change = @change_to(Header { tree: after }, writes)
-  needed = reservation.reserve_for(change, after, splits, @file_pages)
+  needed = reservation.reserve_for(change, @tree, after, splits)
   free_pages = Medium.free_pages()
   is_accepted = set_aside(needed, free_pages)
   if is_accepted {

@@ -1,0 +1,111 @@
+// Puts the engine's decisions into words.
+import ./escapes
+import ./medium { page_size }
+import ./reading { Summary }
+import ./reservation { Reservation }
+import ./store { Deletion, Recovery, Step, Verdict }
+
+pub fn pages(count: Int) -> Text {
+  "{count.with_commas()} {if count == 1 { "page" } else { "pages" }}"
+}
+
+pub fn space(count: Int) -> Text {
+  "{pages(count)} ({(count * (page_size / 1024)).with_commas()} KiB)"
+}
+
+pub fn verdict(decided: Verdict) -> List<Text> {
+  needed = decided.reservation
+  var lines: List<Text> = [
+    headline(decided),
+    tree_line(needed),
+    journal_line(needed),
+    reserve_line(needed),
+  ]
+  if not decided.is_accepted {
+    lines.push("  Nothing was changed. Deleting records needs no free space, and makes room.")
+  }
+
+  lines
+}
+
+fn headline(decided: Verdict) -> Text {
+  extra = decided.reservation.extra
+  if extra == 0 { return "accepted: it needs no space from the disk" }
+  if decided.is_accepted { return "accepted: {space(extra)} set aside from the disk" }
+  if decided.free_pages is some(free) and free < extra {
+    return "refused: it needs {space(extra)} from the disk, which has {space(free)} free"
+  }
+
+  "refused: it needs {space(extra)} from the disk, which wouldn't give that many"
+}
+
+fn tree_line(needed: Reservation) -> Text {
+  growth = needed.tree_growth
+  change = if growth > 0 {
+    "grows by {pages(growth)}"
+  } else if growth < 0 {
+    "shrinks by {pages(-growth)}"
+  } else {
+    "stays the same size"
+  }
+
+  "  tree: {change}, with {needed.splits.with_noun("split", "splits")}"
+}
+
+fn journal_line(needed: Reservation) -> Text {
+  beyond = needed.journal_pages - needed.reserve_pages
+  source = if beyond > 0 {
+    "{beyond} more than the reserve can lend"
+  } else {
+    "lent by the reserve"
+  }
+
+  "  journal: {pages(needed.journal_pages)} to roll back with, {source}"
+}
+
+fn reserve_line(needed: Reservation) -> Text {
+  growth = needed.reserve_growth
+  reason = if growth > 0 { ", {growth} more for a taller tree" } else { "" }
+  "  reserve: {pages(needed.reserve_pages)} kept for deletions{reason}"
+}
+
+pub fn deletion(done: Deletion) -> List<Text> {
+  records = done.deleted.with_noun("record", "records")
+  steps("deleted {records}", done.steps)
+    + done.missing.map(key => "  {escapes.spell(key)} wasn't there")
+}
+
+fn steps(what: Str, taken: [Step]) -> List<Text> {
+  freed = taken.sum(step => step.pages_freed)
+  var lines: List<Text> = [
+    "{what} in {taken.size.with_noun("step", "steps")}, which freed {space(freed)}",
+  ]
+  for index, step in taken {
+    journal = "journal used {step.journal_pages} of {pages(step.room)}"
+    lines.push("  step {index + 1}: {journal}, freed {step.pages_freed}")
+  }
+
+  lines
+}
+
+// This is empty if there was nothing to recover.
+pub fn recovery(done: Recovery) -> List<Text> {
+  var lines = List<Text>()
+  if done.pages_restored > 0 {
+    lines.push("recovered: rolled back {pages(done.pages_restored)} of an unfinished change")
+  }
+
+  if not done.steps.is_empty() {
+    lines.append(steps("recovered: finished a deletion", done.steps))
+  }
+
+  lines
+}
+
+pub fn summary(found: Summary) -> List<Text> {
+  [
+    "sound: {found.records.with_noun("record", "records")} in a file of {space(found.file_pages)}",
+    "  tree: {pages(found.tree.page_count)}, {found.tree.height.with_noun("level", "levels")}",
+    "  reserve: {pages(reservation.reserve_pages(found.tree.height))} kept for deletions",
+  ]
+}

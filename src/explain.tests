@@ -1,0 +1,42 @@
+const needed = Reservation {
+  total: 60,
+  extra: 20,
+  tree_growth: 13,
+  splits: 12,
+  journal_pages: 15,
+  reserve_pages: 12,
+  reserve_growth: 4,
+}
+
+test "a refusal says what the batch needed, and what the disk had" {
+  expect verdict(Verdict { is_accepted: false, reservation: needed, free_pages: 1 }) == [
+    "refused: it needs 20 pages (80 KiB) from the disk, which has 1 page (4 KiB) free",
+    "  tree: grows by 13 pages, with 12 splits",
+    "  journal: 15 pages to roll back with, 3 more than the reserve can lend",
+    "  reserve: 12 pages kept for deletions, 4 more for a taller tree",
+    "  Nothing was changed. Deleting records needs no free space, and makes room.",
+  ]
+}
+
+test "a refusal doesn't quote a figure that the disk didn't honor" {
+  expect verdict(Verdict {
+    is_accepted: false,
+    reservation: needed,
+    free_pages: each(none, some(20)),
+  })[0] == "refused: it needs 20 pages (80 KiB) from the disk, which wouldn't give that many"
+}
+
+test "an acceptance says what was set aside" {
+  expect verdict(Verdict { is_accepted: true, reservation: needed, free_pages: 20 })[0]
+    == "accepted: 20 pages (80 KiB) set aside from the disk"
+}
+
+test "a recovery says what it did" {
+  expect recovery(Recovery { pages_restored: 0 }).is_empty()
+  taken = Step { room: 12, journal_pages: 5, pages_freed: 2 }
+  expect recovery(Recovery { pages_restored: 3, steps: [taken] }) == [
+    "recovered: rolled back 3 pages of an unfinished change",
+    "recovered: finished a deletion in 1 step, which freed 2 pages (8 KiB)",
+    "  step 1: journal used 5 of 12 pages, freed 2",
+  ]
+}
