@@ -1,0 +1,88 @@
+// The real disk. Each open file holds a lock until it's dropped, so writers take turns, and a
+// reader never sees a change that's under way.
+import io
+import system { Disk }
+import ./medium { Fault, Medium, page_size }
+
+// The file grows by this many pages in each write.
+const pages_per_write = 64
+
+pub type StoreFile { file: io.File }
+
+pub fn create(path: Path, pages: [List<u8>]) { io.save_new(path, pages.join([])) }
+
+pub fn open_to_read(path: Path) -> StoreFile {
+  file = io.open(path)
+  file.lock(shared: true)
+  StoreFile { file }
+}
+
+pub fn open_to_edit(path: Path) -> StoreFile {
+  file = io.open_to_write(path, create: false)
+  file.lock()
+  StoreFile { file }
+}
+
+// A file that has reached its largest size, as on a FAT card, is as good as a full disk.
+pub fn is_out_of_space(error: io.Error) -> Bool { error.reason is :full | :too_large }
+
+fn or_fault<T: Owned>(call: fn() -> T fails io.Error) -> T {
+  call() catch e { fail Fault { message: "{e}" } }
+}
+
+// It blocks, as all of Medium's operations do.
+fn StoreFile.sync_now(self) {
+  if Disk.sync(@file.handle, whole: false) is :failed(reason) { fail @file.error(reason) }
+}
+
+// It writes the pages, because some file systems can't set space aside in any other way.
+fn StoreFile.fill(self, from: Int, to: Int) {
+  filler = List.filled(pages_per_write, medium.spare_page()).join([])
+  for at in from..to by filler.size { @file.write_at(at, filler.first_items(to - at)) }
+  @sync_now()
+}
+
+// This is the only way to cut a file after a failed sync. The new handle keeps the lock.
+fn StoreFile.cut_back(edit self, size: Int) {
+  match Disk.truncate_and_reopen(@file.handle, size) {
+    :ok(handle) => @file = io.File.of(handle, @file.name)
+    :failed(reason) => fail Fault { message: "{@file.error(reason)}" }
+  }
+}
+
+pub StoreFile is Medium {
+  fn page_count(self) -> Size { or_fault(() => @file.size()) / page_size }
+
+  fn free_pages(self) -> Size? {
+    match Disk.free_space(@file.handle) {
+      :ok(bytes) => Size.of(bytes / page_size)
+      :failed(_) => none  // This is only advice, and `grow` finds out for sure.
+    }
+  }
+
+  fn read(self, number: Int) -> List<u8>? {
+    or_fault(() => @file.read_exact(number * page_size, page_size))
+  }
+
+  fn write(self, number: Int, bytes: [u8]) {
+    or_fault(() => @file.write_at(number * page_size, bytes))
+  }
+
+  fn sync(self) { or_fault(() => @sync_now()) }
+
+  fn grow(edit self, page_count: Int) -> Bool {
+    before = or_fault(() => @file.size())
+    @fill(before, page_count * page_size) catch e {
+      @cut_back(before)
+      if is_out_of_space(e) { return false }
+      fail Fault { message: "{e}" }
+    }
+
+    true
+  }
+
+  fn shrink(self, page_count: Int) {
+    size = page_count * page_size
+    or_fault(() => if @file.size() > size { @file.resize(size) })
+  }
+}
