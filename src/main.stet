@@ -5,6 +5,7 @@
 import cli
 import io
 import system
+import ./batch
 import ./escapes
 import ./explain
 import ./medium { Fault, Medium }
@@ -19,11 +20,12 @@ type Command =
   | create(store: cli.File)  // make an empty store, with its emergency reserve
   // save a record, from standard input if there's no VALUE
   | put(store: cli.File, key: Text, value: Text?)
-  | get(store: cli.File, key: Text)       // print a record's value
-  | list(store: cli.File, prefix: Text?)  // print each key, and its value's size
-  | delete(store: cli.File, keys: Words)  // delete records, even with no free disk
-  | recover(store: cli.File)              // clean up after a kill, as every edit does first
-  | check(store: cli.File)                // read every page, and report any damage
+  | batch(store: cli.File, file: cli.File?)  // make all of a list of edits, or none
+  | get(store: cli.File, key: Text)          // print a record's value
+  | list(store: cli.File, prefix: Text?)     // print each key, and its value's size
+  | delete(store: cli.File, keys: Words)     // delete records, even with no free disk
+  | recover(store: cli.File)                 // clean up after a kill, as every edit does first
+  | check(store: cli.File)                   // read every page, and report any damage
 
 type Words = List<Text> where it.size > 0
 
@@ -53,6 +55,10 @@ fn run(command: Command) -> Report {
   match command {
     :create(file) => create(file.path())
     :put(file, key, value) => put(file.path(), key_from(key), value)
+    :batch(file, input) => {
+      edits = batch.parse(io.reader_or_stdin(input?.path()).read_all())
+      apply(file.path(), edits)
+    }
     :get(file, key) => get(file.path(), key_from(key))
     :list(file, prefix) =>
       list(file.path(), escapes.unescape(system.raw_name_bytes(prefix else "")))
@@ -129,6 +135,7 @@ fn main() -> u8 {
       NoSuchRecord(missing) =>
         stop(:no_such_record, "there's no record {escapes.spell(missing.key)}")
       escapes.SpellingError(problem) => stop(:bad_input, problem.message)
+      batch.BadLine(line) => stop(:bad_input, "line {line.number}: {line.problem}")
       io.Error(reason) => stop(:bad_input, "{reason}")
       Damaged(damage) => stop(:broken, "{damage}")
       Fault(fault) => stop(:broken, "the disk failed: {fault}")

@@ -85,6 +85,24 @@ test "each mistake has its message and exit code" with scenarios {
   })
 }
 
+test "a batch makes all its edits in order, or none" with scenarios {
+  with_store(() => {
+    expect run_command("batch s", input: "delete name\nput a\n")
+      == failure(2, "line 2: expected `put KEY VALUE` or `delete KEY`")
+    set_free_bytes(0)
+    expect run_command("batch s", input: "delete name\nput a {"x".repeat(50_000)}\n").exit_code == 3
+    expect run_command("list s").stdout == "name 6\nphoto 20000\n"
+
+    scenarios.write_file("empty", "")
+    expect run_command("batch s empty").exit_code == 0
+    expect run_command(
+      "batch s",
+      input: "put b 1\nput a 1\nput b 22\ndelete a\ndelete name\n",
+    ).exit_code == 0
+    expect run_command("list s").stdout == "b 2\nphoto 20000\n"
+  })
+}
+
 test "a damaged page is reported, and none of the value is printed" with scenarios {
   with_store(() => {
     var bytes = scenarios.read_file_bytes("s") else panic("the store exists")
@@ -99,6 +117,12 @@ const reads: List<Text> = ["list s", "get s name", "get s photo"]
 
 test "whatever fails, a put is all or nothing" with scenarios {
   with_store(() => check_all_or_nothing("put s photo", input: "y".repeat(30_000), reads: reads))
+}
+
+test "whatever fails, a batch that shrinks the tree is all or nothing" with scenarios {
+  with_store(
+    () => check_all_or_nothing("batch s", input: "delete photo\nput name Bisi\n", reads: reads)
+  )
 }
 
 test "whatever fails, a deletion on a full disk is all or nothing" with scenarios {
