@@ -12,6 +12,7 @@ import ./medium { Fault, Medium }
 import ./node { Key }
 import ./page { Damaged }
 import ./reading
+import ./squeeze
 import ./store { Edit }
 import ./store_file
 
@@ -21,11 +22,12 @@ type Command =
   // save a record, from standard input if there's no VALUE
   | put(store: cli.File, key: Text, value: Text?)
   | batch(store: cli.File, file: cli.File?)  // make all of a list of edits, or none
-  | get(store: cli.File, key: Text)          // print a record's value
-  | list(store: cli.File, prefix: Text?)     // print each key, and its value's size
-  | delete(store: cli.File, keys: Words)     // delete records, even with no free disk
-  | recover(store: cli.File)                 // clean up after a kill, as every edit does first
-  | check(store: cli.File)                   // read every page, and report any damage
+  | get(store: cli.File, key: Text)  // print a record's value
+  | list(store: cli.File, prefix: Text?)  // print each key, and its value's size
+  | delete(store: cli.File, keys: Words)  // delete records, even with no free disk
+  | recover(store: cli.File)  // clean up after a kill, as every edit does first
+  | check(store: cli.File)  // read every page, and report any damage
+  | squeeze(squeeze.Options)  // fill a simulated disk, kill the store, and explain it all
 
 type Words = List<Text> where it.size > 0
 
@@ -65,6 +67,10 @@ fn run(command: Command) -> Report {
     :delete(file, keys) => delete(file.path(), keys.map(key => key_from(key)))
     :recover(file) => recover(file.path())
     :check(file) => check(file.path())
+    :squeeze(options) => {
+      outcome = squeeze.run(options)
+      report(outcome.story, if outcome.were_promises_kept { :done } else { :broken })
+    }
   }
 }
 

@@ -113,6 +113,14 @@ test "a damaged page is reported, and none of the value is printed" with scenari
   })
 }
 
+test "squeeze tells its story" with scenarios {
+  scenarios.run(main, autostart: false, () => {
+    told = run_command("squeeze --disk 128 --seed 7")
+    expect told.exit_code == 0 and told.stdout.contains("Every promise was kept")
+    expect run_command("squeeze --disk 8").exit_code == 2
+  })
+}
+
 const reads: List<Text> = ["list s", "get s name", "get s photo"]
 
 test "whatever fails, a put is all or nothing" with scenarios {

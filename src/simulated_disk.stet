@@ -11,6 +11,7 @@ pub type SimulatedDisk {
   pub free: Size,                  // pages that nobody has taken
   pub changes_left: Size? = none,  // how many more changes work before the store is killed
   pub pages_reached: Size = 0,     // where the furthest write has ended
+  pub readonly changes_made: Int = 0,
   pub readonly is_killed: Bool = false,
   synced: Map<Int, List<u8>> = Map(),  // what each page held before its unsynced writes
 }
@@ -39,13 +40,13 @@ pub fn SimulatedDisk.cut_power(edit self, edit rng: random.Rng) {
 }
 
 fn SimulatedDisk.begin_change(edit self) {
-  left = @changes_left else return
-  if left == 0 {
+  if @changes_left == 0 {
     @is_killed = true
     fail Fault { message: "the store was killed" }
   }
 
-  @changes_left = left - 1
+  if @changes_left is some(left) { @changes_left = left - 1 }
+  @changes_made += 1
 }
 
 // Takes a page from the disk, and returns false if there's none left.
