@@ -2,6 +2,7 @@
 // what a batch needs before it decides whether to accept it.
 import ./node { Entry, Key, Node, Slot }
 import ./page { Damaged, PageWrite }
+import ./reservation { removal_cost }
 import ./tree { Tree }
 
 pub type Draft {
@@ -31,11 +32,6 @@ fn Draft.load(edit self, number: Int, level: Int) {
   }
 }
 
-fn Draft.mark_changed(edit self, number: Int) {
-  @tree.check_link(number)
-  @changed.add(number)
-}
-
 fn Draft.add_node(edit self, take added: Node) -> Int {
   if @holes.is_empty() {
     @holes.push(@tree.page_count)
@@ -44,7 +40,7 @@ fn Draft.add_node(edit self, take added: Node) -> Int {
 
   number = @holes.remove(@holes.size - 1)
   @nodes[number] = added
-  @mark_changed(number)
+  @changed.add(number)
   number
 }
 
@@ -118,7 +114,7 @@ fn Draft.insert_below(
 }
 
 fn Draft.insert_in_leaf(edit self, number: Int, take entry: Entry, is_last: Bool) -> Effect {
-  @mark_changed(number)
+  @changed.add(number)
   edit leaf = @nodes[number]
   position = leaf.position(entry.slot)
   if leaf.has_at(position, entry.slot) {
@@ -142,13 +138,19 @@ fn Draft.split_child(edit self, parent: Int, position: Int, keep: Int) {
   (bound, right) = @nodes[child].split(keep)
   link = Entry.link(bound, @add_node(right))
   @nodes[parent].entries.insert(position + 1, link)
-  @mark_changed(parent)
+  @changed.add(parent)
   @splits += 1
 }
 
 // Returns whether the slot was there. A removal merges nodes, and never moves entries between two
 // that both stay. That would change a bound in their parent, and a longer bound could split it.
 pub fn Draft.remove(edit self, slot: Slot) -> Bool {
+  claim if succeeds {
+    @cost() <= (old self).cost() + removal_cost(old @tree.height)
+  }
+
+  claim @tree.page_count == old @tree.page_count and @tree.height <= old @tree.height
+
   if @remove_below(@tree.root, @tree.height - 1, slot) is none { return false }
   @lower_root()
   true
@@ -156,12 +158,16 @@ pub fn Draft.remove(edit self, slot: Slot) -> Bool {
 
 // Returns none if the slot isn't there.
 fn Draft.remove_below(edit self, number: Int, level: Int, slot: Slot) -> Effect? {
+  require level >= 0
+  claim if succeeds { @cost() <= (old self).cost() + 1 + 4 * level }
+  claim @tree == old @tree
+
   @load(number, level)
   if level == 0 {
     position = @nodes[number].position(slot)
     if not @nodes[number].has_at(position, slot) { return none }
     @nodes[number].remove(position)
-    @mark_changed(number)
+    @changed.add(number)
     return :shrank
   }
 
@@ -193,14 +199,14 @@ fn Draft.merge_pair(edit self, parent: Int, position: Int, level: Int) -> Bool {
 
   right = @release_child(parent, position + 1)
   @nodes[left].absorb(link.slot, right)
-  @mark_changed(left)
+  @changed.add(left)
   true
 }
 
 fn Draft.release_child(edit self, parent: Int, position: Int) -> Node {
   child = @nodes[parent].entries[position].child()
   @nodes[parent].remove(position)
-  @mark_changed(parent)
+  @changed.add(parent)
   @release(child)
 }
 
@@ -210,7 +216,7 @@ fn Draft.lower_root(edit self) {
   if @tree.height == 1 or @nodes[root].entries.size > 1 { return }
   if @nodes[root].entries.is_empty() {
     @nodes[root] = tree.empty_root()
-    @mark_changed(root)
+    @changed.add(root)
     @tree.height = 1
   } else {
     @tree.root = @release(root).entries[0].child()
@@ -220,6 +226,9 @@ fn Draft.lower_root(edit self) {
 
 // Moves the tree's last pages into the holes, so that the freed space can go back to the disk.
 fn Draft.close_holes(edit self) {
+  claim if succeeds { @changed.size <= (old self).cost() }
+  claim @tree.page_count <= old @tree.page_count and @tree.height == old @tree.height
+
   @holes.sort()
   while @holes.pop() is some(hole) {
     last = @tree.page_count - 1
@@ -235,11 +244,11 @@ fn Draft.move_node(edit self, from: Int, to: Int) {
   } else {
     (parent, position) = @find_parent(from)
     @nodes[parent].entries[position].relink(to)
-    @mark_changed(parent)
+    @changed.add(parent)
   }
 
   @nodes[to] = @take_node(from)
-  @mark_changed(to)
+  @changed.add(to)
 }
 
 // Nodes don't point to their parents, so this follows a slot that's under the child down from the
@@ -269,9 +278,17 @@ fn Draft.first_slot_under(edit self, top: Int) -> Slot {
 }
 
 pub fn Draft.finish(take self) -> Outcome {
+  claim if succeeds {
+    result.writes.size <= (old self).cost()
+      and result.tree.page_count <= old @tree.page_count
+      and result.tree.height == old @tree.height
+      and every write in result.writes { write.number < result.tree.page_count }
+  }
+
   @close_holes()
   var writes = List<PageWrite>()
   for number in @changed {
+    @tree.check_link(number)
     finished = @nodes.swap_remove(number) else panic("a changed node is in memory")
     writes.push(PageWrite { number, body: finished.encode() })
   }

@@ -55,7 +55,7 @@ fn tree_line(needed: Reservation) -> Text {
 fn journal_line(needed: Reservation) -> Text {
   beyond = needed.journal_pages - needed.reserve_pages
   source = if beyond > 0 {
-    "{beyond} more than the reserve can lend"
+    "{beyond.with_commas()} more than the reserve can lend"
   } else {
     "lent by the reserve"
   }

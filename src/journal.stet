@@ -6,6 +6,7 @@ import bytes { Bytes }
 import xxh
 import ./medium { Medium }
 import ./page { PageWrite }
+import ./tree { PageCount }
 
 const marker_page = 0
 
@@ -15,7 +16,7 @@ data Marker { start: u32 = 0, copies: u32 = 0, checksum: u64 = 0 }
 Marker is Bytes { is_saved = true }
 
 // The pages in use are the first `pages_before` of the file, and will be the first `pages_after`.
-pub data Change { writes: List<PageWrite>, pages_before: Int, pages_after: Int }
+pub data Change { writes: List<PageWrite>, pages_before: PageCount, pages_after: PageCount }
 
 // The journal stays clear of the pages that a change frees too, so those need no copies.
 pub fn Change.journal_start(self) -> Int { max(@pages_before, @pages_after) }
@@ -26,6 +27,9 @@ pub fn Change.journal_pages(self) -> Int { @writes.count(write => write.number <
 pub fn idle_marker() -> List<u8> { page.seal(marker_page, bytes.encode(Marker {})) }
 
 pub fn commit(change: Change) {
+  proved require every write in change.writes { write.number < change.pages_after }
+  claim before Medium.write(number, _) { number < change.journal_start() + change.journal_pages() }
+
   save_copies(change)
   for write in change.writes {
     Medium.write(write.number, page.seal(write.number, write.body))
@@ -36,6 +40,8 @@ pub fn commit(change: Change) {
 }
 
 fn save_copies(change: Change) {
+  claim before Medium.write(number, _) { number < change.journal_start() + change.journal_pages() }
+
   start = change.journal_start()
   var copies = 0, hash = xxh.Xxh64.new()
   for write in change.writes {
