@@ -68,7 +68,14 @@ pub type Undo { pub readonly copies: Map<Int, Int> = Map() }
 // Finds nothing to undo unless the marker and all its copies are whole. No page is overwritten
 // until they're synced, and they aren't touched again until every page is.
 pub fn find_undo() -> Undo {
+  claim if succeeds {
+    every home, _ in result.copies {
+      any Medium.page_count() returned size { home < size }
+    }
+  }
+
   marker = read_marker() else return Undo {}
+  if marker.start > Medium.page_count() { return Undo {} }
   var copies = Map<Int, Int>(), hash = xxh.Xxh64.new()
   for at in Int(marker.start)..Int(marker.start) + marker.copies {
     original = Medium.read(at) else return Undo {}

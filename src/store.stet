@@ -6,7 +6,7 @@ import ./journal { Change }
 import ./medium { Medium }
 import ./node { Key, Slot }
 import ./page { PageWrite }
-import ./reservation { Reservation, can_afford_removal }
+import ./reservation { Reservation, can_afford_removal, resting_pages }
 import ./tree { Tree }
 
 // A deletion's step holds its pages in memory, so it's kept to this many even if there's more room.
@@ -28,12 +28,17 @@ pub data Step { room: Int, journal_pages: Int, pages_freed: Int }
 
 pub data Deletion { steps: List<Step> = [], deleted: Int = 0, missing: List<Key> = [] }
 
+spec fn Deletion.keys_seen(self) -> Int { @deleted + @missing.size }
+
 // A recovery rolls back pages, or takes the steps that a deletion had left, or both.
 pub data Recovery { pages_restored: Int, steps: List<Step> = [] }
 
 // A store that has just been recovered. An edit uses it up, so nothing can go on from an edit that
 // failed without recovering first.
-pub unique type Store { tree: Tree, file_pages: Int, pub readonly recovery: Recovery }
+pub unique type Store { tree: Tree, pub readonly recovery: Recovery }
+
+// The size that `open` left the file at.
+fn Store.file_pages(self) -> Int { resting_pages(@tree) }
 
 // The pages of a file that has no records.
 pub fn empty_file() -> List<List<u8>> {
@@ -42,13 +47,28 @@ pub fn empty_file() -> List<List<u8>> {
     page.seal(header.header_page, Header { tree: tree.empty }.as_write().body),
     page.seal(tree.empty.root, tree.empty_root().encode()),
   ]
-  pages.grow_to(reservation.resting_pages(tree.empty), medium.spare_page())
+  pages.grow_to(resting_pages(tree.empty), medium.spare_page())
   pages
 }
 
 // Undoes a batch or finishes a deletion that a kill interrupted, and gives back any space that was
 // set aside for it.
 pub fn open() -> Store {
+  // Recovery takes no space: it only writes inside the file as it found it.
+  claim Medium.grow never called
+  claim before Medium.write(number, _) {
+    Medium.shrink never called and any Medium.page_count() returned size { number < size }
+  }
+
+  // It leaves a file that has the whole emergency reserve, which the other claims here start from.
+  claim if succeeds {
+    last Medium.shrink(size) returned _ and size == result.file_pages()
+  }
+
+  claim before Medium.shrink(size) {
+    any Medium.page_count() returned found { size <= found }
+  }
+
   undo = journal.find_undo()
   undo.roll_back()
   saved = header.read()
@@ -58,25 +78,60 @@ pub fn open() -> Store {
   // would then bring its journal back, over pages that this run has reused.
   journal.clear()
 
-  recovery = Recovery { pages_restored: undo.copies.size }
-  var store = Store { tree: saved.tree, file_pages, recovery }
-  store.trim()
-  store.recovery.steps = store.delete_in_steps(Work { deleting: saved.deleting, keys: [] }).steps
-  store
+  var recovered = saved.tree
+  steps =
+    delete_in_steps(edit recovered, file_pages, Work { deleting: saved.deleting, keys: [] }).steps
+  trim(recovered)
+  Store { tree: recovered, recovery: Recovery { pages_restored: undo.copies.size, steps } }
 }
 
-fn Store.trim(edit self) {
-  @file_pages = reservation.resting_pages(@tree)
-  Medium.shrink(@file_pages)
-}
+// Gives back all the spare pages but the emergency reserve.
+fn trim(current: Tree) { Medium.shrink(resting_pages(current)) }
 
-fn Store.change_to(self, after: Header, take writes: List<PageWrite>) -> Change {
+fn change_between(before: Tree, after: Header, take writes: List<PageWrite>) -> Change {
   writes.push(after.as_write())
-  Change { writes, pages_before: @tree.page_count, pages_after: after.tree.page_count }
+  Change { writes, pages_before: before.page_count, pages_after: after.tree.page_count }
 }
 
 // Makes all of the edits or none. If two have the same key, the later one wins.
 pub fn Store.apply(take self, take edits: List<Edit>) -> Verdict {
+  // A batch never runs out of space, even one that's then killed: it only writes to pages that the
+  // file already has, and it asks for no more once it has begun.
+  claim before Medium.write(number, _) {
+    Medium.shrink never called
+      and (number < (old self).file_pages()
+        or any Medium.grow(size) returned true { number < size })
+  }
+
+  claim before Medium.grow(_) { Medium.write never called and Medium.grow never called }
+
+  // It uses no more than the reservation that it reports.
+  claim if succeeds {
+    result.reservation.extra == max(result.reservation.total - (old self).file_pages(), 0)
+      and (every Medium.write(number, _) returned _ { number < result.reservation.total })
+      and (every Medium.grow(size) returned _ { size == result.reservation.total })
+  }
+
+  // A refused batch changes nothing, and only the disk can refuse one.
+  claim if succeeds and not result.is_accepted {
+    Medium.write never called and Medium.shrink never called and Medium.grow never returned true
+  }
+
+  claim if succeeds and not result.is_accepted {
+    result.reservation.extra > 0
+      and (Medium.grow returned false
+        or any Medium.free_pages() returned free {
+          free is some(count) and count < result.reservation.extra
+        })
+  }
+
+  // An accepted batch is written, and leaves the whole emergency reserve for the new tree.
+  claim if succeeds and result.is_accepted { journal.commit returned _ and trim returned _ }
+  claim before trim(after) {
+    resting_pages(after) <= (old self).file_pages()
+      or any Medium.grow(size) returned true { resting_pages(after) <= size }
+  }
+
   edits.sort_with((a, b) => a.key() < b.key())  // Keys that arrive in order fill their pages.
   var rehearsal = Draft(@tree)
   for step in take edits {
@@ -87,14 +142,13 @@ pub fn Store.apply(take self, take edits: List<Edit>) -> Verdict {
   }
 
   Outcome { tree: after, writes, splits } = rehearsal.finish()
-  change = @change_to(Header { tree: after }, writes)
+  change = change_between(@tree, Header { tree: after }, writes)
   needed = reservation.reserve_for(change, @tree, after, splits)
   free_pages = Medium.free_pages()
   is_accepted = set_aside(needed, free_pages)
   if is_accepted {
     journal.commit(change)
-    @tree = after
-    @trim()
+    trim(after)
   }
 
   Verdict { is_accepted, reservation: needed, free_pages }
@@ -111,7 +165,21 @@ fn set_aside(needed: Reservation, free_pages: Size?) -> Bool {
 // Deletes the records one after another, with no space but the file's own. A kill leaves each one
 // whole or gone.
 pub fn Store.delete(take self, keys: [Key]) -> Deletion {
-  @delete_in_steps(Work { deleting: none, keys })
+  // A deletion takes no space: it only writes inside the file, and leaves it no longer.
+  claim Medium.grow never called
+  claim before Medium.write(number, _) {
+    Medium.shrink never called and number < (old self).file_pages()
+  }
+
+  claim before Medium.shrink(size) { size <= (old self).file_pages() }
+
+  // It doesn't give up on any key.
+  claim if succeeds { result.keys_seen() == keys.size }
+
+  file_pages = @file_pages()
+  deletion = delete_in_steps(edit @tree, file_pages, Work { deleting: none, keys })
+  trim(@tree)
+  deletion
 }
 
 // What's left of a deletion: the rest of the record that it has begun, and the records after it.
@@ -138,28 +206,57 @@ fn Work.remove_next_piece(edit self, edit rehearsal: Draft, edit deletion: Delet
 
 // The file isn't trimmed between steps. What one step frees is room for the next one's journal, so
 // the steps grow, and a large record takes few.
-fn Store.delete_in_steps(edit self, take work: Work) -> Deletion {
+fn delete_in_steps(edit current: Tree, file_pages: Int, take work: Work) -> Deletion {
+  proved require resting_pages(current) <= file_pages
+  claim before Medium.write(number, _) { number < file_pages }
+  claim resting_pages(current) <= file_pages
+  claim if succeeds { result.keys_seen() == (old work).keys.size }
+
   var deletion = Deletion {}
   while not work.is_done() {
-    step = @take_step(edit work, edit deletion)
+    invariant deletion.keys_seen() + work.keys.size == (old work).keys.size
+
+    step = take_step(edit current, file_pages, edit work, edit deletion)
     deletion.steps.push(step)
   }
 
-  if not deletion.steps.is_empty() { @trim() }
   deletion
 }
 
-fn Store.take_step(edit self, edit work: Work, edit deletion: Deletion) -> Step {
-  room = min(@file_pages - @tree.page_count, max_step_pages)
-  var rehearsal = Draft(@tree)
-  while not work.is_done() and can_afford_removal(rehearsal.cost(), @tree.height, room) {
+fn take_step(
+  edit current: Tree,
+  file_pages: Int,
+  edit work: Work,
+  edit deletion: Deletion,
+) -> Step {
+  proved require resting_pages(current) <= file_pages
+  claim before Medium.write(number, _) { number < file_pages }
+  claim resting_pages(current) <= file_pages
+  claim if succeeds { result.journal_pages <= result.room }
+  claim if succeeds {
+    deletion.keys_seen() + work.keys.size == (old deletion).keys_seen() + (old work).keys.size
+  }
+
+  // The emergency reserve always affords a removal, so no step is idle.
+  claim if succeeds and not (old work).is_done() { Draft.remove called }
+
+  room = min(file_pages - current.page_count, max_step_pages)
+  var rehearsal = Draft(current)
+  while not work.is_done() and can_afford_removal(rehearsal.cost(), current.height, room) {
+    invariant 1 + rehearsal.cost() <= room
+    invariant rehearsal.tree.page_count == current.page_count
+      and rehearsal.tree.height <= current.height
+    invariant deletion.keys_seen() + work.keys.size
+      == (old deletion).keys_seen() + (old work).keys.size
+    invariant Draft.remove called or (rehearsal.cost() == 0 and work == old work)
+
     work.remove_next_piece(edit rehearsal, edit deletion)
   }
 
   Outcome { tree: after, writes, .. } = rehearsal.finish()
-  change = @change_to(Header { tree: after, deleting: work.deleting }, writes)
+  change = change_between(current, Header { tree: after, deleting: work.deleting }, writes)
   journal.commit(change)
-  @tree = after
+  current = after
   Step {
     room,
     journal_pages: change.journal_pages(),
