@@ -238,3 +238,27 @@ test "a deletion that's killed anywhere leaves each record whole or gone" (seed:
 
   expect was_resumed
 }
+
+test "a commit that was killed before its last sync can't be undone over reused pages" {
+  first: List<Edit> = [:put(key(1), value(6000)), :put(key(2), value(6000))]
+  second: List<Edit> = [:delete(key(2))]
+  start = full_disk(first)
+  var trial = copy start
+  _ = apply(edit trial, second)
+  until_last_sync = trial.changes_made - start.changes_made - 2  // Only the trim comes later.
+
+  var rng = random.new(1)
+  for stop in 0..8 {
+    for _ in 0..40 {
+      var disk = copy start
+      for (edits, allowed) in [(second, until_last_sync), (second, stop)] {
+        disk.restart()
+        disk.changes_left = allowed
+        _ = apply(edit disk, edits) catch Fault(_) {}
+      }
+
+      disk.cut_power(edit rng)
+      expect [after(Records(), first), after(Records(), first + second)].has(records(disk))
+    }
+  }
+}
