@@ -1,0 +1,51 @@
+#!/bin/sh
+# Runs the built program, $PROGRAM, on a large store, and kills it for real.
+set -eu
+
+messages() { awk -v text="$1" 'BEGIN { for (i = 0; i < 200000; i++) printf "put chat/%07d %s\n", (i * 7919) % 1000003, text }'; }
+
+# Prints how many different sizes the messages have, which is 1 unless a batch was half made.
+count_sizes() { "$PROGRAM" list store chat/ | cut -d' ' -f2 | sort -u | wc -l; }
+
+# Runs the program so that the store can't grow by a single byte.
+when_full() (
+  trap '' XFSZ
+  ulimit -f $(($(wc -c < store) / 512))
+  "$PROGRAM" "$@"
+)
+
+# Kills a command after some seconds, unless it has finished, and recovers on a full disk.
+kill_after() {
+  delay=$1
+  shift
+  code=0
+  timeout -s KILL "$delay" "$PROGRAM" "$@" > out || code=$?
+  [ "$code" = 0 ] || [ "$code" = 137 ]
+  when_full recover store > out
+  "$PROGRAM" check store > out
+}
+
+messages "How far?" > short
+messages "I dey road, make you wait small. Traffic too plenty for Third Mainland." > long
+head -c 50000000 /dev/urandom > video
+
+"$PROGRAM" create store > out
+"$PROGRAM" batch store short > out
+for delay in 0.2 0.25 0.3 0.35 0.4 0.5; do
+  kill_after "$delay" batch store long
+  [ "$(count_sizes)" = 1 ]
+  "$PROGRAM" batch store short > out
+done
+
+for delay in 0.01 0.05 0.1; do
+  "$PROGRAM" put store a-video < video > out
+  kill_after "$delay" delete store a-video
+  if [ -n "$("$PROGRAM" list store a-video)" ]; then "$PROGRAM" get store a-video | cmp - video; fi
+done
+
+when_full delete store a-video > out
+[ "$("$PROGRAM" list store | wc -l)" = 200000 ]
+"$PROGRAM" list store | cut -d' ' -f1 | xargs "$PROGRAM" delete store > out
+"$PROGRAM" check store | grep -q '^sound: 0 records in a file of 11 pages'
+
+"$PROGRAM" squeeze --disk 4096 --rounds 30 > out
