@@ -77,6 +77,7 @@ test "each mistake has its message and exit code" with scenarios {
     expect run_command("put s '' x") == failure(2, "a key has 1 to 512 bytes")
     expect run_command("put t a b") == failure(2, `"t": no such file or folder`)
     expect run_command("create s").exit_code == 2
+    expect run_command("check .").exit_code == 2
     expect run_command("delete s").exit_code == 2
 
     scenarios.write_file("letter", "Dear Tunde")

@@ -1,5 +1,6 @@
 // The real disk. Each open file holds a lock until it's dropped, so writers take turns, and a
 // reader never sees a change that's under way.
+import file_details
 import io
 import system { Disk }
 import ./medium { Fault, Medium, page_size }
@@ -12,7 +13,7 @@ pub type StoreFile { file: io.File }
 pub fn create(path: Path, pages: [List<u8>]) { io.save_new(path, pages.join([])) }
 
 pub fn open_to_read(path: Path) -> StoreFile {
-  file = io.open(path)
+  file = file_details.open_regular_file(path)
   file.lock(shared: true)
   StoreFile { file }
 }
