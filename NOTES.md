@@ -12,3 +12,16 @@
 4. After a kill, the store recovers with no free disk left.
 5. A batch never uses more pages than were reserved for it.
 6. What I was told is saved stays saved, and I never see half of a batch or half of a record.
+
+## Other rules
+- A journal may borrow the emergency reserve, so a small batch that adds no page is accepted even on a full disk.
+- Replacing a large value can be refused even if the new one is smaller, since the old pages have to be kept for a rollback. The record can always be deleted first.
+- If a batch names a key twice, the later edit wins. A batch whose last line has no line end is rejected, since it may have been cut short.
+- Deleting a missing key succeeds. `delete` takes its keys in order, and a kill leaves the earlier ones gone and the later ones whole.
+- A record is gone for readers after the first step that touches it. Deleting small records frees space only once two pages can merge.
+- Every edit recovers from an earlier kill first, even an edit that's then refused. Until then, the space that the killed edit had set aside stays in the file.
+- `get`, `list` and `check` never write. After a kill, they show what recovery will leave.
+- Writers take turns, and wait for readers, with no time limit.
+- Deleted bytes aren't wiped, and may stay in the file's spare pages.
+- A batch is held in memory with the pages that it touches, so a `put` takes about twice its value's size. `get` and `list` hold their output in memory.
+- If an edit's explanation can't be printed, the exit code still says what happened to the store.
