@@ -122,3 +122,22 @@ test "random edits agree with a Map" (seed: u32) with Medium = new_disk() {
     expect_records(saved, model)
   }
 }
+
+// The root drops one level at a time, so removals can leave a chain like this.
+test "a chain of single children is emptied by one removal" with Medium = new_disk() {
+  record = Entry { slot: Slot { key: key(1), piece: 0 }, content: [] }
+  for level in 0..3 {
+    entry = if level == 0 { record } else { Entry.link(node.blank_slot(), level + 1) }
+    Medium.write(
+      level + 2,
+      page.seal(level + 2, Node { level: u8(level), entries: [entry] }.encode()),
+    )
+  }
+
+  chain = Tree { root: 4, height: 3, page_count: 5 }
+  expect_records(chain, Map.of_pairs([(key(1), value(0))]))
+  var draft = Draft(chain)
+  draft.delete(key(1))
+  expect save(draft) == tree.empty
+  expect_records(tree.empty, Map())
+}

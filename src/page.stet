@@ -39,7 +39,11 @@ pub fn number_of(bytes: [u8]) -> u32? {
 }
 
 // Returns the page's body, with zeros after it to fill the page.
-pub fn body_of(bytes: [u8]) -> [u8] { bytes[seal_size..] }
+pub fn body_of(bytes: [u8]) -> [u8] {
+  require bytes.size == page_size
+
+  bytes[seal_size..]
+}
 
 pub fn read_checked(number: Int) -> List<u8> {
   bytes = Medium.read(number) else fail Damaged { page: number, problem: :missing }
