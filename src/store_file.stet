@@ -33,11 +33,20 @@ fn or_fault<T: Owned>(call: fn() -> T fails io.Error) -> T {
 
 // It blocks, as all of Medium's operations do.
 fn StoreFile.sync_now(self) {
+  claim if succeeds { Disk.sync returned :done }
+
   if Disk.sync(@file.handle, whole: false) is :failed(reason) { fail @file.error(reason) }
 }
 
 // It writes the pages, because some file systems can't set space aside in any other way.
 fn StoreFile.fill(self, from: Int, to: Int) {
+  // A disk may report that it's full only at the sync.
+  claim if succeeds {
+    after io.File.write_at returned _ { Disk.sync returned :done }
+  }
+
+  claim before io.File.write_at(_, at, bytes) { from <= at and at + bytes.size <= to }
+
   filler = List.filled(pages_per_write, medium.spare_page()).join([])
   for at in from..to by filler.size { @file.write_at(at, filler.first_items(to - at)) }
   @sync_now()
@@ -66,12 +75,39 @@ pub StoreFile is Medium {
   }
 
   fn write(self, number: Int, bytes: [u8]) {
+    claim if succeeds {
+      any io.File.write_at(_, at, written) returned _ {
+        at == number * page_size and written == bytes
+      }
+    }
+
     or_fault(() => @file.write_at(number * page_size, bytes))
   }
 
-  fn sync(self) { or_fault(() => @sync_now()) }
+  fn sync(self) {
+    claim if succeeds { Disk.sync returned :done }
+
+    or_fault(() => @sync_now())
+  }
 
   fn grow(edit self, page_count: Int) -> Bool {
+    // It only says yes once the disk has confirmed all that was written.
+    claim if succeeds and result {
+      io.File.write_at never failed
+        and after io.File.write_at returned _ { Disk.sync returned :done }
+    }
+
+    // It only says no if the disk is out of space, and the file has been cut back to its old size.
+    claim if succeeds and not result {
+      any StoreFile.fill failed error { error.reason is :full | :too_large }
+        and any Disk.truncate_and_reopen(_, size) returned :ok(_) { io.File.size returned size }
+    }
+
+    // It leaves alone what the file already holds.
+    claim before io.File.write_at(_, at, _) {
+      any io.File.size returned size { size <= at }
+    }
+
     before = or_fault(() => @file.size())
     @fill(before, page_count * page_size) catch e {
       @cut_back(before)

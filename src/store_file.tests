@@ -1,0 +1,101 @@
+// These tests run the real file's layer on a fake disk, whose calls they can fail one by one.
+import system { FakeDisk, FsError }
+
+with Fs, Disk, FileInfo, FileControl = FakeDisk.new()
+
+fn page_of(byte: u8) -> List<u8> { List.filled(page_size, byte) }
+
+fn first_pages() -> List<List<u8>> { [page_of(1), page_of(2)] }
+
+fn new_file() -> StoreFile {
+  create("s", first_pages())
+  open_to_edit("s")
+}
+
+fn bytes_after_power_cut() -> List<u8> {
+  Disk.restart(0)  // This loses all that wasn't synced.
+  io.read("s")
+}
+
+// A disk can report an error at either call.
+type FailingCall = write | sync
+
+fn fail_next(call: FailingCall, reason: FsError) {
+  match call {
+    :write => Disk.write_at.answer_next(:failed(reason))
+    :sync => Disk.sync.answer_next(:failed(reason))
+  }
+}
+
+test "the space that a file grows by is filled, and survives a power cut" {
+  added = each(1, pages_per_write - 1, pages_per_write, pages_per_write + 1, 3 * pages_per_write)
+  with Medium = new_file() {
+    Fs.free_bytes = added * page_size
+    expect Medium.free_pages() == added
+    expect Medium.grow(2 + added)
+    expect Medium.page_count() == 2 + added and Medium.free_pages() == 0
+  }
+
+  expect bytes_after_power_cut()
+    == (first_pages() + List.filled(added, medium.spare_page())).join([])
+}
+
+test "a disk that's one byte short gets all its space back" {
+  free = 100 * page_size - 1
+  with Medium = new_file() {
+    Fs.free_bytes = free
+    expect Medium.free_pages() == 99
+    expect not Medium.grow(102)
+  }
+
+  expect Fs.free_bytes == free
+  expect bytes_after_power_cut() == first_pages().join([])
+}
+
+test "a disk that says it's full, even as late as the sync, leaves the file as it was" {
+  with Medium = new_file() {
+    fail_next(each(FailingCall.all), each(:full, :too_large))
+    expect not Medium.grow(5)
+    expect Medium.page_count() == 2
+  }
+
+  expect bytes_after_power_cut() == first_pages().join([])
+}
+
+test "a failing disk isn't taken for a full one" {
+  with Medium = new_file() {
+    fail_next(each(FailingCall.all), each(:other, :read_only, :denied, :busy, :missing))
+    expect Medium.grow(5) fails Fault { .. }
+  }
+
+  expect bytes_after_power_cut() == first_pages().join([])
+}
+
+test "it's no refusal if the file can't be put back as it was" with Medium = new_file() {
+  fail_next(:sync, :full)
+  Disk.truncate_and_reopen.answer_next(:failed(each(:full, :other)))
+  expect Medium.grow(5) fails Fault { .. }
+}
+
+test "a disk that doesn't say what's free can still give space" with Medium = new_file() {
+  Disk.free_space.answer_next(:failed(:unsupported))
+  expect Medium.free_pages() is none
+  expect Medium.grow(3)
+}
+
+test "a read that fails isn't taken for the end of the file" with Medium = new_file() {
+  expect Medium.read(1) == page_of(2) and Medium.read(2) is none
+  Disk.read_at.answer_next(:failed(:other))
+  expect Medium.read(1) fails Fault { .. }
+}
+
+test "shrinking cuts off a torn page, and never makes the file longer" {
+  create("s", first_pages() + [[3]])
+  with Medium = open_to_edit("s") {
+    expect Medium.page_count() == 2
+    Medium.shrink(3)
+    expect io.read("s").size == 2 * page_size + 1
+    Medium.shrink(2)
+    expect io.read("s") == first_pages().join([])
+  }
+}
