@@ -63,6 +63,23 @@ test "a disk that fills while space is being set aside refuses the put" with sce
   })
 }
 
+// A copy of the file could store such a page as a hole, with no space behind it.
+fn has_blank_page(path: Str) -> Bool {
+  bytes = scenarios.read_file_bytes(path) else panic("the store exists")
+  bytes.chunks(medium.page_size).any(chunk => chunk.all(byte => byte == 0))
+}
+
+test "no page of a store is all zeros, even if its records are" with scenarios {
+  with_store(() => {
+    expect run_command("create t").exit_code == 0
+    expect not has_blank_page("t")
+    expect run_command("put s silence", input: List.filled(100_000, u8(0))).exit_code == 0
+    expect not has_blank_page("s")
+    expect run_command("delete s silence").exit_code == 0
+    expect not has_blank_page("s")
+  })
+}
+
 test "records can be read from a disk that can't be written at all" with scenarios {
   with_store(() => {
     scenarios.set_disk_fault(:full)

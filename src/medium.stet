@@ -35,4 +35,8 @@ pub port Medium {
 
 // It isn't zeros, which a copy or a backup of the file could store as a hole with no space behind
 // it.
-pub fn spare_page() -> List<u8> { List.filled(page_size, u8(0xa5)) }
+pub fn spare_page() -> List<u8> {
+  claim result.size == page_size and not result.has(0)
+
+  List.filled(page_size, u8(0xa5))
+}
