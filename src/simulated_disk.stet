@@ -14,6 +14,7 @@ pub type SimulatedDisk {
   pub readonly changes_made: Int = 0,
   pub readonly is_killed: Bool = false,
   synced: Map<Int, List<u8>> = Map(),  // what each page held before its unsynced writes
+  earlier_sizes: List<Size> = [],      // the file's size before each unsynced change to it
 }
 
 pub fn SimulatedDisk.new(take pages: List<List<u8>>, free: Size) -> SimulatedDisk {
@@ -26,8 +27,12 @@ pub fn SimulatedDisk.restart(edit self) {
   @is_killed = false
 }
 
-// Loses some of what wasn't synced.
+// Loses some of what wasn't synced. The file may go back to any size that it has had since then.
 pub fn SimulatedDisk.cut_power(edit self, edit rng: random.Rng) {
+  if not @earlier_sizes.is_empty() {
+    @return_to_size(@earlier_sizes.get(rng.below(@earlier_sizes.size + 1)) else @pages.size)
+  }
+
   for number, before in replace(edit @synced, Map()) {
     edit bytes = @pages.get(number) else continue
     loss = [0.0, 0.5, 1.0][rng.below(3)]
@@ -38,6 +43,16 @@ pub fn SimulatedDisk.cut_power(edit self, edit rng: random.Rng) {
     }
   }
 }
+
+// A disk doesn't give freed space away until the cut is saved, so other apps can't have kept it.
+fn SimulatedDisk.return_to_size(edit self, page_count: Size) {
+  @cut_to(page_count)
+  @free = max(@free - (page_count - @pages.size), 0)
+  @pages.grow_to(page_count, blank_page())
+  @earlier_sizes.clear()
+}
+
+fn blank_page() -> List<u8> { List.filled(page_size, u8(0)) }
 
 fn SimulatedDisk.begin_change(edit self) {
   if @changes_left == 0 {
@@ -53,15 +68,21 @@ fn SimulatedDisk.begin_change(edit self) {
 fn SimulatedDisk.add_page(edit self) -> Bool {
   if @free == 0 { return false }
   @free -= 1
-  @pages.push(List.filled(page_size, u8(0)))
+  @earlier_sizes.push(@pages.size)
+  @pages.push(blank_page())
   true
 }
 
 fn SimulatedDisk.cut_to(edit self, page_count: Int) {
   if page_count >= @pages.size { return }
   @free += @pages.size - page_count
-  @pages.truncate(page_count)
-  @synced.retain((number, _) => number < page_count)
+  @earlier_sizes.push(@pages.size)
+  for offset, bytes in take @pages.split_off(page_count) { @remember(page_count + offset, bytes) }
+}
+
+// Notes what a page held before it was overwritten or cut off.
+fn SimulatedDisk.remember(edit self, number: Int, take before: List<u8>) {
+  if not @synced.has(number) { @synced[number] = before }
 }
 
 pub SimulatedDisk is Medium {
@@ -78,14 +99,14 @@ pub SimulatedDisk is Medium {
       if not @add_page() { fail Fault { message: "no space is left on the disk" } }
     }
 
-    before = replace(edit @pages[number], copy bytes)
-    if not @synced.has(number) { @synced[number] = before }
+    @remember(number, replace(edit @pages[number], copy bytes))
     @pages_reached = max(@pages_reached, number + 1)
   }
 
   fn sync(edit self) {
     @begin_change()
     @synced = Map()
+    @earlier_sizes.clear()
   }
 
   fn grow(edit self, page_count: Int) -> Bool {
@@ -98,6 +119,8 @@ pub SimulatedDisk is Medium {
       }
     }
 
+    // The new size is saved, but that says nothing about writes to the older pages.
+    @earlier_sizes.clear()
     true
   }
 

@@ -44,3 +44,50 @@ test "a power cut keeps synced pages, and keeps, loses or tears the others" {
 
   expect outcomes == Set.of([(true, false), (true, true), (false, true)])
 }
+
+// Every size that a power cut can leave the file at. No space is made or lost on the way.
+fn sizes_after_power_cut(start: SimulatedDisk) -> List<Int> {
+  var sizes = Set<Int>(), rng = random.new(1)
+  for _ in 0..50 {
+    var disk = copy start
+    disk.cut_power(edit rng)
+    expect disk.pages.size + disk.free == start.pages.size + start.free
+    sizes.add(disk.pages.size)
+  }
+
+  sizes.keys().sorted()
+}
+
+test "a power cut may undo a shrink, until it's synced" {
+  var disk = SimulatedDisk([filled(1), filled(2), filled(3)], free: 0)
+  with Medium = edit disk { Medium.shrink(1) }
+  expect sizes_after_power_cut(disk) == [1, 3]
+  with Medium = edit disk { Medium.sync() }
+  expect sizes_after_power_cut(disk) == [1]
+}
+
+test "pages that a power cut brings back may be whole, blank or torn" {
+  var outcomes = Set<(Bool, Bool)>(), rng = random.new(1)
+  for _ in 0..50 {
+    var disk = SimulatedDisk([filled(1), filled(2)], free: 0)
+    with Medium = edit disk { Medium.shrink(1) }
+    disk.cut_power(edit rng)
+    expect disk.pages[0] == filled(1)
+    if disk.pages.get(1) is some(bytes) { outcomes.add((bytes.has(2), bytes.has(0))) }
+  }
+
+  expect outcomes == Set.of([(true, false), (true, true), (false, true)])
+}
+
+test "a power cut may undo any part of a file's growth, unless `grow` finished" {
+  var disk = SimulatedDisk([filled(1)], free: 9)
+  with Medium = edit disk {
+    expect Medium.grow(2)
+    Medium.write(2, filled(2))
+  }
+
+  expect sizes_after_power_cut(disk) == [2, 3]
+  disk.changes_left = 2
+  with Medium = edit disk { expect Medium.grow(9) fails Fault { .. } }
+  expect sizes_after_power_cut(disk) == [2, 3, 4, 5]
+}

@@ -262,3 +262,25 @@ test "a commit that was killed before its last sync can't be undone over reused 
     }
   }
 }
+
+// The store doesn't sync after it gives space back.
+test "a power cut that undoes the last trim loses nothing, and the space is given back again" {
+  first: List<Edit> = [:put(key(1), value(60_000)), :put(key(2), value(6000))]
+  var start = full_disk(first), rng = random.new(1), was_undone = false
+  if each(false, true) {
+    _ = delete_when_full(edit start, [key(1)])
+  } else {
+    expect apply(edit start, [:delete(key(1))]).is_accepted
+  }
+
+  for _ in 0..10 {
+    var disk = copy start
+    disk.cut_power(edit rng)
+    if disk.pages.size > start.pages.size { was_undone = true }
+    expect records(disk) == after(Records(), first[1..])
+    recover_when_full(edit disk, edit rng)
+    expect records(disk) == after(Records(), first[1..]) and disk.pages.size == start.pages.size
+  }
+
+  expect was_undone
+}
