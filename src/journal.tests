@@ -63,6 +63,27 @@ test "a change is all or nothing, wherever it and its recovery are stopped" (see
   }
 }
 
+// After a kill, a journal can be read even though it isn't on the disk yet.
+test "a change is all or nothing if it's killed, and the power fails anywhere in its recovery" {
+  (commit_stop, recovery_stop) = (each(0..10), each(0..=7))
+  var killed = full_disk(), rng = random.new(1)
+  killed.changes_left = commit_stop
+  with Medium = edit killed { expect commit(change()) fails _ }
+  killed.restart()
+  killed.changes_left = recovery_stop
+  with Medium = edit killed {
+    recover() catch _ {}
+  }
+
+  killed.restart()
+  for _ in 0..20 {
+    var disk = copy killed
+    disk.cut_power(edit rng)
+    with Medium = edit disk { recover() }
+    expect is_old(disk) or is_new(disk)
+  }
+}
+
 test "a reader sees the old pages of an unfinished change, and writes nothing" {
   var disk = full_disk()
   disk.changes_left = 5

@@ -5,6 +5,7 @@ import ./samples { value }
 // Runs a test's commands on a machine whose store, `s`, has a small record and a large one.
 fn with_store(scene: fn()) {
   scenarios.run(main, autostart: false, () => {
+    scenarios.main_host().edit_disk(disk => disk.garbles_torn_writes = true)
     expect run_command("create s")
       == CommandResult { stdout: "created a store of 11 pages (44 KiB)\n" }
     expect run_command("put s name Adaeze").exit_code == 0

@@ -6,6 +6,10 @@ import ./medium { Fault, Medium, page_size }
 // A power cut keeps or loses each sector of an unsynced page separately.
 const sector_size = 512
 
+// What a power cut does to a page that wasn't synced. A garbled sector has neither its old bytes
+// nor its new ones, so it harms a page even if those are the same.
+type Fate = kept | torn | lost | garbled
+
 pub type SimulatedDisk {
   pub readonly pages: List<List<u8>>,
   pub free: Size,                  // pages that nobody has taken
@@ -35,10 +39,14 @@ pub fn SimulatedDisk.cut_power(edit self, edit rng: random.Rng) {
 
   for number, before in replace(edit @synced, Map()) {
     edit bytes = @pages.get(number) else continue
-    loss = [0.0, 0.5, 1.0][rng.below(3)]
+    fate = Fate.all[rng.below(Fate.all.size)]
     for at in 0..page_size by sector_size {
-      if rng.chance(loss) {
-        bytes[at..at + sector_size].copy_from(before[at..at + sector_size])
+      edit sector = bytes[at..at + sector_size]
+      match fate {
+        :kept => {}
+        :torn => if rng.chance(0.5) { sector.copy_from(before[at..at + sector_size]) }
+        :lost => sector.copy_from(before[at..at + sector_size])
+        :garbled => if rng.chance(0.5) { sector.copy_from(rng.bytes(sector_size)) }
       }
     }
   }

@@ -45,6 +45,18 @@ test "a power cut keeps synced pages, and keeps, loses or tears the others" {
   expect outcomes == Set.of([(true, false), (true, true), (false, true)])
 }
 
+test "a power cut may garble a page that was rewritten with the same bytes" {
+  var start = SimulatedDisk([filled(1)], free: 0), rng = random.new(1), was_garbled = false
+  with Medium = edit start { Medium.write(0, filled(1)) }
+  for _ in 0..20 {
+    var disk = copy start
+    disk.cut_power(edit rng)
+    if disk.pages != [filled(1)] { was_garbled = true }
+  }
+
+  expect was_garbled
+}
+
 // Every size that a power cut can leave the file at. No space is made or lost on the way.
 fn sizes_after_power_cut(start: SimulatedDisk) -> List<Int> {
   var sizes = Set<Int>(), rng = random.new(1)
