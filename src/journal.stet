@@ -54,7 +54,12 @@ fn save_copies(change: Change) {
 
   marker = Marker { start: u32(start), copies: u32(copies), checksum: hash.digest() }
   Medium.write(marker_page, page.seal(marker_page, bytes.encode(marker)))
-  Medium.sync()
+  Medium.sync() catch e {
+    // What a failed sync lost still reads back, and no later sync saves it. So the next run would
+    // trust this journal and overwrite pages, with no copies of them on the disk.
+    clear() catch _ {}
+    fail e
+  }
 }
 
 pub fn clear() {

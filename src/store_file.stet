@@ -52,8 +52,9 @@ fn StoreFile.fill(self, from: Int, to: Int) {
   @sync_now()
 }
 
-// This is the only way to cut a file after a failed sync. The new handle keeps the lock.
-fn StoreFile.cut_back(edit self, size: Int) {
+// Cuts the file to this size. It's the only way to change a file after a failed sync, and the new
+// handle keeps the lock.
+fn StoreFile.reopen_at(edit self, size: Int) {
   match Disk.truncate_and_reopen(@file.handle, size) {
     :ok(handle) => @file = io.File.of(handle, @file.name)
     :failed(reason) => fail Fault { message: "{@file.error(reason)}" }
@@ -84,10 +85,17 @@ pub StoreFile is Medium {
     or_fault(() => @file.write_at(number * page_size, bytes))
   }
 
-  fn sync(self) {
+  fn sync(edit self) {
     claim if succeeds { Disk.sync returned :done }
 
-    or_fault(() => @sync_now())
+    // It only reopens the file at the size that it has.
+    claim before Disk.truncate_and_reopen(_, size) { io.File.size returned size }
+
+    @sync_now() catch e {
+      // The old handle now refuses every write, and the journal needs one to withdraw itself.
+      @reopen_at(@file.size()) catch _ {}
+      fail Fault { message: "{e}" }
+    }
   }
 
   fn grow(edit self, page_count: Int) -> Bool {
@@ -110,7 +118,7 @@ pub StoreFile is Medium {
 
     before = or_fault(() => @file.size())
     @fill(before, page_count * page_size) catch e {
-      @cut_back(before)
+      @reopen_at(before)
       if is_out_of_space(e) { return false }
       fail Fault { message: "{e}" }
     }

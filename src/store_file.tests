@@ -1,5 +1,8 @@
 // These tests run the real file's layer on a fake disk, whose calls they can fail one by one.
 import system { FakeDisk, FsError }
+import ./reading
+import ./samples
+import ./store
 
 with Fs, Disk, FileInfo, FileControl = FakeDisk.new()
 
@@ -98,4 +101,45 @@ test "shrinking cuts off a torn page, and never makes the file longer" {
     Medium.shrink(2)
     expect io.read("s") == first_pages().join([])
   }
+}
+
+fn put(value: [u8]) -> Bool {
+  with Medium = open_to_edit("s") {
+    store.open().apply([:put(samples.key(1), copy value)]).is_accepted
+  }
+}
+
+fn recover() {
+  with Medium = open_to_edit("s") { _ = store.open() }
+}
+
+// Tries a put on a disk that `break_disk` has set to fail, and cuts the power at each point of the
+// recovery. What a failed sync lost still reads back until then.
+fn check_failed_put(break_disk: fn()) {
+  (older, newer) = (samples.value(5000), samples.value(9000, seed: 1))
+  create("s", store.empty_file())
+  expect put(older)
+  break_disk()
+  expect put(newer) fails Fault { .. }
+
+  Disk.syncs_before_failure = none
+  Disk.power_loss_after = each(0..10)
+  recover() catch _ {}  // Every call fails once the power is off.
+  Disk.restart(each(0..4))
+  recover()
+  with Medium = open_to_read("s") {
+    expect reading.check().records == 1
+    found = reading.get(samples.key(1))
+    expect found == older or found == newer
+  }
+}
+
+test "a put is all or nothing if one write or sync fails, and then the power does" {
+  Disk.garbles_torn_writes = true
+  check_failed_put(() => Disk.failing_changes = [each(0..17)])
+}
+
+// This doesn't hold if torn writes are garbled too. NOTES.md has that as an open question.
+test "a put is all or nothing if syncs keep failing, and then the power does" {
+  check_failed_put(() => Disk.syncs_before_failure = each(0..5))
 }
