@@ -282,7 +282,7 @@ pub fn Draft.finish(take self) -> Outcome {
     result.writes.size <= (old self).cost()
       and result.tree.page_count <= old @tree.page_count
       and result.tree.height == old @tree.height
-      and every write in result.writes { write.number < result.tree.page_count }
+      and every write in result.writes { tree.first_page <= write.number < result.tree.page_count }
   }
 
   @close_holes()

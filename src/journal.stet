@@ -4,7 +4,7 @@
 // marker in page 0 says where. Rolling back copies them home again, so it needs no more room.
 import bytes { Bytes }
 import xxh
-import ./medium { Medium }
+import ./medium { Medium, is_all_synced }
 import ./page { PageWrite }
 import ./tree { PageCount }
 
@@ -26,9 +26,63 @@ pub fn Change.journal_pages(self) -> Int { @writes.count(write => write.number <
 // Page 0 of a store that has no change under way.
 pub fn idle_marker() -> List<u8> { page.seal(marker_page, bytes.encode(Marker {})) }
 
+// Whether all that was written is on the disk, and the last of it cleared the marker.
+pub spec fn is_settled() -> Bool {
+  is_all_synced()
+    and last Medium.write(number, written) returned _
+    and number == marker_page
+    and written == idle_marker()
+}
+
+// Whether this page is the header's or the tree's, either before the change or after it.
+spec fn Change.is_data(self, number: Int) -> Bool {
+  number > marker_page and (number < @pages_before or number < @pages_after)
+}
+
+spec fn Change.has_written_data(self) -> Bool {
+  any Medium.write(number, _) returned _ { @is_data(number) }
+}
+
+// Whether what was read from this page has been written to the journal.
+spec fn Change.has_copied(self, home: Int) -> Bool {
+  any Medium.write(at, written) returned _ {
+    at >= @journal_start() and Medium.read(home) returned some(written)
+  }
+}
+
 pub fn commit(change: Change) {
-  proved require every write in change.writes { write.number < change.pages_after }
+  proved require every write in change.writes { marker_page < write.number < change.pages_after }
   claim before Medium.write(number, _) { number < change.journal_start() + change.journal_pages() }
+
+  // No page is overwritten until it has a copy, and the copies and the marker have been synced.
+  claim before Medium.write(number, _) {
+    if change.is_data(number) {
+      (number >= change.pages_before or change.has_copied(number))
+        and write_marker returned _
+        and Medium.write(marker_page) returned _
+        and Medium.sync never failed
+        and after Medium.write(earlier, _) returned _ {
+          change.is_data(earlier) or Medium.sync returned _
+        }
+    }
+  }
+
+  // From then on, the copies are left alone, and so is the marker until all the pages are synced.
+  claim before Medium.write(number, _) {
+    if change.has_written_data() and not change.is_data(number) {
+      number == marker_page
+        and is_all_synced()
+        and every write in change.writes { Medium.write(write.number) returned _ }
+    }
+  }
+
+  // It only succeeds once every page is written, and the marker is clear on the disk.
+  claim if succeeds { is_settled() }
+  claim if succeeds {
+    every write in change.writes {
+      Medium.write(write.number, page.seal(write.number, write.body)) returned _
+    }
+  }
 
   save_copies(change)
   for write in change.writes {
@@ -42,9 +96,24 @@ pub fn commit(change: Change) {
 fn save_copies(change: Change) {
   claim before Medium.write(number, _) { number < change.journal_start() + change.journal_pages() }
 
+  // No copy replaces another, and the marker tells a recovery where they all are.
+  claim before Medium.write(number, _) {
+    if number >= change.journal_start() { not Medium.write(number) returned _ }
+  }
+
+  claim before write_marker(marker) {
+    marker.start == change.journal_start() and marker.copies == change.journal_pages()
+  }
+
   start = change.journal_start()
   var copies = 0, hash = xxh.Xxh64.new()
-  for write in change.writes {
+  for done, write in change.writes {
+    invariant every Medium.write(number, _) returned _ { number < start + copies }
+    invariant Medium.write never failed
+    invariant every earlier in change.writes[..done] {
+      earlier.number >= change.pages_before or change.has_copied(earlier.number)
+    }
+
     if write.number >= change.pages_before { continue }
     original = page.read_checked(write.number)
     Medium.write(start + copies, original)
@@ -52,14 +121,17 @@ fn save_copies(change: Change) {
     copies += 1
   }
 
-  marker = Marker { start: u32(start), copies: u32(copies), checksum: hash.digest() }
-  Medium.write(marker_page, page.seal(marker_page, bytes.encode(marker)))
+  write_marker(Marker { start: u32(start), copies: u32(copies), checksum: hash.digest() })
   Medium.sync() catch e {
     // What a failed sync lost still reads back, and no later sync saves it. So the next run would
     // trust this journal and overwrite pages, with no copies of them on the disk.
     clear() catch _ {}
     fail e
   }
+}
+
+fn write_marker(marker: Marker) {
+  Medium.write(marker_page, page.seal(marker_page, bytes.encode(marker)))
 }
 
 pub fn clear() {
@@ -102,6 +174,17 @@ fn read_marker() -> Marker? {
 
 // It's safe to be killed here and start again. Call `clear` afterward.
 pub fn Undo.roll_back(self) {
+  // The journal is synced before any page is overwritten, and each page gets its own copy back.
+  claim before Medium.write(home, written) {
+    Medium.sync returned _
+      and @copies.get(home) is some(at)
+      and Medium.read(at) returned some(written)
+  }
+
+  claim if succeeds {
+    is_all_synced() and every home, _ in @copies { Medium.write(home) returned _ }
+  }
+
   if @copies.is_empty() { return }
   Medium.sync()  // The run that wrote the journal may have been killed before its own sync.
   for home, at in @copies {

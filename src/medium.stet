@@ -33,6 +33,13 @@ pub port Medium {
   shrink(page_count: Int) keeps fails Fault
 }
 
+// Whether a power cut now would keep every write so far. No sync saves what an earlier one lost.
+pub spec fn is_all_synced() -> Bool {
+  Medium.write never failed
+    and Medium.sync never failed
+    and after Medium.write returned _ { Medium.sync returned _ }
+}
+
 // It isn't zeros, which a copy or a backup of the file could store as a hole with no space behind
 // it.
 pub fn spare_page() -> List<u8> {
