@@ -69,6 +69,15 @@ pub fn open() -> Store {
     any Medium.page_count() returned found { size <= found }
   }
 
+  // The journal that it finds is rolled back, and on the disk, before anything else relies on that.
+  claim never uses Medium.write except [journal.Undo.roll_back, journal.clear, journal.commit]
+  claim before header.read() { has_rolled_back() }
+  claim before journal.clear() { has_rolled_back() }
+
+  // Pages are only reused or given back once no journal could come back to need them.
+  claim before journal.commit(_) { journal.is_settled() }
+  claim before Medium.shrink(_) { journal.is_settled() }
+
   undo = journal.find_undo()
   undo.roll_back()
   saved = header.read()
@@ -83,6 +92,12 @@ pub fn open() -> Store {
     delete_in_steps(edit recovered, file_pages, Work { deleting: saved.deleting, keys: [] }).steps
   trim(recovered)
   Store { tree: recovered, recovery: Recovery { pages_restored: undo.copies.size, steps } }
+}
+
+spec fn has_rolled_back() -> Bool {
+  any journal.Undo.roll_back(undo) returned _ {
+    any journal.find_undo() returned found { identical(found, undo) }
+  }
 }
 
 // Gives back all the spare pages but the emergency reserve.
@@ -132,6 +147,16 @@ pub fn Store.apply(take self, take edits: List<Edit>) -> Verdict {
       or any Medium.grow(size) returned true { resting_pages(after) <= size }
   }
 
+  // The whole batch is one change, whose journal covers the whole tree. It's on the disk before
+  // it's reported as accepted, and before any space is given back.
+  claim never uses Medium.write except [journal.commit]
+  claim before journal.commit(change) {
+    journal.commit never called and change.pages_before == (old self).tree.page_count
+  }
+
+  claim before Medium.shrink(_) { journal.is_settled() }
+  claim if succeeds and result.is_accepted { journal.is_settled() }
+
   edits.sort_with((a, b) => a.key() < b.key())  // Keys that arrive in order fill their pages.
   var rehearsal = Draft(@tree)
   for step in take edits {
@@ -173,6 +198,12 @@ pub fn Store.delete(take self, keys: [Key]) -> Deletion {
 
   claim before Medium.shrink(size) { size <= (old self).file_pages() }
 
+  // Each step is journaled, and is on the disk before the next one, the trim or the report.
+  claim never uses Medium.write except [journal.commit]
+  claim before journal.commit(_) { medium.is_all_synced() }
+  claim before Medium.shrink(_) { medium.is_all_synced() }
+  claim if succeeds and not keys.is_empty() { journal.is_settled() }
+
   // It doesn't give up on any key.
   claim if succeeds { result.keys_seen() == keys.size }
 
@@ -211,9 +242,11 @@ fn delete_in_steps(edit current: Tree, file_pages: Int, take work: Work) -> Dele
   claim before Medium.write(number, _) { number < file_pages }
   claim resting_pages(current) <= file_pages
   claim if succeeds { result.keys_seen() == (old work).keys.size }
+  claim if succeeds and not (old work).is_done() { journal.is_settled() }
 
   var deletion = Deletion {}
   while not work.is_done() {
+    invariant work == old work or journal.is_settled()
     invariant deletion.keys_seen() + work.keys.size == (old work).keys.size
 
     step = take_step(edit current, file_pages, edit work, edit deletion)
@@ -236,6 +269,9 @@ fn take_step(
   claim if succeeds {
     deletion.keys_seen() + work.keys.size == (old deletion).keys_seen() + (old work).keys.size
   }
+
+  claim before journal.commit(change) { change.pages_before == (old current).page_count }
+  claim if succeeds { journal.is_settled() }
 
   // The emergency reserve always affords a removal, so no step is idle.
   claim if succeeds and not (old work).is_done() { Draft.remove called }
