@@ -54,6 +54,22 @@ fn report(lines: [Text], exit: Exit = :done) -> Report {
 fn key_from(argument: Str) -> Key { escapes.parse_key(system.raw_name_bytes(argument)) }
 
 fn run(command: Command) -> Report {
+  // Only the engine changes a store, so its claims cover every write.
+  claim never uses files except [
+    files.read,
+    Medium,
+    store_file.create,
+    store_file.open_to_read,
+    store_file.open_to_edit,
+  ]
+  claim never uses Medium.write except [store.open, store.Store.apply, store.Store.delete]
+  claim never uses Medium.grow except [store.Store.apply]
+  claim never uses Medium.shrink except [store.open, store.Store.apply, store.Store.delete]
+
+  claim if command is :get(_, _) | :list(_, _) | :check(_) {
+    store_file.open_to_edit never called and store_file.create never called
+  }
+
   match command {
     :create(file) => create(file.path())
     :put(file, key, value) => put(file.path(), key_from(key), value)
@@ -91,6 +107,13 @@ fn put(path: Path, key: Key, given: Text?) -> Report {
 }
 
 fn apply(path: Path, take edits: List<Edit>) -> Report {
+  // It only says that a batch is saved if the engine accepted it.
+  claim if succeeds {
+    any store.Store.apply returned verdict {
+      result.exit == if verdict.is_accepted { Exit.done } else { Exit.refused }
+    }
+  }
+
   with Medium = store_file.open_to_edit(path) {
     opened = store.open()
     recovered = explain.recovery(opened.recovery)
@@ -100,12 +123,16 @@ fn apply(path: Path, take edits: List<Edit>) -> Report {
 }
 
 fn get(path: Path, key: Key) -> Report {
+  claim never uses files except [files.read, io.File.lock]
+
   with Medium = store_file.open_to_read(path) {
     Report { output: reading.get(key) else fail NoSuchRecord { key } }
   }
 }
 
 fn list(path: Path, prefix: [u8]) -> Report {
+  claim never uses files except [files.read, io.File.lock]
+
   with Medium = store_file.open_to_read(path) {
     report(reading.list(prefix).map(record => "{escapes.spell(record.key)} {record.size}"))
   }
@@ -127,6 +154,8 @@ fn recover(path: Path) -> Report {
 }
 
 fn check(path: Path) -> Report {
+  claim never uses files except [files.read, io.File.lock]
+
   with Medium = store_file.open_to_read(path) { report(explain.summary(reading.check())) }
 }
 

@@ -1,6 +1,7 @@
 // These tests run the real main, with real file calls, on a simulated machine.
 import server/scenarios { CommandResult, check_all_or_nothing, check_concurrent, run_command }
-import ./samples { value }
+import ./samples { key, value }
+import ./simulated_disk { SimulatedDisk }
 
 // Runs a test's commands on a machine whose store, `s`, has a small record and a large one.
 fn with_store(scene: fn()) {
@@ -86,6 +87,46 @@ test "records can be read from a disk that can't be written at all" with scenari
     scenarios.set_disk_fault(:full)
     expect run_command("delete s name").exit_code == 4
     expect run_command("get s name").stdout == "Adaeze"
+  })
+}
+
+// The file that a kill leaves after this many changes, while it deletes the first of two records.
+fn killed_deletion(changes: Size) -> List<u8> {
+  var disk = SimulatedDisk(store.empty_file(), free: 100)
+  edits: List<Edit> = [:put(key(1), "x".repeat(60_000).into_bytes()), :put(key(2), value(0))]
+  with Medium = edit disk { expect store.open().apply(edits).is_accepted }
+  disk.changes_left = changes
+  with Medium = edit disk { expect store.open().delete([key(1)]) fails Fault { .. } }
+  disk.pages.join([])
+}
+
+fn changes_tried() -> Int {
+  var count = 0
+  scenarios.main_host().edit_disk(disk => count = disk.changes_tried)
+  count
+}
+
+table Kill       | changes: Size | listing: Str               | repair: Str {
+  in_first_step  | 10            | "000001 60000\n000002 0\n" | "recovered: rolled back"
+  in_second_step | 17            | "000002 0\n"               | "recovered: finished a deletion"
+}
+
+test "after a kill, readers write nothing, and show what recovery will leave" with scenarios {
+  scenarios.run(main, autostart: false, () => {
+    kill = each(Kill.all)
+    scenarios.write_file("s", killed_deletion(kill.changes))
+    set_free_bytes(0)
+    before = changes_tried()
+    record = run_command("get s 000001")
+    expect run_command("list s").stdout == kill.listing
+    expect run_command("check s").stdout.starts_with("sound: {kill.listing.lines().size} record")
+    expect changes_tried() == before
+
+    recovery = run_command("recover s")
+    expect recovery.exit_code == 0 and recovery.stdout.starts_with(kill.repair)
+    expect changes_tried() > before
+    expect run_command("get s 000001") == record
+    expect run_command("list s").stdout == kill.listing
   })
 }
 

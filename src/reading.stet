@@ -7,6 +7,8 @@ import ./node { Key }
 import ./tree { Listing, Tree }
 
 pub fn get(key: Key) -> List<u8>? {
+  claim never uses Medium except [Medium.read, Medium.page_count]
+
   with Medium = journal.find_undo() {
     saved = header.read()
     if saved.hides(key) { none } else { saved.tree.get(key) }
@@ -15,6 +17,8 @@ pub fn get(key: Key) -> List<u8>? {
 
 // Lists the records whose keys start with the prefix, in the order of their bytes.
 pub fn list(prefix: [u8]) -> List<Listing> {
+  claim never uses Medium except [Medium.read, Medium.page_count]
+
   with Medium = journal.find_undo() {
     saved = header.read()
     saved.tree.list(prefix).filter(record => not saved.hides(record.key))
@@ -25,6 +29,8 @@ pub data Summary { records: Int, tree: Tree, file_pages: Int }
 
 // Reads every page of the tree, and fails with Damaged unless it's sound.
 pub fn check() -> Summary {
+  claim never uses Medium except [Medium.read, Medium.page_count]
+
   with Medium = journal.find_undo() {
     saved = header.read()
     Summary {
