@@ -1,5 +1,6 @@
 // The engine's writing side. Each batch is rehearsed in memory, then gets all its space or is
 // refused, and only then is written.
+import cost
 import ./draft { Draft, Outcome }
 import ./header { Header }
 import ./journal { Change }
@@ -59,6 +60,10 @@ pub fn open() -> Store {
   claim before Medium.write(number, _) {
     Medium.shrink never called and any Medium.page_count() returned size { number < size }
   }
+
+  // It comes to an end, as long as each call to the disk does.
+  claim terminates
+  claim cost.wait_time() <= forever
 
   // It leaves a file that has the whole emergency reserve, which the other claims here start from.
   claim if succeeds {
@@ -204,6 +209,10 @@ pub fn Store.delete(take self, keys: [Key]) -> Deletion {
   claim before Medium.shrink(_) { medium.is_all_synced() }
   claim if succeeds and not keys.is_empty() { journal.is_settled() }
 
+  // It comes to an end, as long as each call to the disk does.
+  claim terminates
+  claim cost.wait_time() <= forever
+
   // It doesn't give up on any key.
   claim if succeeds { result.keys_seen() == keys.size }
 
@@ -217,6 +226,17 @@ pub fn Store.delete(take self, keys: [Key]) -> Deletion {
 type Work { deleting: Slot?, keys: [Key] }
 
 fn Work.is_done(self) -> Bool { @deleting is none and @keys.is_empty() }
+
+// The most pieces that the record being deleted could still have, since they're numbered by a u32.
+spec fn Work.pieces_left(self) -> Int {
+  if @deleting is some(slot) { (1 << 32) - slot.piece } else { 0 }
+}
+
+// Whether it has got to a later key, or to a later piece of the same record.
+spec fn Work.is_ahead_of(self, earlier: Work) -> Bool {
+  @keys.size < earlier.keys.size
+    or (@keys.size == earlier.keys.size and @pieces_left() < earlier.pieces_left())
+}
 
 fn Work.remove_next_piece(edit self, edit rehearsal: Draft, edit deletion: Deletion) {
   if @deleting is some(slot) {
@@ -246,6 +266,7 @@ fn delete_in_steps(edit current: Tree, file_pages: Int, take work: Work) -> Dele
 
   var deletion = Deletion {}
   while not work.is_done() {
+    decreases (work.keys.size, work.pieces_left())
     invariant work == old work or journal.is_settled()
     invariant deletion.keys_seen() + work.keys.size == (old work).keys.size
 
@@ -273,18 +294,21 @@ fn take_step(
   claim before journal.commit(change) { change.pages_before == (old current).page_count }
   claim if succeeds { journal.is_settled() }
 
-  // The emergency reserve always affords a removal, so no step is idle.
+  // The emergency reserve always affords a removal, so every step makes progress.
   claim if succeeds and not (old work).is_done() { Draft.remove called }
+  claim if succeeds and not (old work).is_done() { work.is_ahead_of(old work) }
 
   room = min(file_pages - current.page_count, max_step_pages)
   var rehearsal = Draft(current)
   while not work.is_done() and can_afford_removal(rehearsal.cost(), current.height, room) {
+    decreases (work.keys.size, work.pieces_left())
     invariant 1 + rehearsal.cost() <= room
     invariant rehearsal.tree.page_count == current.page_count
       and rehearsal.tree.height <= current.height
     invariant deletion.keys_seen() + work.keys.size
       == (old deletion).keys_seen() + (old work).keys.size
     invariant Draft.remove called or (rehearsal.cost() == 0 and work == old work)
+    invariant work.is_ahead_of(old work) or (rehearsal.cost() == 0 and work == old work)
 
     work.remove_next_piece(edit rehearsal, edit deletion)
   }
