@@ -1,5 +1,7 @@
 // The engine's writing side. Each batch is rehearsed in memory, then gets all its space or is
 // refused, and only then is written.
+part store_progress
+
 import cost
 import ./draft { Draft, Outcome }
 import ./header { Header }
@@ -30,6 +32,23 @@ pub data Step { room: Int, journal_pages: Int, pages_freed: Int }
 pub data Deletion { steps: List<Step> = [], deleted: Int = 0, missing: List<Key> = [] }
 
 spec fn Deletion.keys_seen(self) -> Int { @deleted + @missing.size }
+
+// Whether the tree was asked to remove this piece of a record, and said that it was there or not.
+spec fn was_tried(key: [u8], piece: Int) -> Bool {
+  any Draft.remove(_, slot) returned _ { slot.key == key and slot.piece == piece }
+}
+
+spec fn was_found(key: [u8], piece: Int, answer: Bool) -> Bool {
+  any Draft.remove(_, slot) returned was_there {
+    slot.key == key and slot.piece == piece and was_there == answer
+  }
+}
+
+spec fn has_finished_each_record() -> Bool {
+  every Draft.remove(_, slot) returned was_there {
+    not was_there or was_tried(slot.key, slot.piece + 1)
+  }
+}
 
 // A recovery rolls back pages, or takes the steps that a deletion had left, or both.
 pub data Recovery { pages_restored: Int, steps: List<Step> = [] }
@@ -83,6 +102,17 @@ pub fn open() -> Store {
   claim before journal.commit(_) { journal.is_settled() }
   claim before Medium.shrink(_) { journal.is_settled() }
 
+  // It finishes the record that a deletion had begun, and touches no other.
+  claim if succeeds {
+    has_finished_each_record() and any header.read() returned found {
+      if found.deleting is some(next) { was_tried(next.key, next.piece) }
+    }
+  }
+
+  claim before Draft.remove(_, slot) {
+    any header.read() returned found { found.hides(slot.key) }
+  }
+
   undo = journal.find_undo()
   undo.roll_back()
   saved = header.read()
@@ -111,6 +141,15 @@ fn trim(current: Tree) { Medium.shrink(resting_pages(current)) }
 fn change_between(before: Tree, after: Header, take writes: List<PageWrite>) -> Change {
   writes.push(after.as_write())
   Change { writes, pages_before: before.page_count, pages_after: after.tree.page_count }
+}
+
+// Whether all the pages of a rehearsal were committed, along with a header for its tree.
+spec fn has_committed(deleting: Slot?) -> Bool {
+  any journal.commit(change) returned _ {
+    any Draft.finish(_) returned outcome {
+      change.writes == outcome.writes + [Header { tree: outcome.tree, deleting }.as_write()]
+    }
+  }
 }
 
 // Makes all of the edits or none. If two have the same key, the later one wins.
@@ -160,7 +199,7 @@ pub fn Store.apply(take self, take edits: List<Edit>) -> Verdict {
   }
 
   claim before Medium.shrink(_) { journal.is_settled() }
-  claim if succeeds and result.is_accepted { journal.is_settled() }
+  claim if succeeds and result.is_accepted { has_committed(none) and journal.is_settled() }
 
   edits.sort_with((a, b) => a.key() < b.key())  // Keys that arrive in order fill their pages.
   var rehearsal = Draft(@tree)
@@ -213,8 +252,21 @@ pub fn Store.delete(take self, keys: [Key]) -> Deletion {
   claim terminates
   claim cost.wait_time() <= forever
 
-  // It doesn't give up on any key.
+  // It doesn't give up on any key, and only calls one missing if the tree lacked its first piece.
   claim if succeeds { result.keys_seen() == keys.size }
+  claim if succeeds {
+    every key in keys { was_tried(key, 0) }
+  }
+
+  claim if succeeds {
+    every key in result.missing { was_found(key, 0, false) }
+  }
+
+  // It goes on with each record until there's no next piece, and it touches no other record.
+  claim if succeeds { has_finished_each_record() }
+  claim before Draft.remove(_, slot) {
+    any key in keys { slot.key == key }
+  }
 
   file_pages = @file_pages()
   deletion = delete_in_steps(edit @tree, file_pages, Work { deleting: none, keys })
@@ -226,17 +278,6 @@ pub fn Store.delete(take self, keys: [Key]) -> Deletion {
 type Work { deleting: Slot?, keys: [Key] }
 
 fn Work.is_done(self) -> Bool { @deleting is none and @keys.is_empty() }
-
-// The most pieces that the record being deleted could still have, since they're numbered by a u32.
-spec fn Work.pieces_left(self) -> Int {
-  if @deleting is some(slot) { (1 << 32) - slot.piece } else { 0 }
-}
-
-// Whether it has got to a later key, or to a later piece of the same record.
-spec fn Work.is_ahead_of(self, earlier: Work) -> Bool {
-  @keys.size < earlier.keys.size
-    or (@keys.size == earlier.keys.size and @pieces_left() < earlier.pieces_left())
-}
 
 fn Work.remove_next_piece(edit self, edit rehearsal: Draft, edit deletion: Deletion) {
   if @deleting is some(slot) {
@@ -262,12 +303,25 @@ fn delete_in_steps(edit current: Tree, file_pages: Int, take work: Work) -> Dele
   claim before Medium.write(number, _) { number < file_pages }
   claim resting_pages(current) <= file_pages
   claim if succeeds { result.keys_seen() == (old work).keys.size }
-  claim if succeeds and not (old work).is_done() { journal.is_settled() }
+  claim before journal.commit(_) { has_changed_nothing() or journal.is_settled() }
+  claim if succeeds {
+    if (old work).is_done() { has_changed_nothing() } else { journal.is_settled() }
+  }
+
+  claim if succeeds { Work { deleting: none, keys: [] }.follows(old work) }
+  claim if succeeds {
+    every key in result.missing { was_found(key, 0, false) }
+  }
+
+  claim before Draft.remove(_, slot) { (old work).names(slot.key) }
 
   var deletion = Deletion {}
   while not work.is_done() {
     decreases (work.keys.size, work.pieces_left())
-    invariant work == old work or journal.is_settled()
+    invariant work.follows(old work)
+    invariant every key in deletion.missing { was_found(key, 0, false) }
+    invariant (work == old work and has_changed_nothing())
+      or (not (old work).is_done() and journal.is_settled())
     invariant deletion.keys_seen() + work.keys.size == (old work).keys.size
 
     step = take_step(edit current, file_pages, edit work, edit deletion)
@@ -291,8 +345,18 @@ fn take_step(
     deletion.keys_seen() + work.keys.size == (old deletion).keys_seen() + (old work).keys.size
   }
 
-  claim before journal.commit(change) { change.pages_before == (old current).page_count }
-  claim if succeeds { journal.is_settled() }
+  claim before journal.commit(change) {
+    has_changed_nothing() and change.pages_before == (old current).page_count
+  }
+
+  claim if succeeds { has_committed(work.deleting) and journal.is_settled() }
+
+  claim if succeeds { work.follows(old work) }
+  claim if succeeds {
+    every key in deletion.missing { (old deletion).missing.has(key) or was_found(key, 0, false) }
+  }
+
+  claim before Draft.remove(_, slot) { (old work).names(slot.key) }
 
   // The emergency reserve always affords a removal, so every step makes progress.
   claim if succeeds and not (old work).is_done() { Draft.remove called }
@@ -303,6 +367,11 @@ fn take_step(
   while not work.is_done() and can_afford_removal(rehearsal.cost(), current.height, room) {
     decreases (work.keys.size, work.pieces_left())
     invariant 1 + rehearsal.cost() <= room
+    invariant work.follows(old work)
+    invariant every key in deletion.missing {
+      (old deletion).missing.has(key) or was_found(key, 0, false)
+    }
+
     invariant rehearsal.tree.page_count == current.page_count
       and rehearsal.tree.height <= current.height
     invariant deletion.keys_seen() + work.keys.size
