@@ -151,6 +151,10 @@ pub fn Draft.remove(edit self, slot: Slot) -> Bool {
 
   claim @tree.page_count == old @tree.page_count and @tree.height <= old @tree.height
 
+  // It either takes the slot out of a leaf, or a search shows that it isn't in the tree.
+  claim if succeeds and result { Draft.remove_from_leaf(slot: slot) returned true }
+  claim if succeeds and not result { @lacks(old @tree.root, old @tree.height - 1, slot) }
+
   if @remove_below(@tree.root, @tree.height - 1, slot) is none { return false }
   @lower_root()
   true
@@ -161,19 +165,57 @@ fn Draft.remove_below(edit self, number: Int, level: Int, slot: Slot) -> Effect?
   require level >= 0
   claim if succeeds { @cost() <= (old self).cost() + 1 + 4 * level }
   claim @tree == old @tree
+  claim if succeeds and result is not none { Draft.remove_from_leaf(slot: slot) returned true }
+  claim if succeeds and result is none {
+    @lacks(number, level, slot) and every known, held in old @nodes { @nodes.get(known) == held }
+  }
 
   @load(number, level)
   if level == 0 {
-    position = @nodes[number].position(slot)
-    if not @nodes[number].has_at(position, slot) { return none }
-    @nodes[number].remove(position)
-    @changed.add(number)
-    return :shrank
+    return if @remove_from_leaf(number, slot) { :shrank } else { none }
   }
 
   position = @nodes[number].route(slot)
   effect = try @remove_below(@nodes[number].entries[position].child(), level - 1, slot)
   if effect is :shrank { @merge_child(number, position, level - 1) } else { effect }
+}
+
+fn Draft.remove_from_leaf(edit self, number: Int, slot: Slot) -> Bool {
+  proved require @nodes.get(number) is some(leaf) and leaf.level == 0
+
+  // It takes out that one entry, and marks the leaf to be written.
+  spec before = old @nodes[number].entries
+  claim if result {
+    @changed.has(number) and any at, entry in before {
+      entry.slot == slot and @nodes[number].entries == before[..at] + before[at + 1..]
+    }
+  }
+
+  position = @nodes[number].position(slot)
+  if not @nodes[number].has_at(position, slot) { return false }
+  @nodes[number].remove(position)
+  @changed.add(number)
+  true
+}
+
+// Whether the bounds lead from this node down to a leaf that has a gap where the slot would be.
+spec fn Draft.lacks(self, number: Int, level: Int, slot: Slot) -> Bool {
+  decreases level
+
+  here = @nodes.get(number) else return false
+  entries = here.entries
+  if level <= 0 {
+    return any at in 0..=entries.size {
+      (at == 0 or entries[at - 1].slot < slot) and (at == entries.size or slot < entries[at].slot)
+    }
+  }
+
+  any at, link in entries {
+    (at == 0 or link.slot <= slot)
+      and (at == entries.size - 1 or slot < entries[at + 1].slot)
+      and link.content.le32(0) is some(child)
+      and @lacks(child, level - 1, slot)
+  }
 }
 
 // Frees a page if this child is empty, or fits in one page with a neighbor.
