@@ -141,3 +141,11 @@ test "a chain of single children is emptied by one removal" with Medium = new_di
   expect save(draft) == tree.empty
   expect_records(tree.empty, Map())
 }
+
+test "an edit stops at a link that leads back to the root" with Medium = new_disk() {
+  root = Node { level: 1, entries: [Entry.link(node.blank_slot(), 2)] }
+  Medium.write(2, page.seal(2, root.encode()))
+  var draft = Draft(Tree { root: 2, height: 2, page_count: 3 })
+  expect draft.delete(key(1)) fails Damaged { page: 2, problem: :misplaced }
+  expect draft.put(key(1), "a") fails Damaged { page: 2, problem: :misplaced }
+}

@@ -107,3 +107,15 @@ test "a whole copy from an earlier journal isn't taken for this one's" {
     expect find_undo().copies.is_empty()
   }
 }
+
+// A power cut can keep the marker, and lose the end of the file.
+test "a journal that's cut short has nothing to undo" {
+  var disk = full_disk()
+  disk.changes_left = 3
+  with Medium = edit disk { expect commit(change()) fails _ }
+  disk.restart()
+  with Medium = edit disk {
+    Medium.shrink(each(4, 5, 6))
+    expect find_undo().copies.is_empty()
+  }
+}

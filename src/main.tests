@@ -173,6 +173,40 @@ test "a damaged page is reported, and none of the value is printed" with scenari
   })
 }
 
+test "a store that has lost part of its reserve isn't called sound" with scenarios {
+  with_store(() => {
+    bytes = scenarios.read_file_bytes("s") else panic("the store exists")
+    scenarios.write_file("s", bytes[..bytes.size - 1])
+    expect run_command("check s")
+      == failure(4, "the store is damaged: page {bytes.size / medium.page_size - 1} is missing")
+  })
+}
+
+test "keys are deleted in the order that they're given" with scenarios {
+  with_store(() => {
+    expect run_command("delete s b name c a").stdout
+      .ends_with("  b wasn't there\n  c wasn't there\n  a wasn't there\n")
+  })
+}
+
+fn exit_code_with_no_output(arguments: Str) -> Int? {
+  process = scenarios.start_command(arguments)
+  process.close_output()
+  process.wait_for_exit(10s)
+}
+
+test "if output is lost, a read fails, and an edit says what happened to the store" with scenarios {
+  with_store(() => {
+    set_free_bytes(0)
+    expect exit_code_with_no_output("get s name") == 4
+    expect exit_code_with_no_output("list s") == 4
+    expect exit_code_with_no_output("put s song {"x".repeat(10_000)}") == 3
+    expect exit_code_with_no_output("put s name Bisi") == 0
+    expect exit_code_with_no_output("delete s photo") == 0
+    expect run_command("list s").stdout == "name 4\n"
+  })
+}
+
 test "squeeze tells its story" with scenarios {
   scenarios.run(main, autostart: false, () => {
     told = run_command("squeeze --disk 128 --seed 7")

@@ -340,7 +340,7 @@ fn take_step(
   proved require resting_pages(current) <= file_pages
   claim before Medium.write(number, _) { number < file_pages }
   claim resting_pages(current) <= file_pages
-  claim if succeeds { result.journal_pages <= result.room }
+  claim if succeeds { result.journal_pages <= result.room <= max_step_pages }
   claim if succeeds {
     deletion.keys_seen() + work.keys.size == (old deletion).keys_seen() + (old work).keys.size
   }
