@@ -38,6 +38,12 @@ fn StoreFile.sync_now(self) {
   if Disk.sync(@file.handle, whole: false) is :failed(reason) { fail @file.error(reason) }
 }
 
+spec fn has_written(from: Int, to: Int) -> Bool {
+  every offset in from..to {
+    any io.File.write_at(_, at, bytes) returned _ { at <= offset < at + bytes.size }
+  }
+}
+
 // It writes the pages, because some file systems can't set space aside in any other way.
 fn StoreFile.fill(self, from: Int, to: Int) {
   // A disk may report that it's full only at the sync.
@@ -45,6 +51,7 @@ fn StoreFile.fill(self, from: Int, to: Int) {
     after io.File.write_at returned _ { Disk.sync returned :done }
   }
 
+  claim if succeeds { has_written(from, to) }
   claim before io.File.write_at(_, at, bytes) { from <= at and at + bytes.size <= to }
 
   filler = List.filled(pages_per_write, medium.spare_page()).join([])
@@ -99,7 +106,11 @@ pub StoreFile is Medium {
   }
 
   fn grow(edit self, page_count: Int) -> Bool {
-    // It only says yes once the disk has confirmed all that was written.
+    // It only says yes once every new byte is written, and the disk has confirmed them all.
+    claim if succeeds and result {
+      any io.File.size returned size { has_written(size, page_count * page_size) }
+    }
+
     claim if succeeds and result {
       io.File.write_at never failed
         and after io.File.write_at returned _ { Disk.sync returned :done }
