@@ -53,6 +53,9 @@ spec fn Change.has_copied(self, home: Int) -> Bool {
 pub fn commit(change: Change) {
   proved require every write in change.writes { marker_page < write.number < change.pages_after }
   claim before Medium.write(number, _) { number < change.journal_start() + change.journal_pages() }
+  claim every Medium.write(number, _) returned _ {
+    number < change.journal_start() + change.journal_pages()
+  }
 
   // No page is overwritten until it has a copy, and the copies and the marker have been synced.
   claim before Medium.write(number, _) {
@@ -80,7 +83,9 @@ pub fn commit(change: Change) {
   claim if succeeds { is_settled() }
   claim if succeeds {
     every write in change.writes {
-      Medium.write(write.number, page.seal(write.number, write.body)) returned _
+      any page.seal(number, body) returned sealed {
+        number == write.number and body == write.body and Medium.write(number, sealed) returned _
+      }
     }
   }
 

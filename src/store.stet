@@ -167,8 +167,14 @@ pub fn Store.apply(take self, take edits: List<Edit>) -> Verdict {
   // It uses no more than the reservation that it reports.
   claim if succeeds {
     result.reservation.extra == max(result.reservation.total - (old self).file_pages(), 0)
-      and (every Medium.write(number, _) returned _ { number < result.reservation.total })
-      and (every Medium.grow(size) returned _ { size == result.reservation.total })
+  }
+
+  claim if succeeds {
+    every Medium.write(number, _) returned _ { number < result.reservation.total }
+  }
+
+  claim if succeeds {
+    every Medium.grow(size) returned _ { size == result.reservation.total }
   }
 
   // A refused batch changes nothing, and only the disk can refuse one.
