@@ -69,7 +69,11 @@ pub fn Draft.delete(edit self, key: Key) { @remove_from(key, 0) }
 
 fn Draft.remove_from(edit self, key: Key, first_piece: Int) {
   var slot = Slot { key, piece: u32(first_piece) }
-  while @remove(slot) { slot.piece += 1 }
+  while @remove(slot) {
+    decreases (1 << 32) - slot.piece
+
+    slot.piece += 1
+  }
 }
 
 // What an edit did to a node, which its parent then has to deal with. If the node has to

@@ -2,6 +2,8 @@
 //
 // It reads all its input before it locks the store, and prints only once it has let go. So two of
 // these commands can be joined by a pipe, even on the same store.
+must terminate
+
 import cli
 import io
 import system

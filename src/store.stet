@@ -2,7 +2,6 @@
 // refused, and only then is written.
 part store_progress
 
-import cost
 import ./draft { Draft, Outcome }
 import ./header { Header }
 import ./journal { Change }
@@ -79,10 +78,6 @@ pub fn open() -> Store {
   claim before Medium.write(number, _) {
     Medium.shrink never called and any Medium.page_count() returned size { number < size }
   }
-
-  // It comes to an end, as long as each call to the disk does.
-  claim terminates
-  claim cost.wait_time() <= forever
 
   // It leaves a file that has the whole emergency reserve, which the other claims here start from.
   claim if succeeds {
@@ -253,10 +248,6 @@ pub fn Store.delete(take self, keys: [Key]) -> Deletion {
   claim before journal.commit(_) { medium.is_all_synced() }
   claim before Medium.shrink(_) { medium.is_all_synced() }
   claim if succeeds and not keys.is_empty() { journal.is_settled() }
-
-  // It comes to an end, as long as each call to the disk does.
-  claim terminates
-  claim cost.wait_time() <= forever
 
   // It doesn't give up on any key, and only calls one missing if the tree lacked its first piece.
   claim if succeeds { result.keys_seen() == keys.size }
