@@ -130,6 +130,32 @@ test "after a kill, readers write nothing, and show what recovery will leave" wi
   })
 }
 
+// The file that a kill leaves when half of a record's pages have been overwritten.
+fn killed_replacement() -> List<u8> {
+  var disk = SimulatedDisk(store.empty_file(), free: 100)
+  with Medium = edit disk {
+    expect store.open().apply([:put(key(1), value(60_000))]).is_accepted
+  }
+
+  disk.changes_left = 35
+  with Medium = edit disk {
+    expect store.open().apply([:put(key(1), value(60_000, seed: 1))]) fails Fault { .. }
+  }
+
+  disk.pages.join([])
+}
+
+test "a journal that's cut short after a kill is reported, and left as it is" with scenarios {
+  scenarios.run(main, autostart: false, () => {
+    whole = killed_replacement()
+    cut = whole[..whole.size - 1]
+    scenarios.write_file("s", cut)
+    expect run_command(each("check s", "get s 000001", "list s", "recover s", "put s a b"))
+      == failure(4, "the store is damaged: page {cut.size / medium.page_size} is missing")
+    expect scenarios.read_file_bytes("s") == copy cut
+  })
+}
+
 test "each mistake has its message and exit code" with scenarios {
   with_store(() => {
     expect run_command("get s nobody") == failure(1, "there's no record nobody")
