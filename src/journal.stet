@@ -110,6 +110,9 @@ fn save_copies(change: Change) {
     marker.start == change.journal_start() and marker.copies == change.journal_pages()
   }
 
+  // A marker never names copies that a power cut could lose, so one that's missing is damage.
+  claim before write_marker(_) { is_all_synced() }
+
   start = change.journal_start()
   var copies = 0, hash = xxh.Xxh64.new()
   for done, write in change.writes {
@@ -147,9 +150,30 @@ pub fn clear() {
 // For each page that an unfinished change may have overwritten, where its copy is.
 pub type Undo { pub readonly copies: Map<Int, Int> = Map() }
 
+// Whether this page of the file was read, and is the copy of a page that will be restored.
+spec fn Undo.restores_from(self, at: Int) -> Bool {
+  any Medium.read(number) returned found {
+    number == at
+      and found is some(original)
+      and original.le32(4) is some(home)
+      and @copies.has(home)
+  }
+}
+
 // Finds nothing to undo unless the marker and all its copies are whole. No page is overwritten
 // until they're synced, and they aren't touched again until every page is.
 pub fn find_undo() -> Undo {
+  // It doesn't give up on a journal that the marker names, or on any copy in it.
+  claim if succeeds {
+    any read_marker() returned found {
+      if found is some(marker) {
+        every at in Int(marker.start)..Int(marker.start) + marker.copies {
+          result.restores_from(at)
+        }
+      }
+    }
+  }
+
   claim if succeeds {
     every home, _ in result.copies {
       any Medium.page_count() returned size { home < size }

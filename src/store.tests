@@ -29,7 +29,8 @@ fn records(take disk: SimulatedDisk) -> Records {
       found[name] = reading.get(name) else panic("a listed record can be read")
     }
 
-    expect reading.check().records == found.size
+    summary = reading.check()
+    expect summary.records == found.size
     found
   }
 }
@@ -129,6 +130,41 @@ test "a batch that's killed anywhere is all or nothing, and recovery needs no sp
     recover_when_full(edit disk, edit rng)
     expect records(disk) == seen
     expect disk.pages.size == resting_size(disk)
+    stop += 1
+  }
+}
+
+// Cuts the file short at this page, or changes one of its bits.
+fn damaged(take pages: List<List<u8>>, number: Int, edit rng: random.Rng) -> SimulatedDisk {
+  if rng.chance(0.5) {
+    pages.truncate(number)
+  } else {
+    pages[number][rng.below(medium.page_size)] ^= 1
+  }
+
+  SimulatedDisk(pages, free: 0)
+}
+
+// The marker's page is left out. NOTES.md has that as an open question.
+test "damage after a kill is reported or harmless, and never shows half of a batch" (seed: u32) {
+  var rng = random.new(seed)
+  first = random_edits(edit rng, 12)
+  second = random_edits(edit rng, 5)
+  states = [after(Records(), first), after(Records(), first + second)]
+  start = full_disk(first)
+  var stop = 0, is_acknowledged = false
+  while not is_acknowledged {
+    var killed = SimulatedDisk(start.pages, free: plenty)
+    killed.changes_left = stop
+    is_acknowledged = apply(edit killed, second).is_accepted catch Fault(_) { false }
+
+    var disk = damaged(killed.pages, rng.between(1, killed.pages.size - 1), edit rng)
+    {
+      if rng.chance(0.5) { recover_when_full(edit disk, edit rng) }
+      seen = records(disk)
+      expect states.has(seen)
+    } catch Damaged(_) {}
+
     stop += 1
   }
 }
