@@ -3,6 +3,7 @@
 ## Open questions
 - **Does overwriting a file need free space?** The store assumes that it doesn't, as on ext4, F2FS and FAT. A file system that copies on write (Btrfs, ZFS, APFS) can refuse an overwrite when it's full, and no reserve inside a file prevents that. There the command reports a disk failure, the batch is all or nothing as ever, and reads go on.
 - **Must the first recovery succeed on a disk that only reports being full at a sync?** If a batch is killed there while it's getting its space, recovery's own sync can be told that the disk is full. The command reports a disk failure, loses nothing, and gives the space back on the first run whose sync works. It can't cut the file before that sync, since an earlier journal might still need those pages.
+- **Should the journal have a second marker?** The marker, in page 0, is all that leads to a journal, and a damaged one looks the same as one that a power cut interrupted. So if an edit is killed and page 0 is then damaged, readers can see half of a batch or of a record, and `check` can call that sound. A second marker would change the file's format, and add a page to each journal.
 - **How many faults in a row must an edit survive?** One chain is known to damage a page: a journal's sync fails, withdrawing that journal fails too or is killed, and then a power cut leaves garbage in a page that the next run is rolling back. That run can't tell that the journal never reached the disk, and telling would take a change to the file's format. The page is reported as damaged.
 - **Is a batch of deletions broken into steps too?** No. A batch is always all or nothing, so one with a long journal can be refused even if it only deletes. The `delete` command is the one that takes steps and is never refused.
 - **How long may a key be?** SPEC.md gives no limit, but several keys have to fit in a page, so a key has 1 to 512 bytes. A value may be as long as memory allows.
@@ -23,6 +24,7 @@
 - A record is gone for readers after the first step that touches it. Deleting small records frees space only once two pages can merge.
 - Every edit recovers from an earlier kill first, even an edit that's then refused. Until then, the space that the killed edit had set aside stays in the file.
 - `get`, `list` and `check` never write. After a kill, they show what recovery will leave.
+- If the journal that a kill left is damaged or cut short, every command reports that, and none changes the file.
 - Writers take turns, and wait for readers, with no time limit.
 - Deleted bytes aren't wiped, and may stay in the file's spare pages.
 - A batch is held in memory with the pages that it touches, so a `put` takes about twice its value's size. `get` and `list` hold their output in memory.

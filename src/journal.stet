@@ -5,7 +5,7 @@
 import bytes { Bytes }
 import xxh
 import ./medium { Medium, is_all_synced }
-import ./page { PageWrite }
+import ./page { Damaged, PageWrite }
 import ./tree { PageCount }
 
 const marker_page = 0
@@ -129,10 +129,11 @@ fn save_copies(change: Change) {
     copies += 1
   }
 
+  Medium.sync()
   write_marker(Marker { start: u32(start), copies: u32(copies), checksum: hash.digest() })
   Medium.sync() catch e {
     // What a failed sync lost still reads back, and no later sync saves it. So the next run would
-    // trust this journal and overwrite pages, with no copies of them on the disk.
+    // trust this marker and overwrite pages, with nothing on the disk to lead to their copies.
     clear() catch _ {}
     fail e
   }
@@ -160,8 +161,8 @@ spec fn Undo.restores_from(self, at: Int) -> Bool {
   }
 }
 
-// Finds nothing to undo unless the marker and all its copies are whole. No page is overwritten
-// until they're synced, and they aren't touched again until every page is.
+// A marker that isn't whole was being written when the power failed, and then there's nothing to
+// undo. A whole one's copies were synced before it, so it fails with Damaged unless they're whole.
 pub fn find_undo() -> Undo {
   // It doesn't give up on a journal that the marker names, or on any copy in it.
   claim if succeeds {
@@ -181,17 +182,24 @@ pub fn find_undo() -> Undo {
   }
 
   marker = read_marker() else return Undo {}
-  if marker.start > Medium.page_count() { return Undo {} }
+  file_pages = Medium.page_count()
+  if marker.start > file_pages { fail Damaged { page: file_pages, problem: :missing } }
   var copies = Map<Int, Int>(), hash = xxh.Xxh64.new()
   for at in Int(marker.start)..Int(marker.start) + marker.copies {
-    original = Medium.read(at) else return Undo {}
-    home = page.number_of(original) else return Undo {}
-    if home >= marker.start { return Undo {} }
+    invariant every earlier in Int(marker.start)..at { Undo { copies }.restores_from(earlier) }
+
+    original = Medium.read(at) else fail Damaged { page: at, problem: :missing }
+    home = page.number_of(original) else fail Damaged { page: at, problem: :bad_checksum }
+    if home >= marker.start { fail Damaged { page: marker_page, problem: :wrong_journal } }
     copies[home] = at
     hash.add(original)
   }
 
-  if hash.digest() == marker.checksum { Undo { copies } } else { Undo {} }
+  if marker.copies > 0 and hash.digest() != marker.checksum {
+    fail Damaged { page: marker_page, problem: :wrong_journal }
+  }
+
+  Undo { copies }
 }
 
 fn read_marker() -> Marker? {
@@ -217,7 +225,7 @@ pub fn Undo.roll_back(self) {
   if @copies.is_empty() { return }
   Medium.sync()  // The run that wrote the journal may have been killed before its own sync.
   for home, at in @copies {
-    original = Medium.read(at) else fail page.Damaged { page: at, problem: :missing }
+    original = Medium.read(at) else fail Damaged { page: at, problem: :missing }
     Medium.write(home, original)
   }
 

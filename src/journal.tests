@@ -40,7 +40,7 @@ test "a commit uses the pages that it says, and leaves nothing to undo" {
 
 test "a change is all or nothing, wherever it and its recovery are stopped" (seed: u32) {
   var rng = random.new(seed)
-  for stop in 0..=10 {
+  for stop in 0..=11 {
     var disk = full_disk()
     disk.changes_left = stop
     with Medium = edit disk {
@@ -48,7 +48,7 @@ test "a change is all or nothing, wherever it and its recovery are stopped" (see
     }
 
     is_acknowledged = not disk.is_killed
-    expect is_acknowledged == (stop == 10)
+    expect is_acknowledged == (stop == 11)
 
     for changes_left in [some(Size(rng.below(7))), none] {
       if rng.chance(0.5) { disk.cut_power(edit rng) }
@@ -65,7 +65,7 @@ test "a change is all or nothing, wherever it and its recovery are stopped" (see
 
 // After a kill, a journal can be read even though it isn't on the disk yet.
 test "a change is all or nothing if it's killed, and the power fails anywhere in its recovery" {
-  (commit_stop, recovery_stop) = (each(0..10), each(0..=7))
+  (commit_stop, recovery_stop) = (each(0..11), each(0..=7))
   var killed = full_disk(), rng = random.new(1)
   killed.changes_left = commit_stop
   with Medium = edit killed { expect commit(change()) fails _ }
@@ -86,7 +86,7 @@ test "a change is all or nothing if it's killed, and the power fails anywhere in
 
 test "a reader sees the old pages of an unfinished change, and writes nothing" {
   var disk = full_disk()
-  disk.changes_left = 5
+  disk.changes_left = 6
   with Medium = edit disk {
     expect commit(change()) fails _
     expect [1, 2, 3].map(page.read_checked) != sealed("old", [1, 2, 3])
@@ -98,24 +98,33 @@ test "a reader sees the old pages of an unfinished change, and writes nothing" {
 
 test "a whole copy from an earlier journal isn't taken for this one's" {
   var disk = full_disk()
-  disk.changes_left = 3
+  disk.changes_left = 4
   with Medium = edit disk { expect commit(change()) fails _ }
   disk.restart()
   with Medium = edit disk {
     expect find_undo().copies.size == 2
-    Medium.write(5, page.seal(1, "older"))
-    expect find_undo().copies.is_empty()
+    Medium.write(5, page.seal(each(1, 6), "older"))
+    expect find_undo() fails Damaged { page: 0, problem: :wrong_journal }
   }
 }
 
-// A power cut can keep the marker, and lose the end of the file.
-test "a journal that's cut short has nothing to undo" {
+test "a journal that's cut short is damaged" {
   var disk = full_disk()
-  disk.changes_left = 3
+  disk.changes_left = 4
   with Medium = edit disk { expect commit(change()) fails _ }
   disk.restart()
   with Medium = edit disk {
-    Medium.shrink(each(4, 5, 6))
+    size = each(4, 5, 6)
+    Medium.shrink(size)
+    expect find_undo() fails Damaged { page: size, problem: :missing }
+  }
+}
+
+test "a garbled marker isn't taken for a damaged journal" {
+  var garbled = page.seal(marker_page, bytes.encode(Marker { start: 5, copies: 2, checksum: 1 }))
+  garbled[0] ^= 1
+  with Medium = full_disk() {
+    Medium.write(marker_page, garbled)
     expect find_undo().copies.is_empty()
   }
 }

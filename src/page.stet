@@ -15,6 +15,7 @@ pub table Problem | description: Str {
   bad_checksum    | "doesn't match its checksum"
   malformed       | "can't be understood"
   misplaced       | "doesn't fit its place in the tree"
+  wrong_journal   | "doesn't match the journal that it points to"
   unused          | "isn't part of the tree"
 }
 

@@ -284,7 +284,7 @@ test "a commit that was killed before its last sync can't be undone over reused 
   until_last_sync = trial.changes_made - start.changes_made - 2  // Only the trim comes later.
 
   var rng = random.new(1)
-  for stop in 0..8 {
+  for stop in 0..9 {
     for _ in 0..40 {
       var disk = copy start
       for (edits, allowed) in [(second, until_last_sync), (second, stop)] {

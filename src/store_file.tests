@@ -136,12 +136,12 @@ fn check_failed_put(break_disk: fn()) {
 
 test "a put is all or nothing if one write or sync fails, and then the power does" {
   Disk.garbles_torn_writes = true
-  check_failed_put(() => Disk.failing_changes = [each(0..17)])
+  check_failed_put(() => Disk.failing_changes = [each(0..18)])
 }
 
 // This doesn't hold if torn writes are garbled too. NOTES.md has that as an open question.
 test "a put is all or nothing if syncs keep failing, and then the power does" {
-  check_failed_put(() => Disk.syncs_before_failure = each(0..5))
+  check_failed_put(() => Disk.syncs_before_failure = each(0..6))
 }
 
 // NOTES.md has the first try's failure as an open question.
