@@ -189,6 +189,18 @@ test "a batch makes all its edits in order, or none" with scenarios {
   })
 }
 
+test "a batch that only deletes one record works on a full disk" with scenarios {
+  with_store(() => {
+    for name in ["song", "video"] {
+      expect run_command("put s {name}", input: value(100_000)).exit_code == 0
+    }
+
+    set_free_bytes(0)
+    expect run_command("batch s", input: "delete song\n").exit_code == 0
+    expect run_command("list s").stdout == "name 6\nphoto 20000\nvideo 100000\n"
+  })
+}
+
 test "a damaged page is reported, and none of the value is printed" with scenarios {
   with_store(() => {
     var bytes = scenarios.read_file_bytes("s") else panic("the store exists")
