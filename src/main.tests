@@ -201,6 +201,30 @@ test "a batch that only deletes one record works on a full disk" with scenarios 
   })
 }
 
+table Deleting | arguments: Str  | input: Str {
+  by_command   | "delete s song" | ""
+  by_batch     | "batch s"       | "delete song\n"
+  twice        | "batch s"       | "delete song\n\ndelete song\n"
+  after_a_put  | "batch s"       | "put song x\ndelete song\n"
+}
+
+type RecordPages = Int where 0 <= it <= 30
+
+test "a record of any size is deleted from a full disk, however that's asked for" (
+  way: Deleting,
+  song_pages: RecordPages,
+  video_pages: RecordPages,
+) with scenarios {
+  with_store(() => {
+    video = value(video_pages * medium.page_size)
+    expect run_command("put s song", input: value(song_pages * medium.page_size)).exit_code == 0
+    expect run_command("put s video", input: video).exit_code == 0
+    set_free_bytes(0)
+    expect run_command(way.arguments, input: way.input).exit_code == 0
+    expect run_command("list s").stdout == "name 6\nphoto 20000\nvideo {video.size}\n"
+  })
+}
+
 test "a damaged page is reported, and none of the value is printed" with scenarios {
   with_store(() => {
     var bytes = scenarios.read_file_bytes("s") else panic("the store exists")
