@@ -5,7 +5,7 @@
 - **Must the first recovery succeed on a disk that only reports being full at a sync?** If a batch is killed there while it's getting its space, recovery's own sync can be told that the disk is full. The command reports a disk failure, loses nothing, and gives the space back on the first run whose sync works. It can't cut the file before that sync, since an earlier journal might still need those pages.
 - **Should the journal have a second marker?** The marker, in page 0, is all that leads to a journal, and a damaged one looks the same as one that a power cut interrupted. So if an edit is killed and page 0 is then damaged, readers can see half of a batch or of a record, and `check` can call that sound. A second marker would change the file's format, and add a page to each journal.
 - **How many faults in a row must an edit survive?** One chain is known to damage a page: a journal's sync fails, withdrawing that journal fails too or is killed, and then a power cut leaves garbage in a page that the next run is rolling back. That run can't tell that the journal never reached the disk, and telling would take a change to the file's format. The page is reported as damaged.
-- **Is a batch of deletions broken into steps too?** No. A batch is always all or nothing, so one with a long journal can be refused even if it only deletes. The `delete` command is the one that takes steps and is never refused.
+- **Should a batch that deletes several records take steps too?** It doesn't. A batch is all or nothing, so one with a long journal can be refused even if it only deletes. Steps would let a kill leave some of its records gone and the rest whole, as it does with `delete`, which is never refused.
 - **How long may a key be?** SPEC.md gives no limit, but several keys have to fit in a page, so a key has 1 to 512 bytes. A value may be as long as memory allows.
 
 ## Rules that must always hold
@@ -20,6 +20,7 @@
 - A journal may borrow the emergency reserve, so a small batch that adds no page is accepted even on a full disk.
 - Replacing a large value can be refused even if the new one is smaller, since the old pages have to be kept for a rollback. The record can always be deleted first.
 - If a batch names a key twice, the later edit wins. A batch whose last line has no line end is rejected, since it may have been cut short.
+- A batch that only deletes one record is carried out and explained as `delete` would.
 - Deleting a missing key succeeds. `delete` takes its keys in order, and a kill leaves the earlier ones gone and the later ones whole.
 - A record is gone for readers after the first step that touches it. Deleting small records frees space only once two pages can merge.
 - Every edit recovers from an earlier kill first, even an edit that's then refused. Until then, the space that the killed edit had set aside stays in the file.

@@ -5,6 +5,7 @@
 //
 // The value is the rest of the line. Blank lines are skipped.
 import ./escapes
+import ./node { Key }
 import ./store { Edit }
 
 pub data BadLine { number: Int, problem: Text }
@@ -39,4 +40,10 @@ fn parse_edit(line: [u8]) -> Edit? {
 
   if verb == "delete".bytes and value is none { return :delete(escapes.parse_key(key)) }
   none
+}
+
+// Returns the record that these edits delete, if that's all that they come to.
+pub fn sole_deletion(edits: [Edit]) -> Key? {
+  :delete(key) = try edits.last() else return none
+  if edits.all(each => each.key() == key) { key } else { none }
 }

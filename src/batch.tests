@@ -1,5 +1,3 @@
-import ./node { Key }
-
 fn key(text: Str) -> Key { copy text.bytes }
 
 test "a batch has puts, deletions and blank lines" {
@@ -15,4 +13,10 @@ test "a bad line is reported by its number" {
 
 test "a batch that ends partway through a line is refused" {
   expect parse("put a b\ndelete chat/1") fails BadLine { number: 2, .. }
+}
+
+test "a batch is a sole deletion only if it has no other effect" {
+  expect sole_deletion(parse(each("delete a\n", "put a 1\ndelete a\n"))) == key("a")
+  others = each("", "delete a\nput a 1\n", "delete b\ndelete a\n", "put b 1\ndelete a\n")
+  expect sole_deletion(parse(others)) is none
 }

@@ -22,7 +22,7 @@ pub fn verdict(decided: Verdict) -> List<Text> {
     reserve_line(needed),
   ]
   if not decided.is_accepted {
-    lines.push("  Nothing was changed. Deleting records needs no free space, and makes room.")
+    lines.push("  Nothing was changed. The delete command needs no free space, and makes room.")
   }
 
   lines

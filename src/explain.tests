@@ -14,7 +14,7 @@ test "a refusal says what the batch needed, and what the disk had" {
     "  tree: grows by 13 pages, with 12 splits",
     "  journal: 15 pages to roll back with, 3 more than the reserve can lend",
     "  reserve: 12 pages kept for deletions, 4 more for a taller tree",
-    "  Nothing was changed. Deleting records needs no free space, and makes room.",
+    "  Nothing was changed. The delete command needs no free space, and makes room.",
   ]
 }
 

@@ -77,7 +77,12 @@ fn run(command: Command) -> Report {
     :put(file, key, value) => put(file.path(), key_from(key), value)
     :batch(file, input) => {
       edits = batch.parse(io.reader_or_stdin(input?.path()).read_all())
-      apply(file.path(), edits)
+
+      // One record's deletion is all or nothing even in steps, so it never has to be refused.
+      match batch.sole_deletion(edits) {
+        some(key) => delete(file.path(), [key])
+        none => apply(file.path(), edits)
+      }
     }
     :get(file, key) => get(file.path(), key_from(key))
     :list(file, prefix) =>

@@ -16,7 +16,7 @@ const max_step_pages = 2048
 
 pub type Edit = put(Key, List<u8>) | delete(Key)
 
-fn Edit.key(self) -> read Key {
+pub fn Edit.key(self) -> read Key {
   match self {
     :put(key, _) | :delete(key) => key
   }
