@@ -144,15 +144,13 @@ test "a put is all or nothing if syncs keep failing, and then the power does" {
   check_failed_put(() => Disk.syncs_before_failure = each(0..6))
 }
 
-// NOTES.md has the first try's failure as an open question.
-test "a second recovery gives back space that was never confirmed, if the first one's sync fails" {
+test "a recovery gives back space that was never confirmed, though its sync finds the disk full" {
   create("s", store.empty_file())
   expect put("saved")
   before = io.read("s")
   io.open_to_write("s").add(medium.spare_page())  // This is what a kill during `fill` leaves.
   Fs.free_bytes = 0
   fail_next(:sync, :full)
-  expect recover() fails Fault { .. }
   recover()
   expect io.read("s") == before
 }
