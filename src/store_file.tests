@@ -2,6 +2,7 @@
 import system { FakeDisk, FsError }
 import ./reading
 import ./samples
+import ./simulated_disk { SimulatedDisk }
 import ./store
 
 with Fs, Disk, FileInfo, FileControl = FakeDisk.new()
@@ -153,4 +154,28 @@ test "a recovery gives back space that was never confirmed, though its sync find
   fail_next(:sync, :full)
   recover()
   expect io.read("s") == before
+}
+
+test "a recovery from a kill anywhere works, even if its first sync finds the disk full" {
+  (older, newer) = (samples.value(5000), samples.value(30_000, seed: 1))
+  var killed = SimulatedDisk(store.empty_file(), free: 100)
+  with Medium = edit killed { _ = store.open().apply([:put(samples.key(1), older)]) }
+  stop = each(0..=30)
+  killed.changes_left = stop
+  with Medium = edit killed {
+    _ = store.open().apply([:put(samples.key(1), newer)]) catch Fault(_) {}
+  }
+
+  expect killed.is_killed == (stop < 30)
+  create("s", killed.pages)
+  found = with Medium = open_to_read("s") { reading.get(samples.key(1)) }
+  expect found == older or found == newer
+  Fs.free_bytes = 0
+  fail_next(:sync, :full)
+  recover()
+
+  Disk.restart(0)
+  with Medium = open_to_read("s") {
+    expect reading.check().records == 1 and reading.get(samples.key(1)) == found
+  }
 }
