@@ -2,7 +2,7 @@
 
 ## Open questions
 - **Does overwriting a file need free space?** The store assumes that it doesn't, as on ext4, F2FS and FAT. A file system that copies on write (Btrfs, ZFS, APFS) can refuse an overwrite when it's full, and no reserve inside a file prevents that. There the command reports a disk failure, the batch is all or nothing as ever, and reads go on.
-- **Must the first recovery succeed on a disk that only reports being full at a sync?** If a batch is killed there while it's getting its space, recovery's own sync can be told that the disk is full. The command reports a disk failure, loses nothing, and gives the space back on the first run whose sync works. It can't cut the file before that sync, since an earlier journal might still need those pages.
+- **Must recovery work on a disk whose syncs keep failing while it's full?** Some disks only report being full at a sync, and a batch may be killed there while it's getting its space. Recovery expects to be told once, as on Linux, and starts over. If the disk says so at every sync, edits exit with 4 until other files are removed. Nothing is lost, and reads go on. The file can't safely be cut before a sync, since an earlier journal might still need those pages.
 - **Should the journal have a second marker?** The marker, in page 0, is all that leads to a journal, and a damaged one looks the same as one that a power cut interrupted. So if an edit is killed and page 0 is then damaged, readers can see half of a batch or of a record, and `check` can call that sound. A second marker would change the file's format, and add a page to each journal.
 - **How many faults in a row must an edit survive?** One chain is known to damage a page: a journal's sync fails, withdrawing that journal fails too or is killed, and then a power cut leaves garbage in a page that the next run is rolling back. That run can't tell that the journal never reached the disk, and telling would take a change to the file's format. The page is reported as damaged.
 - **Should a batch that deletes several records take steps too?** It doesn't. A batch is all or nothing, so one with a long journal can be refused even if it only deletes. Steps would let a kill leave some of its records gone and the rest whole, as it does with `delete`, which is never refused.

@@ -3,8 +3,9 @@
 
 pub const page_size = 4096
 
-// The disk failed, or a simulated process was killed.
-pub data Fault { message: Text }
+// The disk failed, or a simulated process was killed. `is_full_at_sync` says that a sync found no
+// room for what had been written.
+pub data Fault { message: Text, is_full_at_sync: Bool = false }
 
 pub Fault is Shown {
   fn text(self) -> Text { @message }

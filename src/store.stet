@@ -5,7 +5,7 @@ part store_progress
 import ./draft { Draft, Outcome }
 import ./header { Header }
 import ./journal { Change }
-import ./medium { Medium }
+import ./medium { Fault, Medium }
 import ./node { Key, Slot }
 import ./page { PageWrite }
 import ./reservation { Reservation, can_afford_removal, resting_pages }
@@ -73,6 +73,14 @@ pub fn empty_file() -> List<List<u8>> {
 // Undoes a batch or finishes a deletion that a kill interrupted, and gives back any space that was
 // set aside for it.
 pub fn open() -> Store {
+  claim never uses Medium except [recover]
+
+  // A disk may accept pages and only find out at a sync that it has no room for them. If the run
+  // that added them was killed, it's this one that's told. Starting over is safe after any fault.
+  recover() catch Fault { is_full_at_sync: true, .. } { recover() }
+}
+
+fn recover() -> Store {
   // Recovery takes no space: it only writes inside the file as it found it.
   claim Medium.grow never called
   claim before Medium.write(number, _) {

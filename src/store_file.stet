@@ -101,7 +101,7 @@ pub StoreFile is Medium {
     @sync_now() catch e {
       // The old handle now refuses every write, and the journal needs one to withdraw itself.
       @reopen_at(@file.size()) catch _ {}
-      fail Fault { message: "{e}" }
+      fail Fault { message: "{e}", is_full_at_sync: is_out_of_space(e) }
     }
   }
 

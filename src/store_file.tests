@@ -156,6 +156,14 @@ test "a recovery gives back space that was never confirmed, though its sync find
   expect io.read("s") == before
 }
 
+test "a recovery doesn't hide a failing disk, or one that stays full" {
+  create("s", store.empty_file())
+  reason: FsError = each(:other, :full)
+  fail_next(:sync, reason)
+  if reason == :full { fail_next(:sync, reason) }
+  expect recover() fails Fault { .. }
+}
+
 test "a recovery from a kill anywhere works, even if its first sync finds the disk full" {
   (older, newer) = (samples.value(5000), samples.value(30_000, seed: 1))
   var killed = SimulatedDisk(store.empty_file(), free: 100)
