@@ -1,3 +1,8 @@
+import ./medium { Medium }
+import ./samples { key, value }
+import ./simulated_disk { SimulatedDisk }
+import ./store { Edit }
+
 const needed = Reservation {
   total: 60,
   extra: 20,
@@ -39,4 +44,16 @@ test "a recovery says what it did" {
     "recovered: finished a deletion in 1 step, which freed 2 pages (8 KiB)",
     "  step 1: journal used 5 of 12 pages, freed 2",
   ]
+}
+
+fn apply(edit disk: SimulatedDisk, take edits: List<Edit>) -> Verdict {
+  with Medium = edit disk { store.open().apply(edits) }
+}
+
+test "a batch that lowers the tree is lent the reserve that the tree had" {
+  var disk = SimulatedDisk(store.empty_file(), free: 1000)
+  _ = apply(edit disk, [:put(key(1), value(44_000)), :put(key(2, :longest), value(60_000))])
+  lines = verdict(apply(edit disk, [:put(key(1), value(44_000)), :delete(key(2, :longest))]))
+  expect lines[0] == "accepted: it needs no space from the disk"
+  expect lines[2] == "  journal: 13 pages to roll back with, lent by the reserve"
 }
