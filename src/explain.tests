@@ -57,3 +57,30 @@ test "a batch that lowers the tree is lent the reserve that the tree had" {
   expect lines[0] == "accepted: it needs no space from the disk"
   expect lines[2] == "  journal: 13 pages to roll back with, lent by the reserve"
 }
+
+type Kibibytes = Int where 0 <= it <= 120
+
+// The long key makes the tree taller or shorter, and the short one sets the journal's size.
+fn two_records(short: Kibibytes, long: Kibibytes) -> List<Edit> {
+  [:put(key(1), value(short * 1024)), :put(key(2, :longest), value(long * 1024))]
+}
+
+test "the journal is blamed for exactly the space that the file gives back afterward" (
+  before: (Kibibytes, Kibibytes),
+  after: (Kibibytes, Kibibytes),
+) {
+  var disk = SimulatedDisk(store.empty_file(), free: 1000)
+  _ = apply(edit disk, two_records(before.0, before.1))
+  size = disk.pages.size
+  disk.pages_reached = 0
+  line = verdict(apply(edit disk, two_records(after.0, after.1)))[2]
+
+  borrowed = disk.pages_reached - max(size, disk.pages.size)
+  expect line.ends_with(
+    if borrowed > 0 {
+      ", {borrowed} more than the reserve can lend"
+    } else {
+      ", lent by the reserve"
+    }
+  )
+}
