@@ -53,7 +53,8 @@ fn tree_line(needed: Reservation) -> Text {
 }
 
 fn journal_line(needed: Reservation) -> Text {
-  beyond = needed.journal_pages - needed.reserve_pages
+  // The journal needs whatever the batch takes from the disk and doesn't keep.
+  beyond = needed.extra - max(needed.tree_growth + needed.reserve_growth, 0)
   source = if beyond > 0 {
     "{beyond.with_commas()} more than the reserve can lend"
   } else {
