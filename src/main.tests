@@ -171,6 +171,14 @@ test "each mistake has its message and exit code" with scenarios {
   })
 }
 
+test "a disk that fails during create isn't blamed on the input" with scenarios {
+  scenarios.run(main, autostart: false, () => {
+    scenarios.main_host().edit_disk(disk => disk.failing_syncs = 1)
+    expect run_command("create s")
+      == failure(4, `the disk failed: "s": the system reported an error`)
+  })
+}
+
 test "a batch makes all its edits in order, or none" with scenarios {
   with_store(() => {
     expect run_command("batch s", input: "delete name\nput a\n")
