@@ -179,6 +179,17 @@ test "a disk that fails during create isn't blamed on the input" with scenarios 
   })
 }
 
+test "whichever change the disk fails, no command blames the input" with scenarios {
+  command = each("create t", "put s name Bisi", "delete s name", "recover s")
+  passed = each(0..12)
+  with_store(() => {
+    scenarios.main_host().edit_disk(disk => disk.failing_changes = [passed])
+    before = changes_tried()
+    outcome = run_command(command)
+    expect outcome.exit_code == if changes_tried() - before > passed { 4 } else { 0 }
+  })
+}
+
 test "a batch makes all its edits in order, or none" with scenarios {
   with_store(() => {
     expect run_command("batch s", input: "delete name\nput a\n")
