@@ -100,7 +100,7 @@ fn run(command: Command) -> Report {
 fn create(path: Path) -> Report {
   pages = store.empty_file()
   size = explain.space(pages.size)
-  store_file.create(path, pages) catch e {
+  store_file.create(path, pages) catch io.Error(e) {
     if not store_file.is_out_of_space(e) { fail e }
     return report(["refused: a new store needs {size} from the disk"], :refused)
   }

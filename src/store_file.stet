@@ -10,7 +10,13 @@ const pages_per_write = 64
 
 pub type StoreFile { file: io.File }
 
-pub fn create(path: Path, pages: [List<u8>]) { io.save_new(path, pages.join([])) }
+pub fn create(path: Path, pages: [List<u8>]) {
+  io.save_new(path, pages.join([])) catch e {
+    // Any other reason is about the name or the space, and not about a disk that's failing.
+    if e.reason is :other { fail Fault { message: "{e}" } }
+    fail e
+  }
+}
 
 pub fn open_to_read(path: Path) -> StoreFile {
   file = file_details.open_regular_file(path)
