@@ -105,6 +105,10 @@ fn recover() -> Store {
   claim before journal.commit(_) { journal.is_settled() }
   claim before Medium.shrink(_) { journal.is_settled() }
 
+  claim before Medium.shrink(size) {
+    any header.read() returned found { holds_latest(size, found.tree) }
+  }
+
   // It finishes the record that a deletion had begun, and touches no other.
   claim if succeeds {
     has_finished_each_record() and any header.read() returned found {
@@ -140,6 +144,18 @@ spec fn has_rolled_back() -> Bool {
 
 // Gives back all the spare pages but the emergency reserve.
 fn trim(current: Tree) { Medium.shrink(resting_pages(current)) }
+
+// Whether this is the tree that the latest rehearsal made, or `start` if there hasn't been one.
+spec fn is_latest(current: Tree, start: Tree) -> Bool {
+  (Draft.finish never called and current == start)
+    or (last Draft.finish(_) returned outcome and current == outcome.tree)
+}
+
+// Whether a file of this size holds all of that tree, and its emergency reserve.
+spec fn holds_latest(size: Int, start: Tree) -> Bool {
+  (Draft.finish never called and size == resting_pages(start))
+    or (last Draft.finish(_) returned outcome and size == resting_pages(outcome.tree))
+}
 
 fn change_between(before: Tree, after: Header, take writes: List<PageWrite>) -> Change {
   writes.push(after.as_write())
@@ -200,6 +216,8 @@ pub fn Store.apply(take self, take edits: List<Edit>) -> Verdict {
       or any Medium.grow(size) returned true { resting_pages(after) <= size }
   }
 
+  claim before Medium.shrink(size) { holds_latest(size, (old self).tree) }
+
   // The whole batch is one change, whose journal covers the whole tree. It's on the disk before
   // it's reported as accepted, and before any space is given back.
   claim never uses Medium.write except [journal.commit]
@@ -250,6 +268,9 @@ pub fn Store.delete(take self, keys: [Key]) -> Deletion {
   }
 
   claim before Medium.shrink(size) { size <= (old self).file_pages() }
+
+  // What it gives back is no part of the tree that's left, or of the reserve.
+  claim before Medium.shrink(size) { holds_latest(size, (old self).tree) }
 
   // Each step is journaled, and is on the disk before the next one, the trim or the report.
   claim never uses Medium.write except [journal.commit]
@@ -307,6 +328,7 @@ fn delete_in_steps(edit current: Tree, file_pages: Int, take work: Work) -> Dele
   proved require resting_pages(current) <= file_pages
   claim before Medium.write(number, _) { number < file_pages }
   claim resting_pages(current) <= file_pages
+  claim if succeeds { is_latest(current, old current) }
   claim if succeeds { result.keys_seen() == (old work).keys.size }
   claim before journal.commit(_) { has_changed_nothing() or journal.is_settled() }
   claim if succeeds {
@@ -323,6 +345,7 @@ fn delete_in_steps(edit current: Tree, file_pages: Int, take work: Work) -> Dele
   var deletion = Deletion {}
   while not work.is_done() {
     decreases (work.keys.size, work.pieces_left())
+    invariant is_latest(current, old current)
     invariant work.follows(old work)
     invariant every key in deletion.missing { was_found(key, 0, false) }
     invariant (work == old work and has_changed_nothing())
@@ -355,6 +378,9 @@ fn take_step(
   }
 
   claim if succeeds { has_committed(work.deleting) and journal.is_settled() }
+  claim if succeeds {
+    last Draft.finish(_) returned outcome and current == outcome.tree
+  }
 
   claim if succeeds { work.follows(old work) }
   claim if succeeds {
