@@ -72,6 +72,11 @@ fn run(command: Command) -> Report {
     store_file.open_to_edit never called and store_file.create never called
   }
 
+  // `squeeze` only exits with 0 if it found nothing wrong.
+  claim if succeeds {
+    every squeeze.run returned outcome { outcome.were_promises_kept or result.exit == :broken }
+  }
+
   match command {
     :create(file) => create(file.path())
     :put(file, key, value) => put(file.path(), key_from(key), value)

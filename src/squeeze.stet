@@ -25,6 +25,8 @@ const message_slots = 500
 const messages_per_batch = 60
 
 pub fn run(options: Options) -> Outcome {
+  claim result.were_promises_kept == (play_round never failed)
+
   capacity = options.disk * 1024 / page_size
   var device = Phone(capacity, options.seed)
   device.story.push("A chat app shares a disk of {explain.space(capacity)} with other apps.")
