@@ -1,10 +1,12 @@
 # Notes
 
 ## Open questions
+- **What should happen when a deletion meets a damaged page?** The page may be the record's own, or one that has to move into the space that's freed. If that's after the first step, the record is gone for readers, and every later edit exits with 4, since it has to finish that deletion first. Other records can still be read. The store could instead abandon the rest of the record and never get its space back, or have a command that copies what's readable to a new store.
+- **Should the journal have a second marker?** The marker, in page 0, is all that leads to a journal. A second one would change the file's format and add a page to each journal, and would let a recovery handle these two cases:
+  - An edit is killed, and page 0 is then damaged. That looks like a marker that a power cut interrupted, so it's ignored. Readers can see half of a batch or of a record, and `check` can call that sound.
+  - The marker's sync fails and it isn't withdrawn, because that fails too, or the run is killed, or the sync was a recovery's. Then a power cut leaves garbage in a page that the next run is rolling back. That page is lost, and reported as damaged.
 - **Does overwriting a file need free space?** The store assumes that it doesn't, as on ext4, F2FS and FAT. A file system that copies on write (Btrfs, ZFS, APFS) can refuse an overwrite when it's full, and no reserve inside a file prevents that. There the command reports a disk failure, the batch is all or nothing as ever, and reads go on.
 - **Must recovery work on a disk whose syncs keep failing while it's full?** Some disks only report being full at a sync, and a batch may be killed there while it's getting its space. Recovery expects to be told once, as on Linux, and starts over. If the disk says so at every sync, edits exit with 4 until other files are removed. Nothing is lost, and reads go on. The file can't safely be cut before a sync, since an earlier journal might still need those pages.
-- **Should the journal have a second marker?** The marker, in page 0, is all that leads to a journal, and a damaged one looks the same as one that a power cut interrupted. So if an edit is killed and page 0 is then damaged, readers can see half of a batch or of a record, and `check` can call that sound. A second marker would change the file's format, and add a page to each journal.
-- **How many faults in a row must an edit survive?** One chain is known to damage a page: a journal's sync fails, withdrawing that journal fails too or is killed, and then a power cut leaves garbage in a page that the next run is rolling back. That run can't tell that the journal never reached the disk, and telling would take a change to the file's format. The page is reported as damaged.
 - **Should a batch that deletes several records take steps too?** It doesn't. A batch is all or nothing, so one with a long journal can be refused even if it only deletes. Steps would let a kill leave some of its records gone and the rest whole, as it does with `delete`, which is never refused.
 - **How long may a key be?** SPEC.md gives no limit, but several keys have to fit in a page, so a key has 1 to 512 bytes. A value may be as long as memory allows.
 
@@ -19,13 +21,14 @@
 ## Other rules
 - A journal may borrow the emergency reserve, so a small batch that adds no page is accepted even on a full disk.
 - Replacing a large value can be refused even if the new one is smaller, since the old pages have to be kept for a rollback. The record can always be deleted first.
-- If a batch names a key twice, the later edit wins. A batch whose last line has no line end is rejected, since it may have been cut short.
+- If a batch names a key twice, the later edit wins. A batch whose last line has no line end is rejected, since it may have been cut short. One that's cut between two lines can't be told from a whole one. A line may end with CR LF, so write `\x0d` for a value that ends with a CR.
 - A batch that only deletes one record is carried out and explained as `delete` would.
 - Deleting a missing key succeeds. `delete` takes its keys in order, and a kill leaves the earlier ones gone and the later ones whole.
 - A record is gone for readers after the first step that touches it. Deleting small records frees space only once two pages can merge.
 - Every edit recovers from an earlier kill first, even an edit that's then refused. Until then, the space that the killed edit had set aside stays in the file.
 - `get`, `list` and `check` never write. After a kill, they show what recovery will leave.
 - If the journal that a kill left is damaged or cut short, every command reports that, and none changes the file.
+- A file that has lost part of its reserve is damaged. `get` and `list` still work, and edits don't.
 - Writers take turns, and wait for readers, with no time limit.
 - Deleted bytes aren't wiped, and may stay in the file's spare pages.
 - A batch is held in memory with the pages that it touches, so a `put` takes about twice its value's size. `get` and `list` hold their output in memory.

@@ -254,6 +254,21 @@ test "a damaged page is reported, and none of the value is printed" with scenari
   })
 }
 
+// NOTES.md has what this does to later edits as an open question.
+test "a deletion that meets a damaged page leaves the other records readable" with scenarios {
+  with_store(() => {
+    expect run_command("put s video", input: value(200_000)).exit_code == 0
+    var bytes = scenarios.read_file_bytes("s") else panic("the store exists")
+    bytes[30 * medium.page_size] ^= 1
+    scenarios.write_file("s", bytes)
+    expect run_command("delete s video")
+      == failure(4, "the store is damaged: page 30 doesn't match its checksum")
+    expect run_command("get s video").exit_code == 1
+    expect run_command("get s name").stdout == "Adaeze"
+    expect run_command("get s photo").stdout == "x".repeat(20_000)
+  })
+}
+
 test "a store that has lost part of its reserve isn't called sound" with scenarios {
   with_store(() => {
     bytes = scenarios.read_file_bytes("s") else panic("the store exists")
