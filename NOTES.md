@@ -27,7 +27,7 @@
 - A record is gone for readers after the first step that touches it. Deleting small records frees space only once two pages can merge.
 - Every edit recovers from an earlier kill first, even an edit that's then refused. Until then, the space that the killed edit had set aside stays in the file.
 - `get`, `list` and `check` never write. After a kill, they show what recovery will leave.
-- If the journal that a kill left is damaged or cut short, every command reports that, and none changes the file.
+- If the copies that a kill left in a journal are damaged or cut short, every command reports that, and none changes the file.
 - A file that has lost part of its reserve is damaged. `get` and `list` still work, and edits don't.
 - Writers take turns, and wait for readers, with no time limit.
 - Deleted bytes aren't wiped, and may stay in the file's spare pages.

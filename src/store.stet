@@ -74,6 +74,9 @@ pub fn empty_file() -> List<List<u8>> {
 // set aside for it.
 pub fn open() -> Store {
   claim never uses Medium except [recover]
+  claim if succeeds {
+    any recover() returned recovered { result.tree == recovered.tree }
+  }
 
   // A disk may accept pages and only find out at a sync that it has no room for them. If the run
   // that added them was killed, it's this one that's told. Starting over is safe after any fault.
@@ -105,6 +108,7 @@ fn recover() -> Store {
   claim before journal.commit(_) { journal.is_settled() }
   claim before Medium.shrink(_) { journal.is_settled() }
 
+  // What it gives back is no part of the tree, or of the reserve.
   claim before Medium.shrink(size) {
     any header.read() returned found { holds_latest(size, found.tree) }
   }
