@@ -244,11 +244,15 @@ test "a record of any size is deleted from a full disk, however that's asked for
   })
 }
 
+fn damage_page(number: Int) {
+  var bytes = scenarios.read_file_bytes("s") else panic("the store exists")
+  bytes[number * medium.page_size + 100] ^= 1
+  scenarios.write_file("s", bytes)
+}
+
 test "a damaged page is reported, and none of the value is printed" with scenarios {
   with_store(() => {
-    var bytes = scenarios.read_file_bytes("s") else panic("the store exists")
-    bytes[5 * medium.page_size + 100] ^= 1
-    scenarios.write_file("s", bytes)
+    damage_page(5)
     expect run_command(each("get s photo", "check s"))
       == failure(4, "the store is damaged: page 5 doesn't match its checksum")
   })
@@ -266,6 +270,28 @@ test "a deletion that meets a damaged page leaves the other records readable" wi
     expect run_command("get s video").exit_code == 1
     expect run_command("get s name").stdout == "Adaeze"
     expect run_command("get s photo").stdout == "x".repeat(20_000)
+  })
+}
+
+test "edits go on after a deletion meets a damaged page, even on a full disk" with scenarios {
+  scenarios.run(main, autostart: false, () => {
+    expect run_command("create s").exit_code == 0
+    for name in ["a", "b"] {
+      expect run_command("put s {name}", input: value(300_000)).exit_code == 0
+    }
+
+    expect run_command("put s z hello").exit_code == 0
+    damage_page(140)  // This is one of b's.
+    deleted = each("a", "b")
+    _ = run_command("delete s {deleted}")
+
+    set_free_bytes(0)
+    expect run_command("put s z howdy").exit_code == 0
+    expect run_command("recover s") == CommandResult { stdout: "nothing to recover\n" }
+    expect run_command("get s z").stdout == "howdy"
+    expect run_command("get s {deleted}").exit_code == 1
+    checked = run_command("check s")
+    expect checked.exit_code == 4 and checked.stderr.contains("damaged: page 140 ")
   })
 }
 
