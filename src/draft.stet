@@ -26,10 +26,16 @@ pub fn Draft.cost(self) -> Int { @changed.size + 2 * @holes.size }
 // Makes sure that the node is in `nodes`.
 fn Draft.load(edit self, number: Int, level: Int) {
   if @nodes.get(number) is some(known) {
-    if known.level != level { fail Damaged { page: number, problem: :misplaced } }
+    known.check_level(number, level)
   } else {
     @nodes[number] = @tree.read_node(number, level)
   }
+}
+
+// This is for a node that an edit can do without, if it's damaged.
+fn Draft.can_load(edit self, number: Int, level: Int) -> Bool {
+  @load(number, level) catch Damaged(_) { return false }
+  true
 }
 
 fn Draft.add_node(edit self, take added: Node) -> Int {
@@ -283,18 +289,48 @@ fn Draft.close_holes(edit self) {
   }
 }
 
+// Damage never stops a move, or one page at the end of the file would keep all the space before it.
 fn Draft.move_node(edit self, from: Int, to: Int) {
-  if not @nodes.has(from) { @nodes[from] = node.read(from) }
+  if not @nodes.has(from) {
+    @nodes[from] = node.read(from) catch Damaged(_) { node.stand_in(from) }
+  }
+
   if from == @tree.root {
     @tree.root = to
-  } else {
-    (parent, position) = @find_parent(from)
+  } else if @link_to_update(from) is some((parent, position)) {
     @nodes[parent].entries[position].relink(to)
     @changed.add(parent)
   }
 
   @nodes[to] = @take_node(from)
   @changed.add(to)
+}
+
+// Returns the parent and the position of the link that has to follow this page when it moves, or
+// none if damage has cut the page off from the tree.
+fn Draft.link_to_update(edit self, moving: Int) -> (Int, Int)? {
+  (root, top) = (@tree.root, @tree.height - 1)
+  @find_parent(moving) catch Damaged(damage) {
+    // The page is a stand-in, or there's damage above or below it.
+    if @search_for_parent(moving, root, top) is some(link) { return link }
+
+    // The damaged branch above it can't be updated, so it mustn't be followed even if it can be
+    // read one day. The page becomes that branch's stand-in, unless it has one already.
+    if damage.problem != :bad_checksum { return none }
+    @nodes[moving] = node.stand_in(damage.page)
+    @search_for_parent(damage.page, root, top)
+  }
+}
+
+// Tries every branch that can be read, from this one down.
+fn Draft.search_for_parent(edit self, child: Int, number: Int, level: Int) -> (Int, Int)? {
+  if level <= 0 or not @can_load(number, level) { return none }
+  for position, next in @nodes[number].entries.map(link => link.child()) {
+    if next == child { return (number, position) }
+    if @search_for_parent(child, next, level - 1) is some(link) { return link }
+  }
+
+  none
 }
 
 // Nodes don't point to their parents, so this follows a slot that's under the child down from the

@@ -149,3 +149,43 @@ test "an edit stops at a link that leads back to the root" with Medium = new_dis
   expect draft.delete(key(1)) fails Damaged { page: 2, problem: :misplaced }
   expect draft.put(key(1), "a") fails Damaged { page: 2, problem: :misplaced }
 }
+
+// Doing it again mends the page.
+fn flip_bit(number: Int) {
+  var bytes = Medium.read(number) else panic("the page is in the file")
+  bytes[100] ^= 1
+  Medium.write(number, bytes)
+}
+
+// A tall tree, whose first record has the first half of its pages.
+fn two_large_records() -> Tree {
+  var draft = Draft(tree.empty)
+  for id in [1, 2] { draft.put(key(id, :longest), value(60_000, id)) }
+  save(draft)
+}
+
+fn without_first_record(before: Tree) -> Tree {
+  var draft = Draft(before)
+  draft.delete(key(1, :longest))
+  save(draft)
+}
+
+fn last_page_at(saved: Tree, level: Int) -> Int {
+  var number = saved.page_count - 1
+  while node.read(number).level != level { number -= 1 }
+  number
+}
+
+test "a damaged page doesn't keep the space before it, and is still reported"
+    with Medium = new_disk() {
+  before = two_large_records()
+  damaged = last_page_at(before, level: each(0, 1))
+  flip_bit(damaged)
+  after = without_first_record(before)
+  expect after.page_count < before.page_count * 2 / 3
+
+  // Nothing follows the old links, even if the page only looked damaged.
+  flip_bit(damaged)
+  expect after.get(key(2, :longest)) fails Damaged { page: damaged, problem: :replaced }
+  expect audit.count_records(after) fails Damaged { page: damaged, problem: :replaced }
+}

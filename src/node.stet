@@ -32,6 +32,20 @@ pub fn piece_size(key: Key) -> Int { max_entry_size - entry_overhead - key.size 
 
 pub fn blank_slot() -> Slot { Slot { key: [], piece: 0 } }
 
+// No tree is this tall.
+const stand_in_level = 255
+
+// Takes the place of a damaged page that has to move, so that the damage is still reported.
+pub fn stand_in(damaged_page: Int) -> Node {
+  Node { level: stand_in_level, entries: [Entry.link(blank_slot(), damaged_page)] }
+}
+
+// Fails with Damaged unless this node, from that page, can be used at that level of the tree.
+pub fn Node.check_level(self, number: Int, level: Int) {
+  if @level == stand_in_level { fail Damaged { page: @entries[0].child(), problem: :replaced } }
+  if @level != level { fail Damaged { page: number, problem: :misplaced } }
+}
+
 pub fn Entry.link(take slot: Slot, child: Int) -> Entry {
   Entry { slot, content: copy u32(child).le_bytes()[..] }
 }

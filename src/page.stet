@@ -17,6 +17,7 @@ pub table Problem | description: Str {
   misplaced       | "doesn't fit its place in the tree"
   wrong_journal   | "doesn't match the journal that it points to"
   unused          | "isn't part of the tree"
+  replaced        | "couldn't be read, and what it held is lost"
 }
 
 pub Damaged is Shown {

@@ -23,7 +23,7 @@ pub fn Tree.check_link(self, number: Int) {
 pub fn Tree.read_node(self, number: Int, level: Int) -> Node {
   @check_link(number)
   found = node.read(number)
-  if found.level != level { fail Damaged { page: number, problem: :misplaced } }
+  found.check_level(number, level)
   found
 }
 
