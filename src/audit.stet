@@ -10,6 +10,9 @@ type Audit {
   seen: Set<Int> = Set(),
   previous: Slot? = none,
   records: Int = 0,
+
+  // Edits leave such things around a page that can't be read, so that's reported in its place.
+  oddity: Damaged? = none,
 }
 
 // Fails with Damaged unless the tree is sound. A record that's being deleted starts at the slot
@@ -17,6 +20,7 @@ type Audit {
 pub fn count_records(checked: Tree, deleting: Slot? = none) -> Int {
   var audit = Audit { tree: checked, deleting }
   audit.visit(checked.root, checked.height - 1, node.blank_slot(), none)
+  if audit.oddity is some(damage) { fail damage }
   for number in tree.first_page..checked.page_count {
     if not audit.seen.has(number) { fail Damaged { page: number, problem: :unused } }
   }
@@ -28,8 +32,9 @@ pub fn count_records(checked: Tree, deleting: Slot? = none) -> Int {
 fn Audit.visit(edit self, number: Int, level: Int, low: Slot, high: Slot?) {
   misplaced = Damaged { page: number, problem: :misplaced }
   entries = @tree.read_node(number, level).entries
-  if @seen.has(number) or (entries.is_empty() and number != @tree.root) { fail misplaced }
+  if @seen.has(number) { fail misplaced }
   @seen.add(number)
+  if entries.is_empty() and number != @tree.root { @oddity = @oddity else misplaced }
 
   for position, entry in entries {
     slot = if level > 0 and position == 0 { low } else { entry.slot }

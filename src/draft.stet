@@ -182,7 +182,11 @@ fn Draft.remove_below(edit self, number: Int, level: Int, slot: Slot) -> Effect?
 
   @load(number, level)
   if level == 0 {
-    return if @remove_from_leaf(number, slot) { :shrank } else { none }
+    if not @remove_from_leaf(number, slot) { return none }
+
+    // An empty leaf stays if its slots would pass to a damaged page, where nothing can be saved.
+    is_kept = @nodes[number].entries.is_empty() and not @can_load_heir(slot)
+    return if is_kept { :same_size } else { :shrank }
   }
 
   position = @nodes[number].route(slot)
@@ -206,6 +210,29 @@ fn Draft.remove_from_leaf(edit self, number: Int, slot: Slot) -> Bool {
   @nodes[number].remove(position)
   @changed.add(number)
   true
+}
+
+// Whether it can reach the leaf that this slot would belong in if its own leaf were freed. That's
+// the nearest leaf under a neighbor, at the lowest level that has one.
+fn Draft.can_load_heir(edit self, slot: Slot) -> Bool {
+  var number = @tree.root, neighbor = (@tree.root, @tree.height - 1)
+  for level in reverse 0..@tree.height - 1 {
+    links = @nodes[number].entries
+    position = @nodes[number].route(slot)
+    if links.get(if position > 0 { position - 1 } else { 1 }) is some(link) {
+      neighbor = (link.child(), level)
+    }
+
+    number = links[position].child()
+  }
+
+  number = neighbor.0
+  for level in reverse 1..=neighbor.1 {
+    if not @can_load(number, level) { return false }
+    number = @nodes[number].entries[@nodes[number].route(slot)].child()
+  }
+
+  @can_load(number, 0)
 }
 
 // Whether the bounds lead from this node down to a leaf that has a gap where the slot would be.
@@ -241,12 +268,12 @@ fn Draft.merge_child(edit self, parent: Int, position: Int, level: Int) -> Effec
   if has_right and @merge_pair(parent, position, level) { :shrank } else { :same_size }
 }
 
-// Merges the child at this position with the next, if one page can hold both.
+// Merges the child at this position with the next, if neither is damaged and one page can hold
+// both.
 fn Draft.merge_pair(edit self, parent: Int, position: Int, level: Int) -> Bool {
   left = @nodes[parent].entries[position].child()
   link = copy @nodes[parent].entries[position + 1]
-  @load(left, level)
-  @load(link.child(), level)
+  if not (@can_load(left, level) and @can_load(link.child(), level)) { return false }
   if not @nodes[left].can_absorb(link.slot, @nodes[link.child()]) { return false }
 
   right = @release_child(parent, position + 1)

@@ -189,3 +189,27 @@ test "a damaged page doesn't keep the space before it, and is still reported"
   expect after.get(key(2, :longest)) fails Damaged { page: damaged, problem: :replaced }
   expect audit.count_records(after) fails Damaged { page: damaged, problem: :replaced }
 }
+
+test "a record that's in no damaged page can be shortened, deleted and saved again"
+    with Medium = new_disk() {
+  var first = Draft(tree.empty)
+  for id in 0..40 { first.put(key(id, :longest), value(900)) }
+  var saved = save(first)
+  expect saved.height == 3
+
+  damaged = each(tree.first_page..saved.page_count)
+  here = node.read(damaged)
+  if here.level > 0 { return }
+  flip_bit(damaged)
+  lost = here.entries.map(entry => entry.slot.key)
+  others = List.filled_by(40, id => key(id, :longest)).filter(name => not lost.has(name))
+  for change in [some(value(1)), none, some(value(2))] {
+    var draft = Draft(saved)
+    for name in others {
+      if change is some(bytes) { draft.put(name, bytes) } else { draft.delete(name) }
+    }
+
+    saved = save(draft)
+    expect audit.count_records(saved) fails Damaged { page: damaged, .. }
+  }
+}
