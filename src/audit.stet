@@ -42,7 +42,7 @@ fn Audit.visit(edit self, number: Int, level: Int, low: Slot, high: Slot?) {
     if level > 0 {
       @visit(entry.child(), level - 1, slot, entries.get(position + 1)?.slot else high)
     } else {
-      if not @can_come_next(slot) { fail misplaced }
+      if not @can_come_next(slot) { @oddity = @oddity else misplaced }
       if slot.piece == 0 { @records += 1 }
       @previous = slot
     }

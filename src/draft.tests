@@ -190,7 +190,7 @@ test "a damaged page doesn't keep the space before it, and is still reported"
   expect audit.count_records(after) fails Damaged { page: damaged, problem: :replaced }
 }
 
-test "a record that's in no damaged page can be shortened, deleted and saved again"
+test "a record that's in no damaged page can be read, shortened, deleted and saved again"
     with Medium = new_disk() {
   var first = Draft(tree.empty)
   for id in 0..40 { first.put(key(id, :longest), value(900)) }
@@ -210,6 +210,25 @@ test "a record that's in no damaged page can be shortened, deleted and saved aga
     }
 
     saved = save(draft)
+    expect others.all(name => saved.get(name) == change)
     expect audit.count_records(saved) fails Damaged { page: damaged, .. }
   }
+}
+
+test "pieces after a gap are no part of a record, whatever is saved under its key"
+    with Medium = new_disk() {
+  size = node.piece_size(key(1))
+  var draft = Draft(tree.empty)
+  draft.put(key(0), value(6 * size))
+  draft.put(key(1), value(12 * size))
+  for piece in 0..6 { expect draft.remove(Slot { key: key(1), piece: u32(piece) }) }
+  var saved = save(draft)
+  expect saved.get(key(1)) is none and saved.list("") == [Listing { key: key(0), size: 6 * size }]
+
+  length = each(0, 5 * size, 5 * size + 1, 6 * size, 6 * size + 1, 13 * size)
+  draft = Draft(saved)
+  draft.put(key(1), value(length, seed: 1))
+  saved = save(draft)
+  expect saved.get(key(1)) == value(length, seed: 1)
+  expect saved.list(key(1)) == [Listing { key: key(1), size: length }]
 }
