@@ -1,7 +1,6 @@
 # Notes
 
 ## Open questions
-- **What should happen when a deletion meets a damaged page?** The page may be the record's own, or one that has to move into the space that's freed. If that's after the first step, the record is gone for readers, and every later edit exits with 4, since it has to finish that deletion first. Other records can still be read. The store could instead abandon the rest of the record and never get its space back, or have a command that copies what's readable to a new store.
 - **Should the journal have a second marker?** The marker, in page 0, is all that leads to a journal. A second one would change the file's format and add a page to each journal, and would let a recovery handle these two cases:
   - An edit is killed, and page 0 is then damaged. That looks like a marker that a power cut interrupted, so it's ignored. Readers can see half of a batch or of a record, and `check` can call that sound.
   - The marker's sync fails and it isn't withdrawn, because that fails too, or the run is killed, or the sync was a recovery's. Then a power cut leaves garbage in a page that the next run is rolling back. That page is lost, and reported as damaged.
@@ -17,6 +16,7 @@
 4. After a kill, the store recovers with no free disk left.
 5. A batch never uses more pages than were reserved for it.
 6. What I was told is saved stays saved, and I never see half of a batch or half of a record.
+7. A damaged page only stops the edits that need that page.
 
 ## Other rules
 - A journal may borrow the emergency reserve, so a small batch that adds no page is accepted even on a full disk.
@@ -28,6 +28,9 @@
 - Every edit recovers from an earlier kill first, even an edit that's then refused. Until then, the space that the killed edit had set aside stays in the file.
 - `get`, `list` and `check` never write. After a kill, they show what recovery will leave.
 - If the copies that a kill left in a journal are damaged or cut short, every command reports that, and none changes the file.
+- A command needs a page if one of its record's pieces belongs there, or the piece after its last, whose absence marks the end. It also needs the header, and the branches above those pages.
+- A deletion that meets damage goes on to its other keys, and exits with 4 at the end. A recovery that gives up on one doesn't change its command's exit code. An edit that damage stops still prints what its recovery did.
+- A damaged page that has to move, so that the file can shrink, is replaced by a stand-in. Its bytes are then lost, and it's still reported under its old number. Pages that a damaged branch has cut off keep their space.
 - A file that has lost part of its reserve is damaged. `get` and `list` still work, and edits don't.
 - Writers take turns, and wait for readers, with no time limit.
 - Deleted bytes aren't wiped, and may stay in the file's spare pages.

@@ -161,6 +161,9 @@ pub fn Draft.remove(edit self, slot: Slot) -> Bool {
 
   claim @tree.page_count == old @tree.page_count and @tree.height <= old @tree.height
 
+  // Damage only stops it before it has changed anything, so the draft can still be used.
+  claim if fails Damaged { .. } { @tree == old @tree and @has_same_edits(old self) }
+
   // It either takes the slot out of a leaf, or a search shows that it isn't in the tree.
   claim if succeeds and result { Draft.remove_from_leaf(slot: slot) returned true }
   claim if succeeds and not result { @lacks(old @tree.root, old @tree.height - 1, slot) }
@@ -170,11 +173,18 @@ pub fn Draft.remove(edit self, slot: Slot) -> Bool {
   true
 }
 
+spec fn Draft.has_same_edits(self, earlier: Draft) -> Bool {
+  identical(@changed, earlier.changed)
+    and @holes == earlier.holes
+    and every known, held in earlier.nodes { @nodes.get(known) == held }
+}
+
 // Returns none if the slot isn't there.
 fn Draft.remove_below(edit self, number: Int, level: Int, slot: Slot) -> Effect? {
   require level >= 0
   claim if succeeds { @cost() <= (old self).cost() + 1 + 4 * level }
   claim @tree == old @tree
+  claim if fails Damaged { .. } { @has_same_edits(old self) }
   claim if succeeds and result is not none { Draft.remove_from_leaf(slot: slot) returned true }
   claim if succeeds and result is none {
     @lacks(number, level, slot) and every known, held in old @nodes { @nodes.get(known) == held }

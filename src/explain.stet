@@ -3,7 +3,7 @@ import ./escapes
 import ./medium { page_size }
 import ./reading { Summary }
 import ./reservation { Reservation }
-import ./store { Deletion, Recovery, Step, Verdict }
+import ./store { Deletion, Obstacle, Recovery, Step, Verdict }
 
 pub fn pages(count: Int) -> Text {
   "{count.with_commas()} {if count == 1 { "page" } else { "pages" }}"
@@ -74,6 +74,17 @@ pub fn deletion(done: Deletion) -> List<Text> {
   records = done.deleted.with_noun("record", "records")
   steps("deleted {records}", done.steps)
     + done.missing.map(key => "  {escapes.spell(key)} wasn't there")
+    + done.untouched.map(obstacle => obstacle_line(obstacle, "wasn't deleted"))
+    + done.abandoned.map(abandoned_line)
+}
+
+fn obstacle_line(obstacle: Obstacle, outcome: Str) -> Text {
+  damage = obstacle.damage
+  "  {escapes.spell(obstacle.key)} {outcome}: page {damage.page} {damage.problem.description}"
+}
+
+fn abandoned_line(obstacle: Obstacle) -> Text {
+  obstacle_line(obstacle, "is gone, but the rest of its space is given up")
 }
 
 fn steps(what: Str, taken: [Step]) -> List<Text> {
@@ -100,7 +111,7 @@ pub fn recovery(done: Recovery) -> List<Text> {
     lines.append(steps("recovered: finished a deletion", done.steps))
   }
 
-  lines
+  lines + done.abandoned.map(abandoned_line)
 }
 
 pub fn summary(found: Summary) -> List<Text> {

@@ -43,7 +43,8 @@ table Exit       | code: u8 {
   broken         | 4
 }
 
-data Report { output: List<u8>, exit: Exit = :done }
+// `damage` stopped some or all of an edit, which still has things to say.
+data Report { output: List<u8>, exit: Exit = :done, damage: Damaged? = none }
 
 data NoSuchRecord { key: Key }
 
@@ -51,6 +52,10 @@ fn report(lines: [Text], exit: Exit = :done) -> Report {
   var output = ""
   for line in lines { output.add("{line}\n") }
   Report { output: output.into_bytes(), exit }
+}
+
+fn report_damage(lines: [Text], damage: Damaged) -> Report {
+  Report { ..report(lines, :broken), damage }
 }
 
 fn key_from(argument: Str) -> Key { escapes.parse_key(system.raw_name_bytes(argument)) }
@@ -120,7 +125,7 @@ fn put(path: Path, key: Key, given: Text?) -> Report {
 
 fn apply(path: Path, take edits: List<Edit>) -> Report {
   // It only says that a batch is saved if the engine accepted it.
-  claim if succeeds {
+  claim if succeeds and result.exit != :broken {
     any store.Store.apply returned verdict {
       result.exit == if verdict.is_accepted { Exit.done } else { Exit.refused }
     }
@@ -129,7 +134,7 @@ fn apply(path: Path, take edits: List<Edit>) -> Report {
   with Medium = store_file.open_to_edit(path) {
     opened = store.open()
     recovered = explain.recovery(opened.recovery)
-    verdict = opened.apply(edits)
+    verdict = opened.apply(edits) catch Damaged(damage) { return report_damage(recovered, damage) }
     report(recovered + explain.verdict(verdict), if verdict.is_accepted { :done } else { :refused })
   }
 }
@@ -151,10 +156,22 @@ fn list(path: Path, prefix: [u8]) -> Report {
 }
 
 fn delete(path: Path, keys: [Key]) -> Report {
+  // It only exits with 0 if no damage was in the way.
+  claim if succeeds and result.exit == :done {
+    any store.Store.delete returned deletion {
+      deletion.untouched.is_empty() and deletion.abandoned.is_empty()
+    }
+  }
+
   with Medium = store_file.open_to_edit(path) {
     opened = store.open()
     recovered = explain.recovery(opened.recovery)
-    report(recovered + explain.deletion(opened.delete(keys)))
+    deletion = opened.delete(keys)
+    lines = recovered + explain.deletion(deletion)
+    match deletion.untouched.first() else deletion.abandoned.first() {
+      some(obstacle) => report_damage(lines, obstacle.damage)
+      none => report(lines)
+    }
   }
 }
 
@@ -198,5 +215,6 @@ fn main() -> u8 {
     )
   }
 
+  if outcome.damage is some(damage) { return stop(outcome.exit, "{damage}") }
   outcome.exit.code
 }

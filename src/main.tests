@@ -258,18 +258,56 @@ test "a damaged page is reported, and none of the value is printed" with scenari
   })
 }
 
-// NOTES.md has what this does to later edits as an open question.
 test "a deletion that meets a damaged page leaves the other records readable" with scenarios {
   with_store(() => {
     expect run_command("put s video", input: value(200_000)).exit_code == 0
-    var bytes = scenarios.read_file_bytes("s") else panic("the store exists")
-    bytes[30 * medium.page_size] ^= 1
-    scenarios.write_file("s", bytes)
-    expect run_command("delete s video")
+    damage_page(30)
+    deletion = run_command("delete s video")
+    expect CommandResult { ..deletion, stdout: "" }
       == failure(4, "the store is damaged: page 30 doesn't match its checksum")
+    expect deletion.stdout.ends_with(
+      "  video is gone, but the rest of its space is given up: page 30 doesn't match its checksum\n"
+    )
     expect run_command("get s video").exit_code == 1
     expect run_command("get s name").stdout == "Adaeze"
     expect run_command("get s photo").stdout == "x".repeat(20_000)
+  })
+}
+
+test "a deletion goes on past a record that it can't begin, and says so" with scenarios {
+  with_store(() => {
+    expect run_command("put s video", input: value(20_000)).exit_code == 0
+    damage_page(2)
+    deletion = run_command("delete s name video")
+    expect deletion.exit_code == 4 and deletion.stdout.starts_with("deleted 1 record ")
+    expect deletion.stdout.ends_with("  name wasn't deleted: page 2 doesn't match its checksum\n")
+    expect run_command("get s name").exit_code == 4
+    expect run_command("get s video").exit_code == 1
+  })
+}
+
+table AfterKill  | arguments: Str       | input: Text        | exit_code: u8 {
+  recovery       | "recover s"          | ""                 | 0
+  other_put      | "put s 000002 howdy" | ""                 | 0
+  other_deletion | "delete s 000002"    | ""                 | 0
+  long_put       | "put s 000001"       | "y".repeat(60_000) | 4
+}
+
+test "a recovery that gives up on a deletion says so, whatever comes next" with scenarios {
+  scenarios.run(main, autostart: false, () => {
+    scenarios.write_file("s", killed_deletion(Kill.in_second_step.changes))
+    damage_page(10)
+    set_free_bytes(0)
+    next = each(AfterKill.all)
+    outcome = run_command(next.arguments, input: next.input)
+    expect outcome.exit_code == next.exit_code
+    expect outcome.stdout.contains(
+      "000001 is gone, but the rest of its space is given up: page 10 "
+    )
+    expect run_command("get s 000001").exit_code == 1
+
+    expect run_command("put s 000001 new").exit_code == 0
+    expect run_command("get s 000001") == CommandResult { stdout: "new" }
   })
 }
 

@@ -42,7 +42,10 @@ pub fn stand_in(damaged_page: Int) -> Node {
 
 // Fails with Damaged unless this node, from that page, can be used at that level of the tree.
 pub fn Node.check_level(self, number: Int, level: Int) {
-  if @level == stand_in_level { fail Damaged { page: @entries[0].child(), problem: :replaced } }
+  if @level == stand_in_level {
+    fail Damaged { page: @entries[0].child(), problem: :replaced }
+  }
+
   if @level != level { fail Damaged { page: number, problem: :misplaced } }
 }
 

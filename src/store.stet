@@ -7,7 +7,7 @@ import ./header { Header }
 import ./journal { Change }
 import ./medium { Fault, Medium }
 import ./node { Key, Slot }
-import ./page { PageWrite }
+import ./page { Damaged, PageWrite }
 import ./reservation { Reservation, can_afford_removal, resting_pages }
 import ./tree { Tree }
 
@@ -28,19 +28,41 @@ pub data Verdict { is_accepted: Bool, reservation: Reservation, free_pages: Size
 // One step of a deletion, whose journal had `room` pages to fit in.
 pub data Step { room: Int, journal_pages: Int, pages_freed: Int }
 
-pub data Deletion { steps: List<Step> = [], deleted: Int = 0, missing: List<Key> = [] }
+// The damage that kept a deletion from a piece of this record.
+pub data Obstacle { key: List<u8>, damage: Damaged }
 
-spec fn Deletion.keys_seen(self) -> Int { @deleted + @missing.size }
+pub data Deletion {
+  steps: List<Step> = [],
+  deleted: Int = 0,
+  missing: List<Key> = [],
+  untouched: List<Obstacle> = [],  // records whose first piece it couldn't reach
+  abandoned: List<Obstacle> = [],  // records that are gone, though their later pieces stay
+}
 
-// Whether the tree was asked to remove this piece of a record, and said that it was there or not.
+spec fn Deletion.keys_seen(self) -> Int { @deleted + @missing.size + @untouched.size }
+
+// Whether the tree was asked to remove this piece of a record, and said that it was there, that it
+// wasn't, or that damage was in the way.
 spec fn was_tried(key: [u8], piece: Int) -> Bool {
-  any Draft.remove(_, slot) returned _ { slot.key == key and slot.piece == piece }
+  (any Draft.remove(_, slot) returned _ { slot.key == key and slot.piece == piece })
+    or any Draft.remove(_, slot) failed _ { slot.key == key and slot.piece == piece }
 }
 
 spec fn was_found(key: [u8], piece: Int, answer: Bool) -> Bool {
   any Draft.remove(_, slot) returned was_there {
     slot.key == key and slot.piece == piece and was_there == answer
   }
+}
+
+// Whether each record that a removal failed on is among these.
+spec fn are_failures_among(untouched: [Obstacle], abandoned: [Obstacle]) -> Bool {
+  every Draft.remove(_, slot) failed _ {
+    has_key(untouched, slot.key) or has_key(abandoned, slot.key)
+  }
+}
+
+spec fn has_key(obstacles: [Obstacle], key: [u8]) -> Bool {
+  any obstacle in obstacles { obstacle.key == key }
 }
 
 spec fn has_finished_each_record() -> Bool {
@@ -50,7 +72,7 @@ spec fn has_finished_each_record() -> Bool {
 }
 
 // A recovery rolls back pages, or takes the steps that a deletion had left, or both.
-pub data Recovery { pages_restored: Int, steps: List<Step> = [] }
+pub data Recovery { pages_restored: Int, steps: List<Step> = [], abandoned: List<Obstacle> = [] }
 
 // A store that has just been recovered. An edit uses it up, so nothing can go on from an edit that
 // failed without recovering first.
@@ -134,10 +156,13 @@ fn recover() -> Store {
   journal.clear()
 
   var recovered = saved.tree
-  steps =
-    delete_in_steps(edit recovered, file_pages, Work { deleting: saved.deleting, keys: [] }).steps
+  Deletion { steps, abandoned, .. } =
+    delete_in_steps(edit recovered, file_pages, Work { deleting: saved.deleting, keys: [] })
   trim(recovered)
-  Store { tree: recovered, recovery: Recovery { pages_restored: undo.copies.size, steps } }
+  Store {
+    tree: recovered,
+    recovery: Recovery { pages_restored: undo.copies.size, steps, abandoned },
+  }
 }
 
 spec fn has_rolled_back() -> Bool {
@@ -263,7 +288,7 @@ fn set_aside(needed: Reservation, free_pages: Size?) -> Bool {
 }
 
 // Deletes the records one after another, with no space but the file's own. A kill leaves each one
-// whole or gone.
+// whole or gone, and so does a damaged page, after which it goes on to the next.
 pub fn Store.delete(take self, keys: [Key]) -> Deletion {
   // A deletion takes no space: it only writes inside the file, and leaves it no longer.
   claim Medium.grow never called
@@ -292,7 +317,10 @@ pub fn Store.delete(take self, keys: [Key]) -> Deletion {
     every key in result.missing { was_found(key, 0, false) }
   }
 
-  // It goes on with each record until there's no next piece, and it touches no other record.
+  // It reports each record that it had to leave, or to leave some of.
+  claim if succeeds { are_failures_among(result.untouched, result.abandoned) }
+
+  // It goes on with each record until it can find no next piece, and it touches no other record.
   claim if succeeds { has_finished_each_record() }
   claim before Draft.remove(_, slot) {
     any key in keys { slot.key == key }
@@ -311,14 +339,24 @@ fn Work.is_done(self) -> Bool { @deleting is none and @keys.is_empty() }
 
 fn Work.remove_next_piece(edit self, edit rehearsal: Draft, edit deletion: Deletion) {
   if @deleting is some(slot) {
-    was_there = rehearsal.remove(slot)
+    // Every edit finishes this work first, so damage has to end it.
+    was_there = rehearsal.remove(slot) catch Damaged(damage) {
+      deletion.abandoned.push(Obstacle { key: slot.key, damage })
+      false
+    }
+
     @deleting = if was_there { Slot { key: slot.key, piece: slot.piece + 1 } } else { none }
     return
   }
 
   key = @keys[0]
   @keys = @keys[1..]
-  if rehearsal.remove(Slot { key, piece: 0 }) {
+  was_there = rehearsal.remove(Slot { key, piece: 0 }) catch Damaged(damage) {
+    deletion.untouched.push(Obstacle { key, damage })
+    return
+  }
+
+  if was_there {
     @deleting = Slot { key, piece: 1 }
     deletion.deleted += 1
   } else {
@@ -344,6 +382,7 @@ fn delete_in_steps(edit current: Tree, file_pages: Int, take work: Work) -> Dele
     every key in result.missing { was_found(key, 0, false) }
   }
 
+  claim if succeeds { are_failures_among(result.untouched, result.abandoned) }
   claim before Draft.remove(_, slot) { (old work).names(slot.key) }
 
   var deletion = Deletion {}
@@ -352,6 +391,7 @@ fn delete_in_steps(edit current: Tree, file_pages: Int, take work: Work) -> Dele
     invariant is_latest(current, old current)
     invariant work.follows(old work)
     invariant every key in deletion.missing { was_found(key, 0, false) }
+    invariant are_failures_among(deletion.untouched, deletion.abandoned)
     invariant (work == old work and has_changed_nothing())
       or (not (old work).is_done() and journal.is_settled())
     invariant deletion.keys_seen() + work.keys.size == (old work).keys.size
@@ -391,6 +431,8 @@ fn take_step(
     every key in deletion.missing { (old deletion).missing.has(key) or was_found(key, 0, false) }
   }
 
+  claim if succeeds { are_failures_among(deletion.untouched, deletion.abandoned) }
+  claim deletion.has_obstacles_of(old deletion)
   claim before Draft.remove(_, slot) { (old work).names(slot.key) }
 
   // The emergency reserve always affords a removal, so every step makes progress.
@@ -407,6 +449,8 @@ fn take_step(
       (old deletion).missing.has(key) or was_found(key, 0, false)
     }
 
+    invariant are_failures_among(deletion.untouched, deletion.abandoned)
+    invariant deletion.has_obstacles_of(old deletion)
     invariant rehearsal.tree.page_count == current.page_count
       and rehearsal.tree.height <= current.height
     invariant deletion.keys_seen() + work.keys.size

@@ -442,3 +442,24 @@ test "damaged pages only stop the edits that need them, and never change a recor
     damaged.expect_records(names)
   }
 }
+
+test "any number of deletions can meet damage, even with the longest keys" {
+  names = List.filled_by(20, id => key(id, :longest))
+  var disk = full_disk(names.map(name => Edit.put(name, value(10_000))) + [:put(key(99), value(5))])
+  with Medium = edit disk {
+    for number in tree.first_page..header.read().tree.page_count {
+      here = node.read(number)
+      if here.level == 0 and here.entries.any(entry => entry.slot.piece == 10) {
+        Medium.write(number, medium.spare_page())
+      }
+    }
+  }
+
+  for name in names {
+    expect delete_when_full(edit disk, [name]).abandoned.size == 1
+  }
+
+  disk.free = 0
+  expect apply(edit disk, [:put(key(99), value(5, seed: 1))]).is_accepted
+  with Medium = edit disk { expect names.all(name => reading.get(name) is none) }
+}

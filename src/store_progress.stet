@@ -34,4 +34,9 @@ spec fn Work.follows(self, start: Work) -> Bool {
     }
 }
 
+spec fn Deletion.has_obstacles_of(self, earlier: Deletion) -> Bool {
+  (every obstacle in earlier.untouched { has_key(@untouched, obstacle.key) })
+    and every obstacle in earlier.abandoned { has_key(@abandoned, obstacle.key) }
+}
+
 spec fn has_changed_nothing() -> Bool { Medium.write never called and Medium.sync never called }

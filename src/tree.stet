@@ -28,14 +28,24 @@ pub fn Tree.read_node(self, number: Int, level: Int) -> Node {
 }
 
 // Visits the entries from `start` on, in order, until `visit` returns false. Before each page but
-// the first, it visits the link to it with `true`, so a scan never reads a page that it can do without.
+// the first, it visits the link to it with `true`, so a scan never reads a page that it can do
+// without.
 fn Tree.scan(self, start: Slot, visit: fn(Entry, Bool) -> Bool) {
   _ = @scan_below(@root, @height - 1, start, visit)
 }
 
-fn Tree.scan_below(self, number: Int, level: Int, start: Slot, visit: fn(Entry, Bool) -> Bool) -> Bool {
+fn Tree.scan_below(
+  self,
+  number: Int,
+  level: Int,
+  start: Slot,
+  visit: fn(Entry, Bool) -> Bool,
+) -> Bool {
   here = @read_node(number, level)
-  if level == 0 { return here.entries[here.position(start)..].all(entry => visit(entry, false)) }
+  if level == 0 {
+    return here.entries[here.position(start)..].all(entry => visit(entry, false))
+  }
+
   for index, link in here.entries[here.route(start)..] {
     if index > 0 and not visit(link, true) { return false }
     if not @scan_below(link.child(), level - 1, start, visit) { return false }
@@ -47,12 +57,12 @@ fn Tree.scan_below(self, number: Int, level: Int, start: Slot, visit: fn(Entry, 
 // A value is its pieces from the first up to one that's missing. Any after that gap are what a
 // deletion had to leave behind a damaged page.
 pub fn Tree.get(self, key: Key) -> List<u8>? {
-  var value: List<u8>? = none, next = Slot { key, piece: 0 }
+  var value: List<u8>? = none, pieces = 0
   @scan(Slot { key, piece: 0 }, (entry, is_link) => {
-    if is_link { return entry.slot <= next }
-    if entry.slot != next { return false }
+    if entry.slot.key != key or entry.slot.piece != pieces { return false }
+    if is_link { return true }
     if edit value is some(bytes) { bytes.extend(entry.content) } else { value = entry.content }
-    next.piece += 1
+    pieces += 1
     true
   })
 
@@ -71,7 +81,9 @@ pub fn Tree.list(self, prefix: [u8]) -> List<Listing> {
     if slot.piece == 0 {
       found.push(Listing { key: slot.key, size: entry.content.size })
       pieces = 1
-    } else if slot.piece == pieces and edit found.last() is some(record) and record.key == slot.key {
+    } else if slot.piece == pieces
+        and edit found.last() is some(record)
+        and record.key == slot.key {
       record.size += entry.content.size
       pieces += 1
     }
