@@ -134,12 +134,12 @@ test "after a kill, readers write nothing, and show what recovery will leave" wi
 fn killed_replacement() -> List<u8> {
   var disk = SimulatedDisk(store.empty_file(), free: 100)
   with Medium = edit disk {
-    expect store.open().apply([:put(key(1), value(60_000))]).is_accepted
+    expect store.open().apply([:put(key(1), "A".repeat(60_000).into_bytes())]).is_accepted
   }
 
   disk.changes_left = 35
   with Medium = edit disk {
-    expect store.open().apply([:put(key(1), value(60_000, seed: 1))]) fails Fault { .. }
+    expect store.open().apply([:put(key(1), "B".repeat(60_000).into_bytes())]) fails Fault { .. }
   }
 
   disk.pages.join([])
@@ -153,6 +153,18 @@ test "a journal that's cut short after a kill is reported, and left as it is" wi
     expect run_command(each("check s", "get s 000001", "list s", "recover s", "put s a b"))
       == failure(4, "the store is damaged: page {cut.size / medium.page_size} is missing")
     expect scenarios.read_file_bytes("s") == copy cut
+  })
+}
+
+test "damage to page 0 after a kill doesn't mix two values" with scenarios {
+  scenarios.run(main, autostart: false, () => {
+    scenarios.write_file("s", killed_replacement())
+    damage_page(0)
+    set_free_bytes(0)
+    for command in ["check s", "recover s", "check s"] {
+      expect run_command(command).exit_code == 0
+      expect run_command("get s 000001").stdout.count("A") == 60_000
+    }
   })
 }
 
