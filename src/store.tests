@@ -145,7 +145,6 @@ fn damaged(take pages: List<List<u8>>, number: Int, edit rng: random.Rng) -> Sim
   SimulatedDisk(pages, free: 0)
 }
 
-// The marker's page is left out. NOTES.md has that as an open question.
 test "damage after a kill is reported or harmless, and never shows half of a batch" (seed: u32) {
   var rng = random.new(seed)
   first = random_edits(edit rng, 12)
@@ -158,12 +157,69 @@ test "damage after a kill is reported or harmless, and never shows half of a bat
     killed.changes_left = stop
     is_acknowledged = apply(edit killed, second).is_accepted catch Fault(_) { false }
 
-    var disk = damaged(killed.pages, rng.between(1, killed.pages.size - 1), edit rng)
+    var disk = damaged(killed.pages, rng.below(killed.pages.size), edit rng)
     {
       if rng.chance(0.5) { recover_when_full(edit disk, edit rng) }
       seen = records(disk)
       expect states.has(seen)
     } catch Damaged(_) {}
+
+    stop += 1
+  }
+}
+
+// Returns false if it was killed.
+fn run_edits(edit disk: SimulatedDisk, edits: [Edit]) -> Bool {
+  with Medium = edit disk {
+    {
+      if edits is [:delete(name)] {
+        _ = open().delete([name])
+      } else {
+        _ = open().apply(copy edits)
+      }
+    } catch Fault(_) {}
+  }
+
+  not disk.is_killed
+}
+
+// The pages that lead to a journal have to be found without one, so they're at the file's ends.
+test "after any kills, damage at either end of the file mixes nothing and undoes nothing" (
+  seed: u32,
+) {
+  var rng = random.new(seed)
+  first = random_edits(edit rng, 6) + [:put(key(20), value(15_000))]
+  second: List<Edit> = match rng.below(3) {
+    0 => [:delete(key(20))]
+    1 => [:put(key(20), value(15_000, seed: 1))]
+    else => random_edits(edit rng, 5)
+  }
+
+  start = full_disk(first)
+  (older, newer) = (after(Records(), first), after(Records(), first + second))
+  var stop = 0, is_acknowledged = false
+  while not is_acknowledged {
+    var killed = SimulatedDisk(start.pages, free: plenty)
+    killed.changes_left = stop
+    is_acknowledged = run_edits(edit killed, second)
+    if rng.chance(0.3) { killed.cut_power(edit rng) }
+
+    // The recovery may be killed too.
+    killed.restart()
+    killed.changes_left = Size(rng.below(12))
+    with Medium = edit killed {
+      _ = open() catch Fault(_) {}
+    }
+
+    for number in [0, killed.pages.size - 1] {
+      var pages = copy killed.pages
+      pages[number] = rng.bytes(medium.page_size)
+      var disk = SimulatedDisk(pages, free: 0)
+      seen = records(disk)
+      expect seen == newer or (seen == older and not is_acknowledged)
+      recover_when_full(edit disk, edit rng)
+      expect records(disk) == seen
+    }
 
     stop += 1
   }
