@@ -1,9 +1,7 @@
 # Notes
 
 ## Open questions
-- **Should the journal have a second marker?** The marker, in page 0, is all that leads to a journal. A second one would change the file's format and add a page to each journal, and would let a recovery handle these two cases:
-  - An edit is killed, and page 0 is then damaged. That looks like a marker that a power cut interrupted, so it's ignored. Readers can see half of a batch or of a record, and `check` can call that sound.
-  - The marker's sync fails and it isn't withdrawn, because that fails too, or the run is killed, or the sync was a recovery's. Then a power cut leaves garbage in a page that the next run is rolling back. That page is lost, and reported as damaged.
+- **Can a failed sync of the marker lose a page?** The marker's sync fails and it isn't withdrawn, because that fails too, or the run is killed, or the sync was a recovery's. Then a power cut leaves garbage in a page that the next run is rolling back. That page is lost, and reported as damaged.
 - **Does overwriting a file need free space?** The store assumes that it doesn't, as on ext4, F2FS and FAT. A file system that copies on write (Btrfs, ZFS, APFS) can refuse an overwrite when it's full, and no reserve inside a file prevents that. There the command reports a disk failure, the batch is all or nothing as ever, and reads go on.
 - **Must recovery work on a disk whose syncs keep failing while it's full?** Some disks only report being full at a sync, and a batch may be killed there while it's getting its space. Recovery expects to be told once, as on Linux, and starts over. If the disk says so at every sync, edits exit with 4 until other files are removed. Nothing is lost, and reads go on. The file can't safely be cut before a sync, since an earlier journal might still need those pages.
 - **Should a batch that deletes several records take steps too?** It doesn't. A batch is all or nothing, so one with a long journal can be refused even if it only deletes. Steps would let a kill leave some of its records gone and the rest whole, as it does with `delete`, which is never refused.
@@ -15,7 +13,7 @@
 3. I can delete any record, however large, with no free disk left.
 4. After a kill, the store recovers with no free disk left.
 5. A batch never uses more pages than were reserved for it.
-6. What I was told is saved stays saved, and I never see half of a batch or half of a record.
+6. What I was told is saved stays saved, and I never see half of a batch or half of a record, even after a kill and one damaged page.
 7. A damaged page only stops the edits that need that page.
 
 ## Other rules
@@ -27,6 +25,7 @@
 - A record is gone for readers after the first step that touches it. Deleting small records frees space only once two pages can merge.
 - Every edit recovers from an earlier kill first, even an edit that's then refused. Until then, the space that the killed edit had set aside stays in the file.
 - `get`, `list` and `check` never write. After a kill, they show what recovery will leave.
+- A journal has two markers, in the file's first and last pages. One that's damaged isn't reported, since a power cut can leave it so, and the next edit mends it.
 - If the copies that a kill left in a journal are damaged or cut short, every command reports that, and none changes the file.
 - A command needs a page if one of its record's pieces belongs there, or the piece after its last, whose absence marks the end. It also needs the header, and the branches above those pages.
 - A deletion that meets damage goes on to its other keys, and exits with 4 at the end. A recovery that gives up on one doesn't change its command's exit code. An edit that damage stops still prints what its recovery did.

@@ -55,7 +55,7 @@ test "a batch that lowers the tree is lent the reserve that the tree had" {
   _ = apply(edit disk, [:put(key(1), value(44_000)), :put(key(2, :longest), value(60_000))])
   lines = verdict(apply(edit disk, [:put(key(1), value(44_000)), :delete(key(2, :longest))]))
   expect lines[0] == "accepted: it needs no space from the disk"
-  expect lines[2] == "  journal: 13 pages to roll back with, lent by the reserve"
+  expect lines[2] == "  journal: 14 pages to roll back with, lent by the reserve"
 }
 
 type Kibibytes = Int where 0 <= it <= 120

@@ -2,6 +2,8 @@
 //
 // The pages that a change overwrites are first copied to the spare pages after the tree, and the
 // marker in page 0 says where. Rolling back copies them home again, so it needs no more room.
+//
+// The file's last page has a second marker. It counts only if the first can't be read.
 import bytes { Bytes }
 import xxh
 import ./medium { Medium, is_all_synced }
@@ -21,9 +23,12 @@ pub data Change { writes: List<PageWrite>, pages_before: PageCount, pages_after:
 // The journal stays clear of the pages that a change frees too, so those need no copies.
 pub fn Change.journal_start(self) -> Int { max(@pages_before, @pages_after) }
 
-pub fn Change.journal_pages(self) -> Int { @writes.count(write => write.number < @pages_before) }
+fn Change.copy_count(self) -> Int { @writes.count(write => write.number < @pages_before) }
 
-// Page 0 of a store that has no change under way.
+// The copies, and the second marker.
+pub fn Change.journal_pages(self) -> Int { @copy_count() + 1 }
+
+// A marker that says that no change is under way.
 pub fn idle_marker() -> List<u8> { page.seal(marker_page, bytes.encode(Marker {})) }
 
 // Whether all that was written is on the disk, and the last of it cleared the marker.
@@ -50,19 +55,25 @@ spec fn Change.has_copied(self, home: Int) -> Bool {
   }
 }
 
-pub fn commit(change: Change) {
+pub fn commit(change: Change, file_pages: Int) {
+  proved require change.journal_start() + change.journal_pages() <= file_pages
   proved require every write in change.writes { marker_page < write.number < change.pages_after }
-  claim before Medium.write(number, _) { number < change.journal_start() + change.journal_pages() }
-  claim every Medium.write(number, _) returned _ {
-    number < change.journal_start() + change.journal_pages()
+  claim before Medium.write(number, _) { number < file_pages }
+  claim every Medium.write(number, _) returned _ { number < file_pages }
+
+  // Of the spare pages, it only uses as many as it says.
+  claim before Medium.write(number, _) {
+    number < change.journal_start() + change.copy_count() or number == file_pages - 1
   }
 
-  // No page is overwritten until it has a copy, and the copies and the marker have been synced.
+  // No page is overwritten until it has a copy, and the copies and both markers have been synced.
   claim before Medium.write(number, _) {
     if change.is_data(number) {
       (number >= change.pages_before or change.has_copied(number))
-        and write_marker returned _
+        and write_marker(marker_page) returned _
+        and write_marker(file_pages - 1) returned _
         and Medium.write(marker_page) returned _
+        and Medium.write(file_pages - 1) returned _
         and Medium.sync never failed
         and after Medium.write(earlier, _) returned _ {
           change.is_data(earlier) or Medium.sync returned _
@@ -70,17 +81,25 @@ pub fn commit(change: Change) {
     }
   }
 
-  // From then on, the copies are left alone, and so is the marker until all the pages are synced.
+  // From then on, the copies are left alone, and so are the markers until all the pages are synced.
   claim before Medium.write(number, _) {
     if change.has_written_data() and not change.is_data(number) {
-      number == marker_page
-        and is_all_synced()
+      (number == marker_page or number == file_pages - 1)
+        and Medium.write never failed
+        and Medium.sync never failed
+        and after Medium.write(earlier, _) returned _ {
+          earlier == file_pages - 1 or Medium.sync returned _
+        }
         and every write in change.writes { Medium.write(write.number) returned _ }
     }
   }
 
-  // It only succeeds once every page is written, and the marker is clear on the disk.
+  // It only succeeds once every page is written, and both markers are clear on the disk.
   claim if succeeds { is_settled() }
+  claim if succeeds {
+    last Medium.write(file_pages - 1, written) returned _ and written == idle_marker()
+  }
+
   claim if succeeds {
     every write in change.writes {
       any page.seal(number, body) returned sealed {
@@ -89,34 +108,45 @@ pub fn commit(change: Change) {
     }
   }
 
-  save_copies(change)
+  save_copies(change, file_pages - 1)
   for write in change.writes {
     Medium.write(write.number, page.seal(write.number, write.body))
   }
 
   Medium.sync()
-  clear()  // This is the moment that the change counts as made.
+  Medium.write(file_pages - 1, idle_marker())
+  clear_first()  // This is the moment that the change counts as made.
 }
 
-fn save_copies(change: Change) {
-  claim before Medium.write(number, _) { number < change.journal_start() + change.journal_pages() }
+fn save_copies(change: Change, last_page: Int) {
+  proved require change.journal_start() + change.copy_count() <= last_page
+  claim before Medium.write(number, _) {
+    number < change.journal_start() + change.copy_count() or number == last_page
+  }
 
   // No copy replaces another, and the marker tells a recovery where they all are.
   claim before Medium.write(number, _) {
     if number >= change.journal_start() { not Medium.write(number) returned _ }
   }
 
-  claim before write_marker(marker) {
-    marker.start == change.journal_start() and marker.copies == change.journal_pages()
+  claim before write_marker(_, marker) {
+    marker.start == change.journal_start() and marker.copies == change.copy_count()
   }
 
   // A marker never names copies that a power cut could lose, so one that's missing is damage.
-  claim before write_marker(_) { is_all_synced() }
+  claim before write_marker(_, _) {
+    Medium.write never failed
+      and Medium.sync never failed
+      and after Medium.write(earlier, _) returned _ {
+        earlier == marker_page or Medium.sync returned _
+      }
+  }
 
   start = change.journal_start()
   var copies = 0, hash = xxh.Xxh64.new()
   for done, write in change.writes {
     invariant every Medium.write(number, _) returned _ { number < start + copies }
+    invariant copies == change.writes[..done].count(earlier => earlier.number < change.pages_before)
     invariant Medium.write never failed
     invariant every earlier in change.writes[..done] {
       earlier.number >= change.pages_before or change.has_copied(earlier.number)
@@ -130,26 +160,36 @@ fn save_copies(change: Change) {
   }
 
   Medium.sync()
-  write_marker(Marker { start: u32(start), copies: u32(copies), checksum: hash.digest() })
+  marker = Marker { start: u32(start), copies: u32(copies), checksum: hash.digest() }
+  write_marker(marker_page, marker)
+  write_marker(last_page, marker)
   Medium.sync() catch e {
     // What a failed sync lost still reads back, and no later sync saves it. So the next run would
     // trust this marker and overwrite pages, with nothing on the disk to lead to their copies.
-    clear() catch _ {}
+    clear_first() catch _ {}
     fail e
   }
 }
 
-fn write_marker(marker: Marker) {
-  Medium.write(marker_page, page.seal(marker_page, bytes.encode(marker)))
+// Both markers are sealed as page 0, so neither can be taken for a copy or a node.
+fn write_marker(at: Int, marker: Marker) {
+  Medium.write(at, page.seal(marker_page, bytes.encode(marker)))
 }
 
-pub fn clear() {
+// Clears the markers, even if they look clear. A last page that isn't a marker is left alone, since
+// it may be a copy, or have no space behind it yet.
+pub fn clear(file_pages: Int) {
+  if read_marker(file_pages - 1) is not none { Medium.write(file_pages - 1, idle_marker()) }
+  clear_first()
+}
+
+fn clear_first() {
   Medium.write(marker_page, idle_marker())
   Medium.sync()
 }
 
 // For each page that an unfinished change may have overwritten, where its copy is.
-pub type Undo { pub readonly copies: Map<Int, Int> = Map() }
+pub type Undo { pub readonly copies: Map<Int, Int> = Map(), marker: Marker = Marker {} }
 
 // Whether this page of the file was read, and is the copy of a page that will be restored.
 spec fn Undo.restores_from(self, at: Int) -> Bool {
@@ -161,12 +201,12 @@ spec fn Undo.restores_from(self, at: Int) -> Bool {
   }
 }
 
-// A marker that isn't whole was being written when the power failed, and then there's nothing to
+// If neither marker is whole, they were being written when the power failed, and there's nothing to
 // undo. A whole one's copies were synced before it, so it fails with Damaged unless they're whole.
 pub fn find_undo() -> Undo {
   // It doesn't give up on a journal that the marker names, or on any copy in it.
   claim if succeeds {
-    any read_marker() returned found {
+    any find_marker() returned found {
       if found is some(marker) {
         every at in Int(marker.start)..Int(marker.start) + marker.copies {
           result.restores_from(at)
@@ -181,7 +221,7 @@ pub fn find_undo() -> Undo {
     }
   }
 
-  marker = read_marker() else return Undo {}
+  marker = find_marker() else return Undo {}
   file_pages = Medium.page_count()
   if marker.start > file_pages { fail Damaged { page: file_pages, problem: :missing } }
   var copies = Map<Int, Int>(), hash = xxh.Xxh64.new()
@@ -199,11 +239,17 @@ pub fn find_undo() -> Undo {
     fail Damaged { page: marker_page, problem: :wrong_journal }
   }
 
-  Undo { copies }
+  Undo { copies, marker }
 }
 
-fn read_marker() -> Marker? {
-  sealed = try Medium.read(marker_page)
+fn find_marker() -> Marker? {
+  if read_marker(marker_page) is some(first) { return first }
+  file_pages = Medium.page_count()
+  if file_pages == 0 { none } else { read_marker(file_pages - 1) }
+}
+
+fn read_marker(number: Int) -> Marker? {
+  sealed = try Medium.read(number)
   if page.number_of(sealed) != marker_page { return none }
   var at = 0
   bytes.try_decode_at<Marker>(page.body_of(sealed), edit at)
@@ -211,11 +257,11 @@ fn read_marker() -> Marker? {
 
 // It's safe to be killed here and start again. Call `clear` afterward.
 pub fn Undo.roll_back(self) {
-  // The journal is synced before any page is overwritten, and each page gets its own copy back.
-  claim before Medium.write(home, written) {
-    Medium.sync returned _
-      and @copies.get(home) is some(at)
-      and Medium.read(at) returned some(written)
+  // The journal and its markers are synced before any page is overwritten.
+  claim never uses Medium.write except [write_marker, Undo.restore_pages]
+  claim before Undo.restore_pages(_) { Medium.sync returned _ and is_all_synced() }
+  claim before write_marker(at, marker) {
+    marker == @marker and (at == marker_page or at >= Int(marker.start) + marker.copies)
   }
 
   claim if succeeds {
@@ -224,6 +270,29 @@ pub fn Undo.roll_back(self) {
 
   if @copies.is_empty() { return }
   Medium.sync()  // The run that wrote the journal may have been killed before its own sync.
+  @mend_markers()
+  @restore_pages()
+}
+
+// A rollback can be killed too, so it needs both markers as much as a change does. It never has two
+// unsynced, since a power cut could garble both.
+fn Undo.mend_markers(self) {
+  // An earlier release had one marker, and its copies may reach the end of the file.
+  last_page = Medium.page_count() - 1
+  if last_page < Int(@marker.start) + @marker.copies { return }
+  for at in [last_page, marker_page] {
+    if read_marker(at) == @marker { continue }
+    write_marker(at, @marker)
+    Medium.sync()
+  }
+}
+
+fn Undo.restore_pages(self) {
+  // Each page gets its own copy back.
+  claim before Medium.write(home, written) {
+    @copies.get(home) is some(at) and Medium.read(at) returned some(written)
+  }
+
   for home, at in @copies {
     original = Medium.read(at) else fail Damaged { page: at, problem: :missing }
     Medium.write(home, original)

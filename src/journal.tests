@@ -5,9 +5,11 @@ fn sealed(text: Str, numbers: [Int]) -> List<List<u8>> {
   numbers.map(number => page.seal(number, text.repeat(1000)))
 }
 
+const file_pages = 8
+
 // Pages 1 to 3 are in use, and the disk is full.
 fn full_disk() -> SimulatedDisk {
-  SimulatedDisk([idle_marker()] + sealed("old", [1, 2, 3]) + sealed("", [0, 0, 0]), free: 0)
+  SimulatedDisk([idle_marker()] + sealed("old", [1, 2, 3]) + sealed("", [4, 5, 6, 7]), free: 0)
 }
 
 // Overwrites two pages, and adds one.
@@ -18,7 +20,7 @@ fn change() -> Change {
 
 fn recover() {
   find_undo().roll_back()
-  clear()
+  clear(file_pages)
 }
 
 fn is_old(disk: SimulatedDisk) -> Bool { disk.pages[1..4] == sealed("old", [1, 2, 3]) }
@@ -30,7 +32,7 @@ fn is_new(disk: SimulatedDisk) -> Bool {
 test "a commit uses the pages that it says, and leaves nothing to undo" {
   var disk = full_disk()
   with Medium = edit disk {
-    commit(change())
+    commit(change(), file_pages)
     expect find_undo().copies.is_empty()
   }
 
@@ -40,17 +42,17 @@ test "a commit uses the pages that it says, and leaves nothing to undo" {
 
 test "a change is all or nothing, wherever it and its recovery are stopped" (seed: u32) {
   var rng = random.new(seed)
-  for stop in 0..=11 {
+  for stop in 0..=13 {
     var disk = full_disk()
     disk.changes_left = stop
     with Medium = edit disk {
-      commit(change()) catch _ {}
+      commit(change(), file_pages) catch _ {}
     }
 
     is_acknowledged = not disk.is_killed
-    expect is_acknowledged == (stop == 11)
+    expect is_acknowledged == (stop == 13)
 
-    for changes_left in [some(Size(rng.below(7))), none] {
+    for changes_left in [some(Size(rng.below(10))), none] {
       if rng.chance(0.5) { disk.cut_power(edit rng) }
       disk.restart()
       disk.changes_left = changes_left
@@ -65,10 +67,10 @@ test "a change is all or nothing, wherever it and its recovery are stopped" (see
 
 // After a kill, a journal can be read even though it isn't on the disk yet.
 test "a change is all or nothing if it's killed, and the power fails anywhere in its recovery" {
-  (commit_stop, recovery_stop) = (each(0..11), each(0..=7))
+  (commit_stop, recovery_stop) = (each(0..13), each(0..=10))
   var killed = full_disk(), rng = random.new(1)
   killed.changes_left = commit_stop
-  with Medium = edit killed { expect commit(change()) fails _ }
+  with Medium = edit killed { expect commit(change(), file_pages) fails _ }
   killed.restart()
   killed.changes_left = recovery_stop
   with Medium = edit killed {
@@ -86,9 +88,9 @@ test "a change is all or nothing if it's killed, and the power fails anywhere in
 
 test "a reader sees the old pages of an unfinished change, and writes nothing" {
   var disk = full_disk()
-  disk.changes_left = 6
+  disk.changes_left = 7
   with Medium = edit disk {
-    expect commit(change()) fails _
+    expect commit(change(), file_pages) fails _
     expect [1, 2, 3].map(page.read_checked) != sealed("old", [1, 2, 3])
     with Medium = find_undo() {
       expect [1, 2, 3].map(page.read_checked) == sealed("old", [1, 2, 3])
@@ -98,8 +100,8 @@ test "a reader sees the old pages of an unfinished change, and writes nothing" {
 
 test "a whole copy from an earlier journal isn't taken for this one's" {
   var disk = full_disk()
-  disk.changes_left = 4
-  with Medium = edit disk { expect commit(change()) fails _ }
+  disk.changes_left = 5
+  with Medium = edit disk { expect commit(change(), file_pages) fails _ }
   disk.restart()
   with Medium = edit disk {
     expect find_undo().copies.size == 2
@@ -110,8 +112,8 @@ test "a whole copy from an earlier journal isn't taken for this one's" {
 
 test "a journal that's cut short is damaged" {
   var disk = full_disk()
-  disk.changes_left = 4
-  with Medium = edit disk { expect commit(change()) fails _ }
+  disk.changes_left = 5
+  with Medium = edit disk { expect commit(change(), file_pages) fails _ }
   disk.restart()
   with Medium = edit disk {
     size = each(4, 5, 6)

@@ -31,7 +31,7 @@ test "records are saved, listed, read and deleted" with scenarios {
     expect run_command("get s name") == CommandResult { stdout: "Adaeze" }
     expect run_command(`delete s 'a\x20b\x0a' nobody`).stdout == """
       deleted 1 record in 1 step, which freed 0 pages (0 KiB)
-        step 1: journal used 2 of 12 pages, freed 0
+        step 1: journal used 3 of 12 pages, freed 0
         nobody wasn't there
 
       """
@@ -148,7 +148,9 @@ fn killed_replacement() -> List<u8> {
 test "a journal that's cut short after a kill is reported, and left as it is" with scenarios {
   scenarios.run(main, autostart: false, () => {
     whole = killed_replacement()
-    cut = whole[..whole.size - 1]
+
+    // That's the second marker, and part of a copy.
+    cut = whole[..whole.size - medium.page_size - 1]
     scenarios.write_file("s", cut)
     expect run_command(each("check s", "get s 000001", "list s", "recover s", "put s a b"))
       == failure(4, "the store is damaged: page {cut.size / medium.page_size} is missing")

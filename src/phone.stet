@@ -130,7 +130,7 @@ fn Phone.kill(edit self, job: Job) {
   var trial = copy @disk
   _ = job.run(edit trial)
   count = trial.changes_made - @disk.changes_made
-  allowed = max(@rng.below(count), @rng.below(count))
+  allowed = max(@rng.below(count), max(@rng.below(count), @rng.below(count)))
 
   @disk.changes_left = allowed
   _ = job.run(edit @disk) catch Fault(fault) {

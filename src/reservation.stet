@@ -2,7 +2,8 @@
 //
 //     marker | header | tree ... | spare pages ...
 //
-// A journal goes in the spare pages. At rest there are just `reserve_pages` of them.
+// A journal goes in the spare pages, and takes the last for its second marker. At rest there are
+// just `reserve_pages` of them.
 import ./journal { Change }
 import ./tree { Height, Tree }
 
@@ -11,25 +12,28 @@ import ./tree { Height, Tree }
 // moves.
 pub fn removal_cost(height: Height) -> Int { 4 * height }
 
-// The emergency reserve holds the header's copy and the worst removal. Three more pages let most
-// small deletions finish in one step.
-pub fn reserve_pages(height: Height) -> Int { 1 + removal_cost(height) + 3 }
+// Every journal has the header's copy and the second marker.
+pub const journal_overhead = 2
 
-// Whether a journal of `room` pages could hold the header, what a step has cost so far, and one
-// more removal at its worst.
+// The emergency reserve holds a journal for the worst removal. Two more pages let most small
+// deletions finish in one step.
+pub fn reserve_pages(height: Height) -> Int { journal_overhead + removal_cost(height) + 2 }
+
+// Whether a journal of `room` pages could hold what a step has cost so far, and one more removal at
+// its worst.
 pub fn can_afford_removal(cost: Int, height: Height, room: Int) -> Bool {
-  1 + cost + removal_cost(height) <= room
+  journal_overhead + cost + removal_cost(height) <= room
 }
 
 // The size of the file while no change is under way.
 pub fn resting_pages(resting: Tree) -> Int { resting.page_count + reserve_pages(resting.height) }
 
 pub data Reservation {
-  total: Int,        // the size of file that the batch needs
+  total: Int,        // the size of the file while the batch is written
   extra: Int,        // how much of that has to come from the disk
   tree_growth: Int,  // negative if the tree shrinks
   splits: Int,
-  journal_pages: Int,  // the copies that a rollback would need
+  journal_pages: Int,  // what a rollback would need
   reserve_pages: Int,  // the emergency reserve that the batch has to leave
   reserve_growth: Int,
 }
@@ -37,10 +41,11 @@ pub data Reservation {
 // A journal may borrow the emergency reserve, since it's gone once its batch is finished or undone.
 // New tree pages stay, so they may not.
 pub fn reserve_for(change: Change, before: Tree, after: Tree, splits: Int) -> Reservation {
-  total = max(change.journal_start() + change.journal_pages(), resting_pages(after))
+  journal_end = max(change.journal_start() + change.journal_pages(), resting_pages(before))
+  total = max(journal_end, resting_pages(after))
   Reservation {
     total,
-    extra: max(total - resting_pages(before), 0),
+    extra: total - resting_pages(before),
     tree_growth: change.pages_after - change.pages_before,
     splits,
     journal_pages: change.journal_pages(),

@@ -124,7 +124,7 @@ fn recover() -> Store {
   // The journal that it finds is rolled back, and on the disk, before anything else relies on that.
   claim never uses Medium.write except [journal.Undo.roll_back, journal.clear, journal.commit]
   claim before header.read() { has_rolled_back() }
-  claim before journal.clear() { has_rolled_back() }
+  claim before journal.clear(_) { has_rolled_back() }
 
   // Pages are only reused or given back once no journal could come back to need them.
   claim before journal.commit(_) { journal.is_settled() }
@@ -151,9 +151,9 @@ fn recover() -> Store {
   saved = header.read()
   file_pages = saved.check_file_size()
 
-  // The marker may only look clear, if the last run was killed before it synced that. A power cut
-  // would then bring its journal back, over pages that this run has reused.
-  journal.clear()
+  // The markers may only look clear, if the last run was killed before it synced that. A power cut
+  // would then bring their journal back, over pages that this run has reused.
+  journal.clear(file_pages)
 
   var recovered = saved.tree
   Deletion { steps, abandoned, .. } =
@@ -254,6 +254,12 @@ pub fn Store.apply(take self, take edits: List<Edit>) -> Verdict {
     journal.commit never called and change.pages_before == (old self).tree.page_count
   }
 
+  // The journal is told the file's true size, so its second marker is where a recovery will look.
+  claim before journal.commit(_, file_pages) {
+    Medium.grow(file_pages) returned true
+      or (Medium.grow never called and file_pages == (old self).file_pages())
+  }
+
   claim before Medium.shrink(_) { journal.is_settled() }
   claim if succeeds and result.is_accepted { has_committed(none) and journal.is_settled() }
 
@@ -272,7 +278,7 @@ pub fn Store.apply(take self, take edits: List<Edit>) -> Verdict {
   free_pages = Medium.free_pages()
   is_accepted = set_aside(needed, free_pages)
   if is_accepted {
-    journal.commit(change)
+    journal.commit(change, needed.total)
     trim(after)
   }
 
@@ -443,7 +449,7 @@ fn take_step(
   var rehearsal = Draft(current)
   while not work.is_done() and can_afford_removal(rehearsal.cost(), current.height, room) {
     decreases (work.keys.size, work.pieces_left())
-    invariant 1 + rehearsal.cost() <= room
+    invariant reservation.journal_overhead + rehearsal.cost() <= room
     invariant work.follows(old work)
     invariant every key in deletion.missing {
       (old deletion).missing.has(key) or was_found(key, 0, false)
@@ -463,7 +469,7 @@ fn take_step(
 
   Outcome { tree: after, writes, .. } = rehearsal.finish()
   change = change_between(current, Header { tree: after, deleting: work.deleting }, writes)
-  journal.commit(change)
+  journal.commit(change, file_pages)
   current = after
   Step {
     room,

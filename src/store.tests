@@ -73,14 +73,33 @@ test "a batch is refused one page short of its need, and fits in exactly its nee
 
     disk.free = needed.extra
     disk.pages_reached = 0
-    expect apply(edit disk, edits).is_accepted
+    var written = Written {}
+    with Medium = edit disk {
+      with Medium = edit written { expect open().apply(edits).is_accepted }
+    }
+
     expect disk.pages_reached <= needed.total <= before.size + needed.extra
 
     // Nothing is set aside that neither the writes nor the emergency reserve use.
     expect max(disk.pages_reached, disk.pages.size) == needed.total
+    for number in max(before.size, disk.pages.size)..needed.total {
+      expect written.pages.has(number)
+    }
+
     model = after(model, edits)
     expect records(disk) == model
   }
+}
+
+type Written { pages: Set<Int> = Set() }
+
+Written is Medium {
+  fn write(edit self, number: Int, bytes: [u8]) {
+    @pages.add(number)
+    Medium.write(number, bytes)
+  }
+
+  forward page_count, free_pages, read, sync, grow, shrink
 }
 
 test "a batch is refused if another app takes the space after the disk reported it" {
@@ -206,7 +225,7 @@ test "after any kills, damage at either end of the file mixes nothing and undoes
 
     // The recovery may be killed too.
     killed.restart()
-    killed.changes_left = Size(rng.below(12))
+    killed.changes_left = Size(rng.below(15))
     with Medium = edit killed {
       _ = open() catch Fault(_) {}
     }
@@ -229,7 +248,7 @@ test "after any kills, damage at either end of the file mixes nothing and undoes
 fn recover_when_full(edit disk: SimulatedDisk, edit rng: random.Rng) {
   disk.restart()
   disk.free = 0
-  disk.changes_left = Size(rng.below(12))
+  disk.changes_left = Size(rng.below(15))
   with Medium = edit disk {
     _ = open() catch Fault(_) {}
   }
@@ -340,7 +359,7 @@ test "a commit that was killed before its last sync can't be undone over reused 
   until_last_sync = trial.changes_made - start.changes_made - 2  // Only the trim comes later.
 
   var rng = random.new(1)
-  for stop in 0..9 {
+  for stop in 0..12 {
     for _ in 0..40 {
       var disk = copy start
       for (edits, allowed) in [(second, until_last_sync), (second, stop)] {
@@ -518,4 +537,36 @@ test "any number of deletions can meet damage, even with the longest keys" {
   disk.free = 0
   expect apply(edit disk, [:put(key(99), value(5, seed: 1))]).is_accepted
   with Medium = edit disk { expect names.all(name => reading.get(name) is none) }
+}
+
+// Kills an edit as an earlier release would have left it: with one marker, and perhaps with a copy
+// in the file's last page.
+fn killed_by_earlier_release(first: [Edit], second: [Edit], stop: Size) -> SimulatedDisk {
+  var disk = full_disk(first)
+  disk.free = plenty
+  disk.changes_left = stop
+  _ = run_edits(edit disk, second)
+  var pages = copy disk.pages
+  resting = resting_size(disk)
+  if page.number_of(pages[pages.size - 1]) == 0 {
+    _ = pages.pop()
+    pages.grow_to(resting, medium.spare_page())
+  }
+
+  SimulatedDisk(pages, free: 0)
+}
+
+test "a store that was killed with one marker recovers, and deletes on a full disk" {
+  first: List<Edit> = [:put(key(1), value(60_000)), :put(key(2), value(5))]
+  second: List<Edit> = [each(:put(key(1), value(60_000, seed: 1)), :delete(key(1)))]
+  var rng = random.new(1)
+  for stop in 0..55 {
+    var disk = killed_by_earlier_release(first, second, stop)
+    seen = records(disk)
+    expect seen == after(Records(), first) or seen == after(Records(), first + second)
+    recover_when_full(edit disk, edit rng)
+    expect records(disk) == seen
+    _ = delete_when_full(edit disk, [key(1), key(2)])
+    expect records(disk).is_empty() and disk.pages.size == empty_file().size
+  }
 }

@@ -137,7 +137,7 @@ fn check_failed_put(break_disk: fn()) {
 
 test "a put is all or nothing if one write or sync fails, and then the power does" {
   Disk.garbles_torn_writes = true
-  check_failed_put(() => Disk.failing_changes = [each(0..18)])
+  check_failed_put(() => Disk.failing_changes = [each(0..21)])
 }
 
 // This doesn't hold if torn writes are garbled too. NOTES.md has that as an open question.
@@ -168,13 +168,13 @@ test "a recovery from a kill anywhere works, even if its first sync finds the di
   (older, newer) = (samples.value(5000), samples.value(30_000, seed: 1))
   var killed = SimulatedDisk(store.empty_file(), free: 100)
   with Medium = edit killed { _ = store.open().apply([:put(samples.key(1), older)]) }
-  stop = each(0..=30)
+  stop = each(0..=33)
   killed.changes_left = stop
   with Medium = edit killed {
     _ = store.open().apply([:put(samples.key(1), newer)]) catch Fault(_) {}
   }
 
-  expect killed.is_killed == (stop < 30)
+  expect killed.is_killed == (stop < 33)
   create("s", killed.pages)
   found = with Medium = open_to_read("s") { reading.get(samples.key(1)) }
   expect found == older or found == newer
