@@ -140,8 +140,8 @@ test "a put is all or nothing if one write or sync fails, and then the power doe
   check_failed_put(() => Disk.failing_changes = [each(0..21)])
 }
 
-// This doesn't hold if torn writes are garbled too. NOTES.md has that as an open question.
 test "a put is all or nothing if syncs keep failing, and then the power does" {
+  Disk.garbles_torn_writes = each(false, true)
   check_failed_put(() => Disk.syncs_before_failure = each(0..6))
 }
 
