@@ -1,4 +1,5 @@
 // These tests run the real file's layer on a fake disk, whose calls they can fail one by one.
+import random
 import system { FakeDisk, FsError }
 import ./reading
 import ./samples
@@ -143,6 +144,70 @@ test "a put is all or nothing if one write or sync fails, and then the power doe
 test "a put is all or nothing if syncs keep failing, and then the power does" {
   Disk.garbles_torn_writes = each(false, true)
   check_failed_put(() => Disk.syncs_before_failure = each(0..6))
+}
+
+// Stops a run after this many writes and syncs, as a kill does.
+type Mortal { changes_left: Int }
+
+fn Mortal.begin_change(edit self) {
+  if @changes_left == 0 { fail Fault { message: "killed" } }
+  @changes_left -= 1
+}
+
+Mortal is Medium {
+  fn write(edit self, number: Int, bytes: [u8]) {
+    @begin_change()
+    Medium.write(number, bytes)
+  }
+
+  fn sync(edit self) {
+    @begin_change()
+    Medium.sync()
+  }
+
+  forward page_count, free_pages, read, grow, shrink
+}
+
+type Mishap = kill | failed_sync | power_cut
+
+// Recovers, saves the value if there is one, and meets a mishap at some point of that.
+fn run_with_mishap(value: List<u8>?, edit rng: random.Rng) {
+  mishap = Mishap.all[rng.below(3)]
+  point = rng.below(if value is none { 10 } else { 20 })
+  if mishap == :failed_sync { Disk.syncs_before_failure = point / 3 }
+  if mishap == :power_cut { Disk.power_loss_after = point }
+  {
+    with Medium = open_to_edit("s") {
+      with Medium = Mortal { changes_left: if mishap == :kill { point } else { 1000 } } {
+        opened = store.open()
+        if value is some(bytes) { _ = opened.apply([:put(samples.key(1), bytes)]) }
+      }
+    }
+  } catch _ {}
+
+  Disk.syncs_before_failure = none
+  if mishap == :power_cut { Disk.restart(rng.below(1000)) }
+}
+
+test "a put is all or nothing through any chain of kills, failed syncs and power cuts" (seed: u32) {
+  var rng = random.new(seed)
+  (older, newer) = (samples.value(5000), samples.value(9000, seed: 1))
+  Disk.garbles_torn_writes = true
+  for _ in 0..20 {
+    create("s", store.empty_file())
+    expect put(older)
+    run_with_mishap(newer, edit rng)
+    for _ in 0..rng.between(1, 4) { run_with_mishap(none, edit rng) }
+
+    Disk.restart(rng.below(1000))
+    recover()
+    with Medium = open_to_read("s") {
+      found = reading.get(samples.key(1))
+      expect reading.check().records == 1 and (found == older or found == newer)
+    }
+
+    io.remove("s")
+  }
 }
 
 test "a recovery gives back space that was never confirmed, though its sync finds the disk full" {
