@@ -1,7 +1,6 @@
 # Notes
 
 ## Open questions
-- **Can a failed sync of the marker lose a page?** The marker's sync fails and it isn't withdrawn, because that fails too, or the run is killed, or the sync was a recovery's. Then a power cut leaves garbage in a page that the next run is rolling back. That page is lost, and reported as damaged.
 - **Does overwriting a file need free space?** The store assumes that it doesn't, as on ext4, F2FS and FAT. A file system that copies on write (Btrfs, ZFS, APFS) can refuse an overwrite when it's full, and no reserve inside a file prevents that. There the command reports a disk failure, the batch is all or nothing as ever, and reads go on.
 - **Must recovery work on a disk whose syncs keep failing while it's full?** Some disks only report being full at a sync, and a batch may be killed there while it's getting its space. Recovery expects to be told once, as on Linux, and starts over. If the disk says so at every sync, edits exit with 4 until other files are removed. Nothing is lost, and reads go on. The file can't safely be cut before a sync, since an earlier journal might still need those pages.
 - **Should a batch that deletes several records take steps too?** It doesn't. A batch is all or nothing, so one with a long journal can be refused even if it only deletes. Steps would let a kill leave some of its records gone and the rest whole, as it does with `delete`, which is never refused.

@@ -163,12 +163,7 @@ fn save_copies(change: Change, last_page: Int) {
   marker = Marker { start: u32(start), copies: u32(copies), checksum: hash.digest() }
   write_marker(marker_page, marker)
   write_marker(last_page, marker)
-  Medium.sync() catch e {
-    // What a failed sync lost still reads back, and no later sync saves it. So the next run would
-    // trust this marker and overwrite pages, with nothing on the disk to lead to their copies.
-    clear_first() catch _ {}
-    fail e
-  }
+  Medium.sync()
 }
 
 // Both markers are sealed as page 0, so neither can be taken for a copy or a node.
@@ -260,6 +255,7 @@ pub fn Undo.roll_back(self) {
   // The journal and its markers are synced before any page is overwritten.
   claim never uses Medium.write except [write_marker, Undo.restore_pages]
   claim before Undo.restore_pages(_) { Medium.sync returned _ and is_all_synced() }
+  claim before write_marker(_, _) { Medium.sync returned _ and is_all_synced() }
   claim before write_marker(at, marker) {
     marker == @marker and (at == marker_page or at >= Int(marker.start) + marker.copies)
   }
@@ -280,11 +276,21 @@ fn Undo.mend_markers(self) {
   // An earlier release had one marker, and its copies may reach the end of the file.
   last_page = Medium.page_count() - 1
   if last_page < Int(@marker.start) + @marker.copies { return }
-  for at in [last_page, marker_page] {
-    if read_marker(at) == @marker { continue }
-    write_marker(at, @marker)
+  if read_marker(last_page) != @marker {
+    write_marker(last_page, @marker)
     Medium.sync()
   }
+
+  // What a failed sync lost still reads back, and no later sync saves it. So only a page that was
+  // overwritten shows that the first marker reached the disk.
+  if read_marker(marker_page) != @marker or not @has_changed_page() {
+    write_marker(marker_page, @marker)
+    Medium.sync()
+  }
+}
+
+fn Undo.has_changed_page(self) -> Bool {
+  @copies.any((home, at) => Medium.read(home) != Medium.read(at))
 }
 
 fn Undo.restore_pages(self) {

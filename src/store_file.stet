@@ -105,7 +105,7 @@ pub StoreFile is Medium {
     claim before Disk.truncate_and_reopen(_, size) { io.File.size returned size }
 
     @sync_now() catch e {
-      // The old handle now refuses every write, and the journal needs one to withdraw itself.
+      // The old handle now refuses every write, and a recovery needs one to start over.
       @reopen_at(@file.size()) catch _ {}
       fail Fault { message: "{e}", is_full_at_sync: is_out_of_space(e) }
     }
