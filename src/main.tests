@@ -185,6 +185,44 @@ test "each mistake has its message and exit code" with scenarios {
   })
 }
 
+table Misplaced    | arguments: Str         | word: Str {
+  value            | "put s mood -h"        | "-h"
+  key              | "put s --help fine"    | "--help"
+  batch_file       | "batch s -h"           | "-h"
+  later_key        | "delete s mood --help" | "--help"
+  read             | "get s -h"             | "-h"
+  before_separator | "put s -h -- fine"     | "-h"
+}
+
+test "after the store's name, a word that asks for help is wrong input" with scenarios {
+  with_store(() => {
+    misplaced = each(Misplaced.all)
+    before = scenarios.read_file_bytes("s")
+    expect run_command(misplaced.arguments, input: "put mood fine\n") == failure(
+      2,
+      "{misplaced.word} can't follow the store's name. To use it as it is, put -- before it",
+    )
+    expect scenarios.read_file_bytes("s") == before
+  })
+}
+
+test "help is printed if it's asked for before the store's name, or of squeeze" with scenarios {
+  with_store(() => {
+    expect run_command(each("put -h", "put --help s mood fine", "help put")) == CommandResult {
+      stdout: """
+        usage: headroom put STORE KEY [VALUE]
+        save a record, from standard input if there's no VALUE
+          -h, --help
+
+        """,
+    }
+
+    asked =
+      run_command(each("-h", "-h put s", "help put s -h", "squeeze --seed 2 -h", "squeeze 3 -h"))
+    expect asked.exit_code == 0 and asked.stdout.starts_with("usage: headroom ")
+  })
+}
+
 test "a disk that fails during create isn't blamed on the input" with scenarios {
   scenarios.run(main, autostart: false, () => {
     scenarios.main_host().edit_disk(disk => disk.failing_syncs = 1)
