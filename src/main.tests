@@ -223,6 +223,41 @@ test "help is printed if it's asked for before the store's name, or of squeeze" 
   })
 }
 
+// Words that a command line may take for something other than a key or a value.
+fn tricky_word() -> Text {
+  dashes = each("", "-", "--", "---")
+  dashes + each("", "h", "hh", "hx", "help", "help=1", "version", "completions", "5")
+}
+
+table Use     | command: Str | before_word: Str | after_word: Str {
+  value       | "put"        | "name"           | ""
+  key         | "put"        | ""               | "Bisi"
+  deleted_key | "delete"     | "photo"          | ""
+}
+
+test "whatever its key or value, an edit is either made or rejected" with scenarios {
+  (word, use, separator) = (tricky_word(), each(Use.all), each("", "--"))
+
+  // The first `--` is the separator, if there's a word after it.
+  if word == "" or (word == "--" and separator == "" and use == :key) { return }
+  with_store(() => {
+    expect run_command("put s -- {word} old").exit_code == 0
+    before = scenarios.read_file_bytes("s")
+    outcome = run_command("{use.command} s {separator} {use.before_word} {word} {use.after_word}")
+    if outcome.exit_code == 2 and separator == "" {
+      expect outcome.stdout == "" and scenarios.read_file_bytes("s") == before
+      return
+    }
+
+    expect outcome.exit_code == 0
+    match use {
+      :value => expect run_command("get s name").stdout == word
+      :key => expect run_command("get s -- {word}").stdout == "Bisi"
+      :deleted_key => expect run_command("get s -- {word}").exit_code == 1
+    }
+  })
+}
+
 test "a disk that fails during create isn't blamed on the input" with scenarios {
   scenarios.run(main, autostart: false, () => {
     scenarios.main_host().edit_disk(disk => disk.failing_syncs = 1)
