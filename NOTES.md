@@ -14,10 +14,12 @@
 5. A batch never uses more pages than were reserved for it.
 6. What I was told is saved stays saved, and I never see half of a batch or half of a record, even after a kill and one damaged page.
 7. A damaged page only stops the edits that need that page.
+8. No key or value makes an edit exit with 0 without being saved.
 
 ## Other rules
 - A journal may borrow the emergency reserve, so a small batch that adds no page is accepted even on a full disk.
 - Replacing a large value can be refused even if the new one is smaller, since the old pages have to be kept for a rollback. The record can always be deleted first.
+- The first `--` on a command line is a separator. It's wrong input as the last word of a `delete`, or of a `put` with no value, where it may have been meant as a key or the value.
 - If a batch names a key twice, the later edit wins. A batch whose last line has no line end is rejected, since it may have been cut short. One that's cut between two lines can't be told from a whole one. A line may end with CR LF, so write `\x0d` for a value that ends with a CR.
 - A batch that only deletes one record is carried out and explained as `delete` would.
 - Deleting a missing key succeeds. `delete` takes its keys in order, and a kill leaves the earlier ones gone and the later ones whole.

@@ -192,8 +192,25 @@ fn stop(exit: Exit, message: Str) -> u8 {
   io.report(exit.code, "headroom: {system.unquoted_line(message)}")
 }
 
+// Rejects a word that may be a key or a value, and that the command line's rules would swallow.
+fn stop_at_word(word: Str) -> u8 {
+  stop(:bad_input, "{word} is only taken as a key, a value or a file if you put -- before it")
+}
+
 fn main() -> u8 {
-  command = cli.read<Command>("headroom") catch e { return cli.report(e) }
+  words = Env.args()
+  command = cli.read<Command>("headroom", prints_help: false) catch e {
+    is_after_store = e.command != "squeeze" and e.operand_count > 0
+    if e.reason == :help and is_after_store { return stop_at_word(words[e.operand_count + 1]) }
+    return cli.report(e)
+  }
+
+  // A separator with nothing after it was probably meant as a value, or as another key.
+  if command is :put(_, _, none) | :delete(_, _)
+      and words.find_where(word => word == "--") == words.size - 1 {
+    return stop_at_word("--")
+  }
+
   outcome = run(command) catch e {
     return match e {
       NoSuchRecord(missing) =>

@@ -191,16 +191,18 @@ table Misplaced    | arguments: Str         | word: Str {
   batch_file       | "batch s -h"           | "-h"
   later_key        | "delete s mood --help" | "--help"
   read             | "get s -h"             | "-h"
+  last_separator   | "put s mood --"        | "--"
   before_separator | "put s -h -- fine"     | "-h"
 }
 
-test "after the store's name, a word that asks for help is wrong input" with scenarios {
+test "after the store's name, a word that asks for help is wrong input, as is a last --"
+    with scenarios {
   with_store(() => {
     misplaced = each(Misplaced.all)
     before = scenarios.read_file_bytes("s")
     expect run_command(misplaced.arguments, input: "put mood fine\n") == failure(
       2,
-      "{misplaced.word} can't follow the store's name. To use it as it is, put -- before it",
+      "{misplaced.word} is only taken as a key, a value or a file if you put -- before it",
     )
     expect scenarios.read_file_bytes("s") == before
   })
