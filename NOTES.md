@@ -1,10 +1,7 @@
 # Notes
 
 ## Open questions
-- **Does overwriting a file need free space?** The store assumes that it doesn't, as on ext4, F2FS and FAT. A file system that copies on write (Btrfs, ZFS, APFS) can refuse an overwrite when it's full, and no reserve inside a file prevents that. There the command reports a disk failure, the batch is all or nothing as ever, and reads go on.
-- **Must recovery work on a disk whose syncs keep failing while it's full?** Some disks only report being full at a sync, and a batch may be killed there while it's getting its space. Recovery expects to be told once, as on Linux, and starts over. If the disk says so at every sync, edits exit with 4 until other files are removed. Nothing is lost, and reads go on. The file can't safely be cut before a sync, since an earlier journal might still need those pages.
-- **Should a batch that deletes several records take steps too?** It doesn't. A batch is all or nothing, so one with a long journal can be refused even if it only deletes. Steps would let a kill leave some of its records gone and the rest whole, as it does with `delete`, which is never refused.
-- **How long may a key be?** SPEC.md gives no limit, but several keys have to fit in a page, so a key has 1 to 512 bytes. A value may be as long as memory allows.
+- **Should a journal survive damage to one of its copies?** If that happens between a kill and its recovery, every command needs the page, so they all exit with 4, for good. Nothing wrong is shown. A page of parity in each journal could rebuild the copy, and the reserve has room for one.
 
 ## Rules that must always hold
 1. Once my batch is accepted, it never runs out of space.
@@ -17,9 +14,16 @@
 8. No key or value makes an edit exit with 0 without being saved.
 
 ## Other rules
+These four are settled limits.
+- Overwriting part of a file has to need no free space, as on ext4, F2FS and FAT. A disk that copies on write (Btrfs, ZFS, APFS) can refuse an overwrite when it's full. The command then reports a disk failure, the batch is all or nothing as ever, and reads go on.
+- Some disks only report being full at a sync. Recovery expects to be told once, as on Linux, and starts over. If every sync fails while the disk is full, edits exit with 4 until other files are removed. Nothing is lost, and reads go on.
+- A batch that deletes several records is all or nothing, so it can be refused if its journal is long. `delete` is never refused.
+- A key has 1 to 512 bytes. A value may be as long as memory allows.
+
+The rest:
 - A journal may borrow the emergency reserve, so a small batch that adds no page is accepted even on a full disk.
 - Replacing a large value can be refused even if the new one is smaller, since the old pages have to be kept for a rollback. The record can always be deleted first.
-- The first `--` on a command line is a separator. It's wrong input as the last word of a `delete`, or of a `put` with no value, where it may have been meant as a key or the value.
+- The first `--` on a command line is a separator, so a key or a value of `--` needs another before it. It's wrong input as the last word of a `delete`, or of a `put` with no value, where it may have been meant as a key or the value.
 - If a batch names a key twice, the later edit wins. A batch whose last line has no line end is rejected, since it may have been cut short. One that's cut between two lines can't be told from a whole one. A line may end with CR LF, so write `\x0d` for a value that ends with a CR.
 - A batch that only deletes one record is carried out and explained as `delete` would.
 - Deleting a missing key succeeds. `delete` takes its keys in order, and a kill leaves the earlier ones gone and the later ones whole.
