@@ -11,7 +11,8 @@ type Audit {
   previous: Slot? = none,
   records: Int = 0,
 
-  // Edits leave such things around a page that can't be read, so that's reported in its place.
+  // The first empty leaf or stray piece. Edits leave those beside a page that can't be read, so
+  // they're only reported if there's no such page.
   oddity: Damaged? = none,
 }
 

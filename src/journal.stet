@@ -174,6 +174,13 @@ fn write_marker(at: Int, marker: Marker) {
 // Clears the markers, even if they look clear. A last page that isn't a marker is left alone, since
 // it may be a copy, or have no space behind it yet.
 pub fn clear(file_pages: Int) {
+  // A second marker that stayed set could undo a later edit, if the first were damaged.
+  claim if succeeds {
+    is_settled() and any read_marker(at) returned found {
+      at == file_pages - 1 and (found is none or Medium.write(at, idle_marker()) returned _)
+    }
+  }
+
   if read_marker(file_pages - 1) is not none { Medium.write(file_pages - 1, idle_marker()) }
   clear_first()
 }

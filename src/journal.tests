@@ -62,6 +62,12 @@ test "a change is all or nothing, wherever it and its recovery are stopped" (see
     }
 
     expect is_new(disk) or (is_old(disk) and not is_acknowledged)
+
+    // Neither marker leads to the journal any more.
+    with Medium = edit disk {
+      Medium.write(marker_page, medium.spare_page())
+      expect find_undo().copies.is_empty()
+    }
   }
 }
 
