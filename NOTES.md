@@ -1,7 +1,7 @@
 # Notes
 
 ## Open questions
-- **Should a journal survive damage to one of its copies?** If that happens between a kill and its recovery, every command needs the page, so they all exit with 4, for good. Nothing wrong is shown. A page of parity in each journal could rebuild the copy, and the reserve has room for one.
+None.
 
 ## Rules that must always hold
 1. Once my batch is accepted, it never runs out of space.
@@ -12,13 +12,17 @@
 6. What I was told is saved stays saved, and I never see half of a batch or half of a record, even after a kill and one damaged page.
 7. A damaged page only stops the edits that need that page.
 8. No key or value makes an edit exit with 0 without being saved.
+9. Only records that I called expendable are evicted, no more than are needed, and none for a batch that's refused.
+10. Once a record has been evicted, the batch can't run out of space, whatever other apps do.
+11. An edit never grows the file past my limit.
 
 ## Other rules
-These four are settled limits.
+These five are settled limits.
 - Overwriting part of a file has to need no free space, as on ext4, F2FS and FAT. A disk that copies on write (Btrfs, ZFS, APFS) can refuse an overwrite when it's full. The command then reports a disk failure, the batch is all or nothing as ever, and reads go on.
 - Some disks only report being full at a sync. Recovery expects to be told once, as on Linux, and starts over. If every sync fails while the disk is full, edits exit with 4 until other files are removed. Nothing is lost, and reads go on.
 - A batch that deletes several records is all or nothing, so it can be refused if its journal is long. `delete` is never refused.
 - A key has 1 to 512 bytes. A value may be as long as memory allows.
+- A journal has no parity. If one of its copies is damaged or cut short between a kill and its recovery, every command reports that and exits with 4, for good. None changes the file, or shows anything wrong.
 
 The rest:
 - A journal may borrow the emergency reserve, so a small batch that adds no page is accepted even on a full disk.
@@ -31,7 +35,6 @@ The rest:
 - Every edit recovers from an earlier kill first, even an edit that's then refused. Until then, the space that the killed edit had set aside stays in the file.
 - `get`, `list` and `check` never write. After a kill, they show what recovery will leave.
 - A journal has two markers, in the file's first and last pages. One that's damaged isn't reported, since a power cut can leave it so, and the next edit mends it.
-- If the copies that a kill left in a journal are damaged or cut short, every command reports that, and none changes the file.
 - A command needs a page if one of its record's pieces belongs there, or the piece after its last, whose absence marks the end. It also needs the header, and the branches above those pages.
 - A deletion that meets damage goes on to its other keys, and exits with 4 at the end. A recovery that gives up on one doesn't change its command's exit code. An edit that damage stops still prints what its recovery did.
 - A damaged page that has to move, so that the file can shrink, is replaced by a stand-in. Its bytes are then lost, and it's still reported under its old number. Pages that a damaged branch has cut off keep their space.
@@ -40,3 +43,11 @@ The rest:
 - Deleted bytes aren't wiped, and may stay in the file's spare pages.
 - A batch is held in memory with the pages that it touches, so a `put` takes about twice its value's size. `get` and `list` hold their output in memory.
 - If an edit's explanation can't be printed, the exit code still says what happened to the store.
+
+Limits and evictions:
+- If the limit and the disk are both too low, the refusal names the limit. If `--limit` is given twice, the later one counts.
+- A file that's past the limit isn't made to shrink. A batch may use all the pages that the file has, and those that its evictions free.
+- "No more than are needed" means that the batch fits, and wouldn't with one record fewer. Evicting one more can cost a page, by moving a split, so on rare occasions some smaller number would have fitted too.
+- A disk that won't give the pages that it reported, or that reported nothing and won't give them, counts as full. The batch then takes none from it.
+- An expendable record is passed over if `get` couldn't read it. That isn't reported, and doesn't change the exit code.
+- A batch that's killed, or that the disk fails, may have evicted records without printing them. They stay evicted.
