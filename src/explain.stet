@@ -32,6 +32,10 @@ fn headline(decided: Verdict) -> Text {
   extra = decided.reservation.extra
   if extra == 0 { return "accepted: it needs no space from the disk" }
   if decided.is_accepted { return "accepted: {space(extra)} set aside from the disk" }
+  if decided.allowed_pages is some(allowed) and allowed < extra {
+    return "refused: it needs {space(extra)} from the disk, and the limit allows {space(allowed)}"
+  }
+
   if decided.free_pages is some(free) and free < extra {
     return "refused: it needs {space(extra)} from the disk, which has {space(free)} free"
   }

@@ -31,6 +31,18 @@ test "a refusal doesn't quote a figure that the disk didn't honor" {
   })[0] == "refused: it needs 20 pages (80 KiB) from the disk, which wouldn't give that many"
 }
 
+test "a refusal names the limit if that's too low, whatever the disk has" {
+  refusal = Verdict {
+    is_accepted: false,
+    reservation: needed,
+    free_pages: each(none, some(1), some(99)),
+  }
+
+  expect verdict(Verdict { ..refusal, allowed_pages: 19 })[0]
+    == "refused: it needs 20 pages (80 KiB) from the disk, and the limit allows 19 pages (76 KiB)"
+  expect verdict(Verdict { ..refusal, allowed_pages: 20 }) == verdict(refusal)
+}
+
 test "an acceptance says what was set aside" {
   expect verdict(Verdict { is_accepted: true, reservation: needed, free_pages: 20 })[0]
     == "accepted: 20 pages (80 KiB) set aside from the disk"

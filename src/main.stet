@@ -10,20 +10,20 @@ import system
 import ./batch
 import ./escapes
 import ./explain
-import ./medium { Fault, Medium }
+import ./medium { Fault, Medium, page_size }
 import ./node { Key }
 import ./page { Damaged }
 import ./reading
 import ./squeeze
-import ./store { Edit }
+import ./store { Edit, Terms }
 import ./store_file
 
 // Keeps records in a file, and can still delete them and recover when the disk is full.
 type Command =
   | create(store: cli.File)  // make an empty store, with its emergency reserve
   // save a record, from standard input if there's no VALUE
-  | put(store: cli.File, key: Text, value: Text?)
-  | batch(store: cli.File, file: cli.File?)  // make all of a list of edits, or none
+  | put(store: cli.File, key: Text, value: Text?, Options)
+  | batch(store: cli.File, file: cli.File?, Options)  // make all of a list of edits, or none
   | get(store: cli.File, key: Text)  // print a record's value
   | list(store: cli.File, prefix: Text?)  // print each key, and its value's size
   | delete(store: cli.File, keys: Words)  // delete records, even with no free disk
@@ -33,7 +33,18 @@ type Command =
 
 type Words = List<Text> where it.size > 0
 
+data Options {
+  limit: Kibibytes?,  // the size that the file may grow to
+}
+
+type Kibibytes = Int where it >= 0
+
 Command is cli.Cli
+Options is cli.Cli { limit as "--limit KIB" }
+
+fn Options.terms(self) -> Terms {
+  Terms { max_file_pages: @limit.map(size => size / (page_size / 1024)) }
+}
 
 table Exit       | code: u8 {
   done           | 0
@@ -84,14 +95,15 @@ fn run(command: Command) -> Report {
 
   match command {
     :create(file) => create(file.path())
-    :put(file, key, value) => put(file.path(), key_from(key), value)
-    :batch(file, input) => {
+    :put(file, key, value, options) => put(file.path(), key_from(key), value, options.terms())
+    :batch(file, input, options) => {
+      terms = options.terms()
       edits = batch.parse(io.reader_or_stdin(input?.path()).read_all())
 
       // One record's deletion is all or nothing even in steps, so it never has to be refused.
       match batch.sole_deletion(edits) {
         some(key) => delete(file.path(), [key])
-        none => apply(file.path(), edits)
+        none => apply(file.path(), edits, terms)
       }
     }
     :get(file, key) => get(file.path(), key_from(key))
@@ -118,12 +130,12 @@ fn create(path: Path) -> Report {
   report(["created a store of {size}"])
 }
 
-fn put(path: Path, key: Key, given: Text?) -> Report {
+fn put(path: Path, key: Key, given: Text?, terms: Terms) -> Report {
   value = if given is some(text) { system.raw_name_bytes(text) } else { io.read_stdin() }
-  apply(path, [:put(key, value)])
+  apply(path, [:put(key, value)], terms)
 }
 
-fn apply(path: Path, take edits: List<Edit>) -> Report {
+fn apply(path: Path, take edits: List<Edit>, terms: Terms) -> Report {
   // It only says that a batch is saved if the engine accepted it.
   claim if succeeds and result.exit != :broken {
     any store.Store.apply returned verdict {
@@ -134,7 +146,10 @@ fn apply(path: Path, take edits: List<Edit>) -> Report {
   with Medium = store_file.open_to_edit(path) {
     opened = store.open()
     recovered = explain.recovery(opened.recovery)
-    verdict = opened.apply(edits) catch Damaged(damage) { return report_damage(recovered, damage) }
+    verdict = opened.apply(edits, terms) catch Damaged(damage) {
+      return report_damage(recovered, damage)
+    }
+
     report(recovered + explain.verdict(verdict), if verdict.is_accepted { :done } else { :refused })
   }
 }
@@ -197,16 +212,50 @@ fn stop_at_word(word: Str) -> u8 {
   stop(:bad_input, "{word} is only taken as a key, a value or a file if you put -- before it")
 }
 
+fn option_name(word: Str) -> Str? {
+  (name, _) = word.cut('=')
+  if name is "--limit" { name } else { none }
+}
+
+// Where the store's name should be, which is after the command and its options.
+fn store_position(words: [Text]) -> Int {
+  var at = 1
+  while words.get(at) is some(word) and option_name(word) is some(name) {
+    at += if word == name { 2 } else { 1 }
+  }
+
+  at
+}
+
+// An option after the store's name may have been meant as a key or a value, so it isn't obeyed.
+fn misplaced_option(words: [Text]) -> Str? {
+  at = store_position(words)
+  if (try words.get(at)).starts_with("-") or words[0] is not "put" | "batch" { return none }
+  for word in words[at..] {
+    if word == "--" { break }
+    if option_name(word) is some(name) { return name }
+  }
+
+  none
+}
+
 fn main() -> u8 {
-  words = Env.args()
+  words = Env.args().map(word => "{word}")
+  if misplaced_option(words) is some(name) {
+    return stop(:bad_input, "{name} has to come before the store's name")
+  }
+
   command = cli.read<Command>("headroom", prints_help: false) catch e {
     is_after_store = e.command != "squeeze" and e.operand_count > 0
-    if e.reason == :help and is_after_store { return stop_at_word(words[e.operand_count + 1]) }
+    if e.reason == :help and is_after_store {
+      return stop_at_word(words[store_position(words) + e.operand_count])
+    }
+
     return cli.report(e)
   }
 
   // A separator with nothing after it was probably meant as a value, or as another key.
-  if command is :put(_, _, none) | :delete(_, _)
+  if command is :put(_, _, none, _) | :delete(_, _)
       and words.find_where(word => word == "--") == words.size - 1 {
     return stop_at_word("--")
   }

@@ -185,14 +185,16 @@ test "each mistake has its message and exit code" with scenarios {
   })
 }
 
-table Misplaced    | arguments: Str         | word: Str {
-  value            | "put s mood -h"        | "-h"
-  key              | "put s --help fine"    | "--help"
-  batch_file       | "batch s -h"           | "-h"
-  later_key        | "delete s mood --help" | "--help"
-  read             | "get s -h"             | "-h"
-  last_separator   | "put s mood --"        | "--"
-  before_separator | "put s -h -- fine"     | "-h"
+table Misplaced    | arguments: Str              | word: Str {
+  value            | "put s mood -h"             | "-h"
+  key              | "put s --help fine"         | "--help"
+  batch_file       | "batch s -h"                | "-h"
+  later_key        | "delete s mood --help"      | "--help"
+  read             | "get s -h"                  | "-h"
+  last_separator   | "put s mood --"             | "--"
+  before_separator | "put s -h -- fine"          | "-h"
+  after_option     | "put --limit 99 s mood -h"  | "-h"
+  after_joined     | "batch --limit=99 s --help" | "--help"
 }
 
 test "after the store's name, a word that asks for help is wrong input, as is a last --"
@@ -210,14 +212,18 @@ test "after the store's name, a word that asks for help is wrong input, as is a 
 
 test "help is printed if it's asked for before the store's name, or of squeeze" with scenarios {
   with_store(() => {
-    expect run_command(each("put -h", "put --help s mood fine", "help put")) == CommandResult {
-      stdout: """
-        usage: headroom put STORE KEY [VALUE]
-        save a record, from standard input if there's no VALUE
-          -h, --help
+    expect run_command(
+      each("put -h", "put --help s mood fine", "help put", "put --limit 9 -h s --limit")
+    )
+      == CommandResult {
+        stdout: """
+          usage: headroom put [options] STORE KEY [VALUE]
+          save a record, from standard input if there's no VALUE
+            --limit KIB  the size that the file may grow to (at least 0)
+            -h, --help
 
-        """,
-    }
+          """,
+      }
 
     asked =
       run_command(each("-h", "-h put s", "help put s -h", "squeeze --seed 2 -h", "squeeze 3 -h"))
@@ -225,10 +231,58 @@ test "help is printed if it's asked for before the store's name, or of squeeze" 
   })
 }
 
+test "an option after the store's name is wrong input" with scenarios {
+  with_store(() => {
+    before = scenarios.read_file_bytes("s")
+    arguments = each(
+      "put s mood --limit=500",
+      "put s --limit 500 mood",
+      "put s mood --limit",
+      "put --limit 500 s mood fine --limit 600",
+      "put s --limit 500 -- mood fine",
+      "batch s --limit 500",
+    )
+    expect run_command(arguments, input: "put mood fine\n")
+      == failure(2, "--limit has to come before the store's name")
+    expect scenarios.read_file_bytes("s") == before
+  })
+}
+
+test "a limit is rounded down to whole pages, and has to be a size" with scenarios {
+  with_store(() => {
+    before = scenarios.read_file_bytes("s") else panic("the store exists")
+    (size, song) = (before.size / 1024, value(12_000))
+    refusal = run_command("put --limit {size + 11} s song", input: song)
+    expect refusal.exit_code == 3
+      and refusal.stdout.lines()[0]
+        == "refused: it needs 3 pages (12 KiB) from the disk, and the limit allows 2 pages (8 KiB)"
+    expect run_command("put --limit 0 s song", input: song).stdout
+      .contains("allows 0 pages (0 KiB)")
+    expect run_command("put --limit {each("-1", "1.5", "x", "''")} s a b").exit_code == 2
+    expect scenarios.read_file_bytes("s") == before
+
+    expect run_command("put --limit {size + 12} -- s song", input: song).exit_code == 0
+    expect run_command("put --limit 0 s name Bisi").exit_code == 0
+    expect run_command("put --limit {Int.max_value()} s video", input: song).exit_code == 0
+  })
+}
+
 // Words that a command line may take for something other than a key or a value.
 fn tricky_word() -> Text {
   dashes = each("", "-", "--", "---")
-  dashes + each("", "h", "hh", "hx", "help", "help=1", "version", "completions", "5")
+  dashes + each(
+    "",
+    "h",
+    "hh",
+    "hx",
+    "help",
+    "help=1",
+    "version",
+    "completions",
+    "5",
+    "limit",
+    "limit=500",
+  )
 }
 
 table Use     | command: Str | before_word: Str | after_word: Str {

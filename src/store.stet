@@ -22,8 +22,15 @@ pub fn Edit.key(self) -> read Key {
   }
 }
 
-// `free_pages` is what the disk said that it had.
-pub data Verdict { is_accepted: Bool, reservation: Reservation, free_pages: Size? }
+// What the caller lets a batch do to get its space.
+pub data Terms { max_file_pages: Int? = none }
+
+pub data Verdict {
+  is_accepted: Bool,
+  reservation: Reservation,
+  free_pages: Size?,           // what the disk said that it had
+  allowed_pages: Int? = none,  // what the limit let the file grow by
+}
 
 // One step of a deletion, whose journal had `room` pages to fit in.
 pub data Step { room: Int, journal_pages: Int, pages_freed: Int }
@@ -201,7 +208,7 @@ spec fn has_committed(deleting: Slot?) -> Bool {
 }
 
 // Makes all of the edits or none. If two have the same key, the later one wins.
-pub fn Store.apply(take self, take edits: List<Edit>) -> Verdict {
+pub fn Store.apply(take self, take edits: List<Edit>, terms: Terms = Terms {}) -> Verdict {
   // A batch never runs out of space, even one that's then killed: it only writes to pages that the
   // file already has, and it asks for no more once it has begun.
   claim before Medium.write(number, _) {
@@ -211,6 +218,11 @@ pub fn Store.apply(take self, take edits: List<Edit>) -> Verdict {
   }
 
   claim before Medium.grow(_) { Medium.write never called and Medium.grow never called }
+
+  // It never even asks for a file that's larger than the limit.
+  claim before Medium.grow(size) {
+    if terms.max_file_pages is some(limit) { size <= limit }
+  }
 
   // It uses no more than the reservation that it reports.
   claim if succeeds {
@@ -225,7 +237,7 @@ pub fn Store.apply(take self, take edits: List<Edit>) -> Verdict {
     every Medium.grow(size) returned _ { size == result.reservation.total }
   }
 
-  // A refused batch changes nothing, and only the disk can refuse one.
+  // A refused batch changes nothing, and only the disk or the limit can refuse one.
   claim if succeeds and not result.is_accepted {
     Medium.write never called and Medium.shrink never called and Medium.grow never returned true
   }
@@ -233,6 +245,7 @@ pub fn Store.apply(take self, take edits: List<Edit>) -> Verdict {
   claim if succeeds and not result.is_accepted {
     result.reservation.extra > 0
       and (Medium.grow returned false
+        or (terms.max_file_pages is some(limit) and limit < result.reservation.total)
         or any Medium.free_pages() returned free {
           free is some(count) and count < result.reservation.extra
         })
@@ -276,21 +289,26 @@ pub fn Store.apply(take self, take edits: List<Edit>) -> Verdict {
   change = change_between(@tree, Header { tree: after }, writes)
   needed = reservation.reserve_for(change, @tree, after, splits)
   free_pages = Medium.free_pages()
-  is_accepted = set_aside(needed, free_pages)
+  allowed_pages = terms.max_file_pages.map(limit => max(limit - @file_pages(), 0))
+  is_accepted = set_aside(needed, least(free_pages, allowed_pages))
   if is_accepted {
     journal.commit(change, needed.total)
     trim(after)
   }
 
-  Verdict { is_accepted, reservation: needed, free_pages }
+  Verdict { is_accepted, reservation: needed, free_pages, allowed_pages }
+}
+
+// The most that a batch may ask the disk for.
+fn least(free_pages: Size?, allowed_pages: Int?) -> Int {
+  min(free_pages else Int.max_value(), allowed_pages else Int.max_value())
 }
 
 // The disk's own figure only saves filling it up for nothing. Another app could take that space at
 // any moment, so a batch is accepted only once the pages are in the file.
-fn set_aside(needed: Reservation, free_pages: Size?) -> Bool {
+fn set_aside(needed: Reservation, room: Int) -> Bool {
   if needed.extra == 0 { return true }
-  if free_pages is some(free) and free < needed.extra { return false }
-  Medium.grow(needed.total)
+  needed.extra <= room and Medium.grow(needed.total)
 }
 
 // Deletes the records one after another, with no space but the file's own. A kill leaves each one

@@ -9,8 +9,8 @@ type Records = Map<Key, List<u8>>
 
 const plenty = 1_000_000
 
-fn apply(edit disk: SimulatedDisk, edits: [Edit]) -> Verdict {
-  with Medium = edit disk { open().apply(copy edits) }
+fn apply(edit disk: SimulatedDisk, edits: [Edit], terms: Terms = Terms {}) -> Verdict {
+  with Medium = edit disk { open().apply(copy edits, terms) }
 }
 
 // Returns a full disk, whose store has had these edits.
@@ -88,6 +88,21 @@ test "a batch is refused one page short of its need, and fits in exactly its nee
 
     model = after(model, edits)
     expect records(disk) == model
+  }
+}
+
+test "a limit acts as a disk with just that much room, even for a journal" (seed: u32) {
+  var rng = random.new(seed), disk = full_disk([])
+  for _ in 0..5 {
+    edits = random_edits(edit rng, rng.below(10))
+    size = disk.pages.size
+    limit = size + rng.between(-5, 12)
+    var plain = SimulatedDisk(disk.pages, free: max(limit - size, 0))
+    disk.free = plenty
+    disk.pages_reached = 0
+    verdict = apply(edit disk, edits, Terms { max_file_pages: limit })
+    expect verdict.is_accepted == apply(edit plain, edits).is_accepted
+    expect disk.pages == plain.pages and disk.pages_reached <= max(limit, size)
   }
 }
 
