@@ -215,6 +215,44 @@ test "a record that's in no damaged page can be read, shortened, deleted and sav
   }
 }
 
+fn readable_records(saved: Tree, prefix: [u8]) -> List<Listing> {
+  var found = List<Listing>()
+  saved.each_readable(prefix, prefix, record => {
+    found.push(record)
+    true
+  })
+
+  found
+}
+
+test "a scan that goes on past damage finds just the records that can be read" (seed: u32)
+    with Medium = new_disk() {
+  var rng = random.new(seed), saved = tree.empty
+  length = KeyLength.all[rng.below(3)]
+  names = List.filled_by(25, id => key(id, length))
+
+  // The second round shortens some values, which leaves bounds at pieces that are gone.
+  for _ in 0..2 {
+    var draft = Draft(saved)
+    for name in names {
+      draft.put(name, rng.bytes(rng.below([10, 3000, 12_000][rng.below(3)])))
+    }
+
+    saved = save(draft)
+  }
+
+  for _ in 0..rng.below(4) { flip_bit(rng.between(tree.first_page, saved.page_count - 1)) }
+  readable = names.filter_map(name => {
+    bytes = try (saved.get(name) catch Damaged(_) { none })
+    Listing { key: name, size: bytes.size }
+  })
+
+  for prefix in ["", "00001", "000024", "1"] {
+    expect readable_records(saved, prefix)
+      == readable.filter(record => record.key.starts_with(prefix))
+  }
+}
+
 test "pieces after a gap are no part of a record, whatever is saved under its key"
     with Medium = new_disk() {
   size = node.piece_size(key(1))
@@ -224,6 +262,8 @@ test "pieces after a gap are no part of a record, whatever is saved under its ke
   for piece in 0..6 { expect draft.remove(Slot { key: key(1), piece: u32(piece) }) }
   var saved = save(draft)
   expect saved.get(key(1)) is none and saved.list("") == [Listing { key: key(0), size: 6 * size }]
+
+  expect readable_records(saved, "") == saved.list("")
 
   length = each(0, 5 * size, 5 * size + 1, 6 * size, 6 * size + 1, 13 * size)
   draft = Draft(saved)

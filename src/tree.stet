@@ -27,27 +27,38 @@ pub fn Tree.read_node(self, number: Int, level: Int) -> Node {
   found
 }
 
-// Visits the entries from `start` on, in order, until `visit` returns false. Before each page but
-// the first, it visits the link to it with `true`, so a scan never reads a page that it can do
-// without.
-fn Tree.scan(self, start: Slot, visit: fn(Entry, Bool) -> Bool) {
+// What a scan comes to. It meets the link to each page but the first before it reads that page, so
+// it never has to read one that it can do without.
+type Sight = entry(read Entry) | link(read Slot) | damage(Damaged)
+
+// Fails with Damaged if that's what the scan has come to.
+fn Sight.slot(self) -> read Slot {
+  match self {
+    :entry(entry) => entry.slot
+    :link(slot) => slot
+    :damage(damage) => fail damage
+  }
+}
+
+// Visits what there is from `start` on, in order, until `visit` returns false.
+fn Tree.scan<E>(self, start: Slot, visit: fn(Sight) -> Bool fails E) {
   _ = @scan_below(@root, @height - 1, start, visit)
 }
 
-fn Tree.scan_below(
+fn Tree.scan_below<E>(
   self,
   number: Int,
   level: Int,
   start: Slot,
-  visit: fn(Entry, Bool) -> Bool,
+  visit: fn(Sight) -> Bool fails E,
 ) -> Bool {
-  here = @read_node(number, level)
+  here = @read_node(number, level) catch Damaged(damage) { return visit(:damage(damage)) }
   if level == 0 {
-    return here.entries[here.position(start)..].all(entry => visit(entry, false))
+    return here.entries[here.position(start)..].all(entry => visit(:entry(entry)))
   }
 
   for index, link in here.entries[here.route(start)..] {
-    if index > 0 and not visit(link, true) { return false }
+    if index > 0 and not visit(:link(link.slot)) { return false }
     if not @scan_below(link.child(), level - 1, start, visit) { return false }
   }
 
@@ -58,9 +69,10 @@ fn Tree.scan_below(
 // deletion had to leave behind a damaged page.
 pub fn Tree.get(self, key: Key) -> List<u8>? {
   var value: List<u8>? = none, pieces = 0
-  @scan(Slot { key, piece: 0 }, (entry, is_link) => {
-    if entry.slot.key != key or entry.slot.piece != pieces { return false }
-    if is_link { return true }
+  @scan(Slot { key, piece: 0 }, sight => {
+    slot = sight.slot()
+    if slot.key != key or slot.piece != pieces { return false }
+    :entry(entry) = sight else return true
     if edit value is some(bytes) { bytes.extend(entry.content) } else { value = entry.content }
     pieces += 1
     true
@@ -74,10 +86,10 @@ pub data Listing { key: List<u8>, size: Int }
 
 pub fn Tree.list(self, prefix: [u8]) -> List<Listing> {
   var found = List<Listing>(), pieces = 0
-  @scan(Slot { key: copy prefix, piece: 0 }, (entry, is_link) => {
-    slot = entry.slot
+  @scan(Slot { key: copy prefix, piece: 0 }, sight => {
+    slot = sight.slot()
     if not slot.key.starts_with(prefix) { return false }
-    if is_link { return true }
+    :entry(entry) = sight else return true
     if slot.piece == 0 {
       found.push(Listing { key: slot.key, size: entry.content.size })
       pieces = 1
@@ -92,4 +104,37 @@ pub fn Tree.list(self, prefix: [u8]) -> List<Listing> {
   })
 
   found
+}
+
+// Visits the records that `get` could read, in order from the key `start`, until `visit` returns
+// false or their keys no longer have the prefix. It goes on past damaged pages.
+pub fn Tree.each_readable(self, prefix: [u8], start: [u8], visit: fn(Listing) -> Bool) {
+  var unfinished: Listing? = none, pieces = 0
+  @scan(Slot { key: copy start, piece: 0 }, sight => {
+    if sight is :damage(_) {
+      unfinished = none
+      return true
+    }
+
+    slot = sight.slot()
+    if unfinished?.key != slot.key or slot.piece != pieces {
+      if unfinished.take() is some(record) and not visit(record) { return false }
+      if not slot.key.starts_with(prefix) { return false }
+    }
+
+    :entry(entry) = sight else return true
+    if slot.piece == 0 {
+      unfinished = Listing { key: slot.key, size: 0 }
+      pieces = 0
+    }
+
+    if edit unfinished is some(record) {
+      record.size += entry.content.size
+      pieces += 1
+    }
+
+    true
+  })
+
+  if unfinished is some(record) { _ = visit(record) }
 }
