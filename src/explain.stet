@@ -57,8 +57,8 @@ fn tree_line(needed: Reservation) -> Text {
 }
 
 fn journal_line(needed: Reservation) -> Text {
-  // The journal needs whatever the batch takes from the disk and doesn't keep.
-  beyond = needed.extra - max(needed.tree_growth + needed.reserve_growth, 0)
+  // The journal needs whatever the batch takes from the disk or from evictions, and doesn't keep.
+  beyond = needed.extra + needed.reused - max(needed.tree_growth + needed.reserve_growth, 0)
   source = if beyond > 0 {
     "{beyond.with_commas()} more than the reserve can lend"
   } else {

@@ -183,7 +183,7 @@ fn delete(path: Path, keys: [Key]) -> Report {
     recovered = explain.recovery(opened.recovery)
     deletion = opened.delete(keys)
     lines = recovered + explain.deletion(deletion)
-    match deletion.untouched.first() else deletion.abandoned.first() {
+    match deletion.first_obstacle() {
       some(obstacle) => report_damage(lines, obstacle.damage)
       none => report(lines)
     }

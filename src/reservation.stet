@@ -36,6 +36,15 @@ pub data Reservation {
   journal_pages: Int,  // what a rollback would need
   reserve_pages: Int,  // the emergency reserve that the batch has to leave
   reserve_growth: Int,
+  reused: Int = 0,  // what it would need from the disk too, if evictions hadn't freed it
+}
+
+// Evictions leave their space in the file, so the batch after them starts in a file that's larger
+// than its tree needs.
+pub fn Reservation.in_file_of(self, file_pages: Int) -> Reservation {
+  total = max(@total, file_pages)
+  extra = total - file_pages
+  Reservation { ..self, total, extra, reused: @extra - extra }
 }
 
 // A journal may borrow the emergency reserve, since it's gone once its batch is finished or undone.

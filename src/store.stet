@@ -1,6 +1,6 @@
 // The engine's writing side. Each batch is rehearsed in memory, then gets all its space or is
 // refused, and only then is written.
-part store_progress
+part store_plan, store_progress
 
 import ./draft { Draft, Outcome }
 import ./header { Header }
@@ -9,7 +9,7 @@ import ./medium { Fault, Medium }
 import ./node { Key, Slot }
 import ./page { Damaged, PageWrite }
 import ./reservation { Reservation, can_afford_removal, resting_pages }
-import ./tree { Tree }
+import ./tree { Listing, Tree }
 
 // A deletion's step holds its pages in memory, so it's kept to this many even if there's more room.
 const max_step_pages = 2048
@@ -44,6 +44,10 @@ pub data Deletion {
   missing: List<Key> = [],
   untouched: List<Obstacle> = [],  // records whose first piece it couldn't reach
   abandoned: List<Obstacle> = [],  // records that are gone, though their later pieces stay
+}
+
+pub fn Deletion.first_obstacle(self) -> read Obstacle? {
+  @untouched.first() else @abandoned.first()
 }
 
 spec fn Deletion.keys_seen(self) -> Int { @deleted + @missing.size + @untouched.size }
@@ -277,23 +281,14 @@ pub fn Store.apply(take self, take edits: List<Edit>, terms: Terms = Terms {}) -
   claim if succeeds and result.is_accepted { has_committed(none) and journal.is_settled() }
 
   edits.sort_with((a, b) => a.key() < b.key())  // Keys that arrive in order fill their pages.
-  var rehearsal = Draft(@tree)
-  for step in take edits {
-    match step {
-      :put(key, value) => rehearsal.put(key, value)
-      :delete(key) => rehearsal.delete(key)
-    }
-  }
-
-  Outcome { tree: after, writes, splits } = rehearsal.finish()
-  change = change_between(@tree, Header { tree: after }, writes)
-  needed = reservation.reserve_for(change, @tree, after, splits)
+  plan = rehearse(@tree, [], edits)
+  needed = plan.reservation
   free_pages = Medium.free_pages()
   allowed_pages = terms.max_file_pages.map(limit => max(limit - @file_pages(), 0))
   is_accepted = set_aside(needed, least(free_pages, allowed_pages))
   if is_accepted {
-    journal.commit(change, needed.total)
-    trim(after)
+    for change in plan.changes { journal.commit(change, needed.total) }
+    trim(plan.tree)
   }
 
   Verdict { is_accepted, reservation: needed, free_pages, allowed_pages }
@@ -463,7 +458,28 @@ fn take_step(
   claim if succeeds and not (old work).is_done() { Draft.remove called }
   claim if succeeds and not (old work).is_done() { work.is_ahead_of(old work) }
 
-  room = min(file_pages - current.page_count, max_step_pages)
+  room = step_room(current, file_pages)
+  change = rehearse_step(edit current, room, edit work, edit deletion)
+  journal.commit(change, file_pages)
+  Step {
+    room,
+    journal_pages: change.journal_pages(),
+    pages_freed: change.pages_before - change.pages_after,
+  }
+}
+
+// The pages that a step's journal has to fit in.
+fn step_room(current: Tree, file_pages: Int) -> Int {
+  min(file_pages - current.page_count, max_step_pages)
+}
+
+// Does as much of the work as a journal of `room` pages is sure to cover, and writes nothing.
+fn rehearse_step(
+  edit current: Tree,
+  room: Int,
+  edit work: Work,
+  edit deletion: Deletion,
+) -> Change {
   var rehearsal = Draft(current)
   while not work.is_done() and can_afford_removal(rehearsal.cost(), current.height, room) {
     decreases (work.keys.size, work.pieces_left())
@@ -487,11 +503,6 @@ fn take_step(
 
   Outcome { tree: after, writes, .. } = rehearsal.finish()
   change = change_between(current, Header { tree: after, deleting: work.deleting }, writes)
-  journal.commit(change, file_pages)
   current = after
-  Step {
-    room,
-    journal_pages: change.journal_pages(),
-    pages_freed: change.pages_before - change.pages_after,
-  }
+  change
 }

@@ -585,3 +585,32 @@ test "a store that was killed with one marker recovers, and deletes on a full di
     expect records(disk).is_empty() and disk.pages.size == empty_file().size
   }
 }
+
+fn tree_pages(disk: SimulatedDisk, of: Tree) -> [List<u8>] { disk.pages[..of.page_count] }
+
+test "a plan has just the changes that a delete and then the batch would make" (seed: u32) {
+  var rng = random.new(seed), disk = full_disk(random_edits(edit rng, 40))
+  edits = random_edits(edit rng, 5).sorted_by(step => step.key())
+  var evicted = with Medium = edit disk { reading.list("") }
+  rng.shuffle(edit evicted)
+  evicted.truncate(rng.below(evicted.size + 1))
+  before = copy disk.pages
+  plan = with Medium = edit disk { rehearse(header.read().tree, evicted, edits) }
+  expect disk.pages == before
+
+  var plain = copy disk
+  deletion = delete_when_full(edit plain, evicted.map(record => Key(record.key)))
+  plain.free = plenty
+  needed = apply(edit plain, edits).reservation
+  expect plan.changes.size == deletion.steps.size + 1
+  expect plan.reservation.extra == max(needed.total - before.size, 0)
+  expect plan.reservation.extra + plan.reservation.reused == needed.extra
+
+  disk.free = plan.reservation.extra
+  with Medium = edit disk {
+    expect Medium.grow(plan.reservation.total)
+    for change in plan.changes { journal.commit(change, plan.reservation.total) }
+  }
+
+  expect tree_pages(disk, plan.tree) == tree_pages(plain, plan.tree)
+}
