@@ -4,6 +4,7 @@ import ./medium { page_size }
 import ./reading { Summary }
 import ./reservation { Reservation }
 import ./store { Deletion, Obstacle, Recovery, Step, Verdict }
+import ./tree { Listing }
 
 pub fn pages(count: Int) -> Text {
   "{count.with_commas()} {if count == 1 { "page" } else { "pages" }}"
@@ -13,16 +14,18 @@ pub fn space(count: Int) -> Text {
   "{pages(count)} ({(count * (page_size / 1024)).with_commas()} KiB)"
 }
 
+pub fn listing(record: Listing) -> Text { "{escapes.spell(record.key)} {record.size}" }
+
 pub fn verdict(decided: Verdict) -> List<Text> {
   needed = decided.reservation
-  var lines: List<Text> = [
-    headline(decided),
-    tree_line(needed),
-    journal_line(needed),
-    reserve_line(needed),
-  ]
+  var lines = decided.evicted.map(record => "evicted {listing(record)}")
+  lines.append([headline(decided), tree_line(needed), journal_line(needed), reserve_line(needed)])
   if not decided.is_accepted {
     lines.push("  Nothing was changed. The delete command needs no free space, and makes room.")
+  }
+
+  if decided.is_eviction_futile {
+    lines.push("  Evicting every expendable record wouldn't make enough room.")
   }
 
   lines

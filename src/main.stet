@@ -165,9 +165,7 @@ fn get(path: Path, key: Key) -> Report {
 fn list(path: Path, prefix: [u8]) -> Report {
   claim never uses files except [files.read, io.File.lock]
 
-  with Medium = store_file.open_to_read(path) {
-    report(reading.list(prefix).map(record => "{escapes.spell(record.key)} {record.size}"))
-  }
+  with Medium = store_file.open_to_read(path) { report(reading.list(prefix).map(explain.listing)) }
 }
 
 fn delete(path: Path, keys: [Key]) -> Report {

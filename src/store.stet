@@ -3,9 +3,10 @@
 part store_plan, store_progress
 
 import ./draft { Draft, Outcome }
+import ./expendable { Prefix, Queue }
 import ./header { Header }
 import ./journal { Change }
-import ./medium { Fault, Medium }
+import ./medium { Fault, Medium, page_size }
 import ./node { Key, Slot }
 import ./page { Damaged, PageWrite }
 import ./reservation { Reservation, can_afford_removal, resting_pages }
@@ -23,13 +24,15 @@ pub fn Edit.key(self) -> read Key {
 }
 
 // What the caller lets a batch do to get its space.
-pub data Terms { max_file_pages: Int? = none }
+pub data Terms { max_file_pages: Int? = none, expendable: List<Prefix> = [] }
 
 pub data Verdict {
   is_accepted: Bool,
   reservation: Reservation,
-  free_pages: Size?,           // what the disk said that it had
+  free_pages: Size? = none,    // what the disk said that it had
   allowed_pages: Int? = none,  // what the limit let the file grow by
+  evicted: List<Listing> = [],
+  is_eviction_futile: Bool = false,  // evicting every expendable record wouldn't be enough
 }
 
 // One step of a deletion, whose journal had `room` pages to fit in.
@@ -211,7 +214,8 @@ spec fn has_committed(deleting: Slot?) -> Bool {
   }
 }
 
-// Makes all of the edits or none. If two have the same key, the later one wins.
+// Makes all of the edits or none. If two have the same key, the later one wins. If they don't
+// fit, it first evicts as many expendable records as they need, or else none.
 pub fn Store.apply(take self, take edits: List<Edit>, terms: Terms = Terms {}) -> Verdict {
   // A batch never runs out of space, even one that's then killed: it only writes to pages that the
   // file already has, and it asks for no more once it has begun.
@@ -281,17 +285,33 @@ pub fn Store.apply(take self, take edits: List<Edit>, terms: Terms = Terms {}) -
   claim if succeeds and result.is_accepted { has_committed(none) and journal.is_settled() }
 
   edits.sort_with((a, b) => a.key() < b.key())  // Keys that arrive in order fill their pages.
-  plan = rehearse(@tree, [], edits)
-  needed = plan.reservation
   free_pages = Medium.free_pages()
   allowed_pages = terms.max_file_pages.map(limit => max(limit - @file_pages(), 0))
-  is_accepted = set_aside(needed, least(free_pages, allowed_pages))
-  if is_accepted {
-    for change in plan.changes { journal.commit(change, needed.total) }
-    trim(plan.tree)
+  room = least(free_pages, allowed_pages)
+  plain = Verdict { ..attempt(@tree, [], edits, room), free_pages, allowed_pages }
+  if plain.is_accepted or terms.expendable.is_empty() { return plain }
+
+  // A disk that won't give the pages that it reported counts as full.
+  extra = plain.reservation.extra
+  rooms: List<Int> = if extra <= room { [0] } else { [room, 0] }
+  for given in rooms {
+    evicted = choose_evictions(@tree, edits, terms.expendable, extra, given) else break
+    verdict = attempt(@tree, evicted, edits, given)
+    if verdict.is_accepted { return Verdict { ..verdict, free_pages, allowed_pages } }
   }
 
-  Verdict { is_accepted, reservation: needed, free_pages, allowed_pages }
+  Verdict { ..plain, is_eviction_futile: true }
+}
+
+// Evicts the records and makes the edits, if it can first get all the space that they need. It asks
+// the disk for no more than `room` pages, and gives nothing back until the end.
+fn attempt(start: Tree, evicted: [Listing], edits: [Edit], room: Int) -> Verdict {
+  plan = rehearse(start, evicted, edits)
+  needed = plan.reservation
+  if not set_aside(needed, room) { return Verdict { is_accepted: false, reservation: needed } }
+  for change in plan.changes { journal.commit(change, needed.total) }
+  trim(plan.tree)
+  Verdict { is_accepted: true, reservation: needed, evicted }
 }
 
 // The most that a batch may ask the disk for.

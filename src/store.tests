@@ -1,4 +1,5 @@
 import random
+import ./explain
 import ./medium { Fault }
 import ./page { Damaged }
 import ./reading
@@ -613,4 +614,129 @@ test "a plan has just the changes that a delete and then the batch would make" (
   }
 
   expect tree_pages(disk, plan.tree) == tree_pages(plain, plan.tree)
+}
+
+// Each of `random_edits`'s keys has one of these, and some have two.
+const sample_prefixes: List<Text> = ["00001", "000003", "00000", "000007."]
+
+fn evicting(prefixes: [Text]) -> Terms {
+  Terms { expendable: prefixes.map(prefix => Prefix(copy prefix.bytes)) }
+}
+
+// The ticket's order, worked out from a plain Map.
+fn eviction_order(model: Records, edits: [Edit], terms: Terms) -> List<Key> {
+  var order = List<Key>()
+  for prefix in terms.expendable {
+    for name in model.keys().sorted() {
+      is_named = edits.any(step => step.key() == name)
+      if name.starts_with(prefix) and not is_named { order.push_unique(name) }
+    }
+  }
+
+  order
+}
+
+fn without(model: Records, names: [Key]) -> Records {
+  after(model, names.map(name => Edit.delete(name)))
+}
+
+// What the batch gets if it follows a `delete`, and no other app takes the space in between.
+fn after_delete(pages: [List<u8>], room: Size, names: [Key], edits: [Edit]) -> Verdict {
+  var disk = SimulatedDisk(copy pages, free: room)
+  with Medium = edit disk { _ = open().delete(names) }
+  apply(edit disk, edits)
+}
+
+type Shortage = disk | limit | broken_promise
+
+test "a batch evicts just what it needs, and goes as if that had been deleted" (
+  seed: u32,
+  shortage: Shortage,
+) {
+  var rng = random.new(seed), prefixes = copy sample_prefixes
+  first = random_edits(edit rng, 40)
+  edits = random_edits(edit rng, rng.between(1, 8))
+  rng.shuffle(edit prefixes)
+  var disk = full_disk(first), terms = evicting(prefixes[..rng.between(1, 4)])
+  (before, model) = (copy disk.pages, after(Records(), first))
+  order = eviction_order(model, edits, terms)
+
+  var room = Size(rng.below(3))
+  disk.free = room
+  disk.pages_reached = 0
+  if shortage == :limit {
+    disk.free = plenty
+    terms.max_file_pages = before.size + room
+  }
+
+  // The disk says that it has two more pages than it will give.
+  if shortage == :broken_promise {
+    disk.free = 0
+    room = 0
+  }
+
+  verdict = with Medium = edit disk {
+    with Medium = Overstated { pages: if shortage == :broken_promise { 2 } else { 0 } } {
+      open().apply(copy edits, terms)
+    }
+  }
+
+  count = verdict.evicted.size
+  expect verdict.evicted
+    == order[..count].map(name => Listing { key: name, size: model[name].size })
+  if not verdict.is_accepted {
+    expect count == 0 and verdict.is_eviction_futile and disk.pages == before
+    expect verdict.reservation == after_delete(before, room, [], edits).reservation
+    expect not after_delete(before, room, order, edits).is_accepted
+    return
+  }
+
+  expect records(disk) == after(without(model, order[..count]), edits)
+  expect disk.pages_reached <= before.size + verdict.reservation.extra <= before.size + room
+  expect disk.pages.size == resting_size(disk)
+  plain = after_delete(before, room, order[..count], edits)
+  expect plain.is_accepted and explain.verdict(verdict)[count + 1..] == explain.verdict(plain)[1..]
+  expect verdict.reservation.extra == max(plain.reservation.total - before.size, 0)
+  if count > 0 {
+    expect not after_delete(before, room, order[..count - 1], edits).is_accepted
+    expect not after_delete(before, room, [], edits).is_accepted
+  }
+}
+
+type Overstated { pages: Size }
+
+Overstated is Medium {
+  fn free_pages(self) -> Size? { Medium.free_pages().map(free => free + @pages) }
+
+  forward page_count, read, write, sync, grow, shrink
+}
+
+// Twenty photos, whose keys have the prefix 00000 or 00001, and a message.
+fn photos() -> List<Edit> {
+  List.filled_by(20, id => Edit.put(key(id), value(8000, id))) + [:put(key(99), value(5))]
+}
+
+test "a batch uses the pages that the disk has, unless it won't give them all" {
+  var disk = full_disk(photos())
+  before = copy disk.pages
+  edits: List<Edit> = [:put(key(50), value(36_000))]
+  overstated = each(0, 1, plenty)
+  disk.free = 4
+  verdict = with Medium = edit disk {
+    with Medium = Overstated { pages: overstated } { open().apply(edits, evicting(["00000"])) }
+  }
+
+  room = if overstated == 0 { 4 } else { 0 }
+  names = verdict.evicted.map(record => Key(record.key))
+  expect verdict.is_accepted and (verdict.reservation.extra > 0) == (room > 0)
+  expect after_delete(before, room, names, edits).is_accepted
+  expect not after_delete(before, room, names[..names.size - 1], edits).is_accepted
+}
+
+test "a record far larger than the reserve is evicted from a full disk" {
+  var disk = full_disk([:put(key(1), value(2_000_000)), :put(key(20), value(2_000_000))])
+  verdict = apply(edit disk, [:put(key(30), value(50_000))], evicting(["00000"]))
+  expect verdict.evicted == [Listing { key: key(1), size: 2_000_000 }]
+  expect disk.free >= 1_900_000 / medium.page_size
+  expect records(disk) == Map.of_pairs([(key(20), value(2_000_000)), (key(30), value(50_000))])
 }
