@@ -1,11 +1,13 @@
 // How keys and values are spelled in commands, batches and listings. A backslash starts `\\`, `\n`,
 // `\t`, or `\xNN` for any byte.
 import codec
+import ./expendable { Prefix }
 import ./node { Key }
 
 pub table SpellingError | message: Str {
   bad_escape            | `a backslash has to start \\, \n, \t or \xNN`
   bad_key_size          | node.key_rule
+  empty_prefix          | "a prefix to evict can't be empty"
 }
 
 pub fn unescape(text: [u8]) -> List<u8> {
@@ -32,6 +34,10 @@ fn read_escape(text: [u8]) -> (u8, Int)? {
 }
 
 pub fn parse_key(text: [u8]) -> Key { Key.of(unescape(text)) else fail SpellingError.bad_key_size }
+
+pub fn parse_prefix(text: [u8]) -> Prefix {
+  Prefix.of(unescape(text)) else fail SpellingError.empty_prefix
+}
 
 // Spells a key as one word that's safe to print.
 pub fn spell(key: [u8]) -> Text {

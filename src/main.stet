@@ -34,16 +34,20 @@ type Command =
 type Words = List<Text> where it.size > 0
 
 data Options {
+  evict: List<Text>,  // records that may be deleted to make room
   limit: Kibibytes?,  // the size that the file may grow to
 }
 
 type Kibibytes = Int where it >= 0
 
 Command is cli.Cli
-Options is cli.Cli { limit as "--limit KIB" }
+Options is cli.Cli { evict as "--evict PREFIX", limit as "--limit KIB" }
 
 fn Options.terms(self) -> Terms {
-  Terms { max_file_pages: @limit.map(size => size / (page_size / 1024)) }
+  Terms {
+    max_file_pages: @limit.map(size => size / (page_size / 1024)),
+    expendable: @evict.map(prefix => escapes.parse_prefix(system.raw_name_bytes(prefix))),
+  }
 }
 
 table Exit       | code: u8 {
@@ -212,7 +216,7 @@ fn stop_at_word(word: Str) -> u8 {
 
 fn option_name(word: Str) -> Str? {
   (name, _) = word.cut('=')
-  if name is "--limit" { name } else { none }
+  if name is "--evict" | "--limit" { name } else { none }
 }
 
 // Where the store's name should be, which is after the command and its options.

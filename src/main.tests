@@ -219,7 +219,8 @@ test "help is printed if it's asked for before the store's name, or of squeeze" 
         stdout: """
           usage: headroom put [options] STORE KEY [VALUE]
           save a record, from standard input if there's no VALUE
-            --limit KIB  the size that the file may grow to (at least 0)
+            --evict PREFIX  records that may be deleted to make room (can be repeated)
+            --limit KIB     the size that the file may grow to (at least 0)
             -h, --help
 
           """,
@@ -282,6 +283,8 @@ fn tricky_word() -> Text {
     "5",
     "limit",
     "limit=500",
+    "evict",
+    "evict=photo",
   )
 }
 
@@ -548,4 +551,96 @@ test "two commands at once act as if one ran after the other" (
   second: Concurrent,
 ) with scenarios {
   with_store(() => check_concurrent(first.arguments, second.arguments, reads: reads))
+}
+
+fn media_lines() -> Text {
+  var lines = "put chat/1 How far?\n"
+  for id in 1..=4 { lines.add("put media/{id} {"{id}".repeat(4000)}\n") }
+  lines + "put thumb/1 {"t".repeat(4000)}\n"
+}
+
+test "a batch that the limit refuses is accepted once enough may be evicted" with scenarios {
+  scenarios.run(main, autostart: false, () => {
+    expect run_command("create s").exit_code == 0
+    expect run_command("batch s", input: media_lines()).exit_code == 0
+    scenarios.write_file("new", "put media/1 {"x".repeat(4000)}\nput video {"v".repeat(12_000)}\n")
+    needs = """
+        tree: grows by 3 pages, with 3 splits
+        journal: 5 pages to roll back with, lent by the reserve
+        reserve: 12 pages kept for deletions
+
+      """
+    refusal =
+      "refused: it needs 3 pages (12 KiB) from the disk, and the limit allows 1 page (4 KiB)\n"
+        + needs
+        + "  Nothing was changed. The delete command needs no free space, and makes room.\n"
+
+    before = scenarios.read_file_bytes("s")
+    expect run_command("batch --limit 87 s new") == CommandResult { exit_code: 3, stdout: refusal }
+    expect run_command("batch --evict thumb/ --limit 87 s new") == CommandResult {
+      exit_code: 3,
+      stdout: refusal + "  Evicting every expendable record wouldn't make enough room.\n",
+    }
+
+    expect scenarios.read_file_bytes("s") == before
+
+    expect run_command("batch --evict thumb/ --evict media/ --limit 87 s new") == CommandResult {
+      stdout: "evicted thumb/1 4000\nevicted media/2 4000\n"
+        + "accepted: 1 page (4 KiB) set aside from the disk\n"
+        + needs,
+    }
+
+    expect run_command("put --evict media/ --limit 0 s chat/1 'I dey'") == CommandResult {
+      stdout: """
+        accepted: it needs no space from the disk
+          tree: stays the same size, with 0 splits
+          journal: 3 pages to roll back with, lent by the reserve
+          reserve: 12 pages kept for deletions
+
+        """,
+    }
+
+    expect run_command("list s").stdout
+      == "chat/1 5\nmedia/1 4000\nmedia/3 4000\nmedia/4 4000\nvideo 12000\n"
+  })
+}
+
+test "a prefix to evict and an evicted key are spelled as for list" with scenarios {
+  with_store(() => {
+    expect run_command(`put s -- '-\xff a'`, input: value(20_000)).exit_code == 0
+    set_free_bytes(0)
+    saved = run_command(`put '--evict=-\xff\x20' s song`, input: value(10_000))
+    expect saved.exit_code == 0
+      and saved.stdout.lines()[..2]
+        == [`evicted -\xff\x20a 20000`, "accepted: it needs no space from the disk"]
+  })
+}
+
+table BadEviction | arguments: Str                   | message: Str {
+  empty           | "put --evict p --evict '' s a b" | "a prefix to evict can't be empty"
+  empty_in_batch  | "batch --evict= s"               | "a prefix to evict can't be empty"
+  bad_escape      | `put --evict '\q' s a b`         | escapes.SpellingError.bad_escape.message
+  late            | "put --limit 0 s song --evict p" | "--evict has to come before the store's name"
+  late_in_batch   | "batch --evict p s --evict=n"    | "--evict has to come before the store's name"
+}
+
+test "a prefix that's empty, misspelled or after the store's name is wrong input" with scenarios {
+  with_store(() => {
+    bad = each(BadEviction.all)
+    before = scenarios.read_file_bytes("s")
+    expect run_command(bad.arguments, input: "delete name\n") == failure(2, bad.message)
+    expect scenarios.read_file_bytes("s") == before
+  })
+}
+
+test "a file that can't grow as far as the disk said is treated as full" with scenarios {
+  with_store(() => {
+    before = scenarios.read_file_bytes("s") else panic("the store exists")
+    scenarios.main_host().edit_disk(disk => disk.max_file_size = before.size + 5000)
+    refusal = run_command("put --evict photo s song", input: value(50_000))
+    expect refusal.exit_code == 3 and refusal.stdout.lines()[0].ends_with("wouldn't give that many")
+    expect scenarios.read_file_bytes("s") == before
+    expect run_command("put --evict photo s song", input: value(10_000)).stdout
+      .starts_with("evicted photo 20000\naccepted: it needs no space from the disk\n")
+  })
 }
