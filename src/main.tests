@@ -540,10 +540,11 @@ test "whatever fails, a deletion on a full disk is all or nothing" with scenario
   })
 }
 
-table Concurrent | arguments: Str {
+table Concurrent | arguments: Text {
   put            | "put s name Bisi"
   delete         | "delete s photo"
   get            | "get s photo"
+  eviction       | "put --evict photo --limit 0 s song {"x".repeat(10_000)}"
 }
 
 test "two commands at once act as if one ran after the other" (
@@ -642,5 +643,23 @@ test "a file that can't grow as far as the disk said is treated as full" with sc
     expect scenarios.read_file_bytes("s") == before
     expect run_command("put --evict photo s song", input: value(10_000)).stdout
       .starts_with("evicted photo 20000\naccepted: it needs no space from the disk\n")
+  })
+}
+
+test "whichever change the disk fails, the batch is only there if its eviction is done"
+    with scenarios {
+  passed = each(0..50)
+  with_store(() => {
+    set_free_bytes(0)
+    scenarios.main_host().edit_disk(disk => disk.failing_changes = [passed])
+    before = changes_tried()
+    outcome = run_command("put --evict photo s song", input: value(10_000))
+    expect outcome.exit_code == if changes_tried() - before > passed { 4 } else { 0 }
+
+    scenarios.main_host().edit_disk(disk => disk.failing_changes = [])
+    expect run_command("recover s").exit_code == 0 and run_command("check s").exit_code == 0
+    listed = run_command("list s").stdout
+    expect listed == "name 6\nsong 10000\n"
+      or (outcome.exit_code == 4 and listed is "name 6\n" | "name 6\nphoto 20000\n")
   })
 }

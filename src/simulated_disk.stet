@@ -13,6 +13,7 @@ type Fate = kept | torn | lost | garbled
 pub type SimulatedDisk {
   pub readonly pages: List<List<u8>>,
   pub free: Size,                  // pages that nobody has taken
+  pub is_contested: Bool = false,  // other apps take all that's free at each write
   pub changes_left: Size? = none,  // how many more changes work before the store is killed
   pub pages_reached: Size = 0,     // where the furthest write has ended
   pub readonly changes_made: Int = 0,
@@ -103,6 +104,7 @@ pub SimulatedDisk is Medium {
   // As on a real disk, a write past the end makes the file longer if there's room.
   fn write(edit self, number: Int, bytes: [u8]) {
     @begin_change()
+    if @is_contested { @free = 0 }
     while @pages.size <= number {
       if not @add_page() { fail Fault { message: "no space is left on the disk" } }
     }

@@ -675,9 +675,11 @@ test "a batch evicts just what it needs, and goes as if that had been deleted" (
     room = 0
   }
 
+  opened = with Medium = edit disk { open() }
+  disk.is_contested = true
   verdict = with Medium = edit disk {
     with Medium = Overstated { pages: if shortage == :broken_promise { 2 } else { 0 } } {
-      open().apply(copy edits, terms)
+      opened.apply(copy edits, terms)
     }
   }
 
@@ -739,4 +741,74 @@ test "a record far larger than the reserve is evicted from a full disk" {
   expect verdict.evicted == [Listing { key: key(1), size: 2_000_000 }]
   expect disk.free >= 1_900_000 / medium.page_size
   expect records(disk) == Map.of_pairs([(key(20), value(2_000_000)), (key(30), value(50_000))])
+}
+
+test "a kill leaves the evictions done up to some point, and all done if the batch is there" (
+  seed: u32,
+) {
+  set_time_limit(120s)
+  var rng = random.new(seed)
+  sizes: List<Int> = [10, 3000, 20_000]
+  first = List.filled_by(4, id => Edit.put(key(id), rng.bytes(sizes[rng.below(3)])))
+    + [:put(key(10), value(6000)), :put(key(99), value(5))]
+  edits: List<Edit> = [:put(key(50), value(Size(rng.between(9000, 16_000)))), :delete(key(99))]
+  terms = evicting(["00001", "00000"])
+  var start = full_disk(first)
+  start.free = Size(rng.below(3))
+
+  var trial = copy start
+  planned = apply(edit trial, edits, terms)
+  if not planned.is_accepted { return }
+  (model, names) = (after(Records(), first), planned.evicted.map(record => Key(record.key)))
+  partial = List.filled_by(names.size + 1, count => without(model, names[..count]))
+  whole = after(without(model, names), edits)
+
+  for stop in 0..trial.changes_made - start.changes_made {
+    var disk = copy start
+    disk.changes_left = stop
+    expect apply(edit disk, edits, terms) fails Fault { .. }
+    if rng.chance(0.5) { disk.cut_power(edit rng) }
+    if rng.chance(0.3) and page.number_of(disk.pages[disk.pages.size - 1]) == 0 {
+      disk = SimulatedDisk([rng.bytes(medium.page_size)] + disk.pages[1..], free: 0)
+    }
+
+    seen = records(disk)
+    expect seen == whole or partial.has(seen)
+    recover_when_full(edit disk, edit rng)
+    expect records(disk) == seen
+    expect not is_deleting(disk) and disk.pages.size == resting_size(disk)
+  }
+}
+
+test "an eviction passes over the records that can't be read, and takes the later ones" (
+  seed: u32,
+) {
+  var rng = random.new(seed)
+  length = KeyLength.all[rng.below(3)]
+  names = List.filled_by(20, id => key(id, length))
+  sizes: List<Int> = [10, 5000, 15_000]
+  first = names.map(name => Edit.put(name, rng.bytes(rng.below(sizes[rng.below(3)]))))
+  var damaged = DamagedStore(first, damaged_pages: rng.between(1, 3), edit rng)
+  for id in 50..54 {
+    (name, bytes) = (key(id), rng.bytes(rng.between(5000, 25_000)))
+    order = names.filter(old_name => (damaged.get(old_name) is not none) catch Damaged(_) { false })
+    damaged.disk.free = 0
+    before = copy damaged.disk.pages
+    verdict = apply(edit damaged.disk, [:put(name, bytes)], evicting([
+      "00000", "00001",
+    ])) catch Damaged(_) {
+      expect damaged.needs_damage(name, bytes.size) and damaged.disk.pages == before
+      return
+    }
+
+    evicted = verdict.evicted.map(record => Key(record.key))
+    expect evicted == order[..evicted.size]
+    if verdict.is_accepted {
+      damaged.model = after(without(damaged.model, evicted), [:put(name, bytes)])
+    } else {
+      expect not after_delete(before, 0, order, [:put(name, bytes)]).is_accepted
+    }
+
+    damaged.expect_records(names + [name])
+  }
 }
