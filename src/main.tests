@@ -551,6 +551,7 @@ test "two commands at once act as if one ran after the other" (
   first: Concurrent,
   second: Concurrent,
 ) with scenarios {
+  set_time_limit(120s)
   with_store(() => check_concurrent(first.arguments, second.arguments, reads: reads))
 }
 

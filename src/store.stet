@@ -1,6 +1,6 @@
 // The engine's writing side. Each batch is rehearsed in memory, then gets all its space or is
 // refused, and only then is written.
-part store_plan, store_progress
+part store_plan, store_progress, store_search
 
 import ./draft { Draft, Outcome }
 import ./expendable { Prefix, Queue }
@@ -295,7 +295,8 @@ pub fn Store.apply(take self, take edits: List<Edit>, terms: Terms = Terms {}) -
   extra = plain.reservation.extra
   rooms: List<Int> = if extra <= room { [0] } else { [room, 0] }
   for given in rooms {
-    evicted = choose_evictions(@tree, edits, terms.expendable, extra, given) else break
+    evicted =
+      Need { start: @tree, edits, extra, room: given }.choose_evictions(terms.expendable) else break
     verdict = attempt(@tree, evicted, edits, given)
     if verdict.is_accepted { return Verdict { ..verdict, free_pages, allowed_pages } }
   }

@@ -689,7 +689,10 @@ test "a batch evicts just what it needs, and goes as if that had been deleted" (
   if not verdict.is_accepted {
     expect count == 0 and verdict.is_eviction_futile and disk.pages == before
     expect verdict.reservation == after_delete(before, room, [], edits).reservation
-    expect not after_delete(before, room, order, edits).is_accepted
+    for fewer in 0..=order.size {
+      expect not after_delete(before, room, order[..fewer], edits).is_accepted
+    }
+
     return
   }
 
@@ -699,9 +702,8 @@ test "a batch evicts just what it needs, and goes as if that had been deleted" (
   plain = after_delete(before, room, order[..count], edits)
   expect plain.is_accepted and explain.verdict(verdict)[count + 1..] == explain.verdict(plain)[1..]
   expect verdict.reservation.extra == max(plain.reservation.total - before.size, 0)
-  if count > 0 {
-    expect not after_delete(before, room, order[..count - 1], edits).is_accepted
-    expect not after_delete(before, room, [], edits).is_accepted
+  for fewer in 0..count {
+    expect not after_delete(before, room, order[..fewer], edits).is_accepted
   }
 }
 
@@ -811,4 +813,12 @@ test "an eviction passes over the records that can't be read, and takes the late
 
     damaged.expect_records(names + [name])
   }
+}
+
+test "it stops at the first count that fits, even if a larger one wouldn't" {
+  names = List.filled_by(8, id => key(id + 1))
+  var disk = full_disk(names.map(name => Edit.put(name, value(1000))) + [:put(key(99), value(5))])
+  edits: List<Edit> = [:put(key(50), value(each(4000, 5000)))]
+  expect not after_delete(disk.pages, 0, names[..each(4, 6, 7)], edits).is_accepted
+  expect apply(edit disk, edits, evicting(["00000"])).evicted.size == 5
 }

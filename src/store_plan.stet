@@ -29,41 +29,6 @@ fn rehearse_edits(start: Tree, edits: [Edit]) -> Outcome {
   rehearsal.finish()
 }
 
-// Returns the records to evict so that the batch needs no more than `room` pages from the disk, or
-// none if all of them wouldn't do. It needs `extra` pages if none is evicted.
-//
-// Only a rehearsal can tell what some records free, so this reads on until they're enough, and then
-// bisects.
-fn choose_evictions(
-  start: Tree,
-  edits: [Edit],
-  prefixes: [Prefix],
-  extra: Int,
-  room: Int,
-) -> List<Listing>? {
-  var queue = Queue(copy prefixes, spared: Set.of(edits.map(step => copy step.key()[..])))
-  var too_few = 0, shortfall = extra - room, bytes_per_page = page_size
-  while shortfall > 0 {
-    too_few = queue.records.size
-    queue.read_more(start, shortfall * bytes_per_page)
-    if queue.records.size == too_few { return none }
-    shortfall = rehearse(start, queue.records, edits).reservation.extra - room
-    bytes_per_page *= 2  // Records that share their pages with spared ones may free very little.
-  }
-
-  var enough = queue.records.size
-  while enough - too_few > 1 {
-    count = (too_few + enough) / 2
-    if rehearse(start, queue.records[..count], edits).reservation.extra <= room {
-      enough = count
-    } else {
-      too_few = count
-    }
-  }
-
-  copy queue.records[..enough]
-}
-
 // These are the steps that `delete` would take. They only count on the file's size at rest, so they
 // work with no free disk, and a recovery can finish a record as it does for `delete`.
 fn rehearse_evictions(edit current: Tree, keys: [Key]) -> Preview {
