@@ -288,31 +288,39 @@ pub fn Store.apply(take self, take edits: List<Edit>, terms: Terms = Terms {}) -
   free_pages = Medium.free_pages()
   allowed_pages = terms.max_file_pages.map(limit => max(limit - @file_pages(), 0))
   room = least(free_pages, allowed_pages)
-  plain = Verdict { ..attempt(@tree, [], edits, room), free_pages, allowed_pages }
-  if plain.is_accepted or terms.expendable.is_empty() { return plain }
+  if terms.expendable.is_empty() {
+    return Verdict { ..attempt(rehearse_once(@tree, edits), room), free_pages, allowed_pages }
+  }
+
+  plain = Verdict { ..attempt(rehearse(@tree, [], edits), room), free_pages, allowed_pages }
+  if plain.is_accepted { return plain }
 
   // A disk that won't give the pages that it reported counts as full.
   extra = plain.reservation.extra
   rooms: List<Int> = if extra <= room { [0] } else { [room, 0] }
   for given in rooms {
-    evicted =
-      Need { start: @tree, edits, extra, room: given }.choose_evictions(terms.expendable) else break
-    verdict = attempt(@tree, evicted, edits, given)
-    if verdict.is_accepted { return Verdict { ..verdict, free_pages, allowed_pages } }
+    need = Need { start: @tree, edits, extra, room: given }
+    evicted = need.choose_evictions(terms.expendable) else break
+    verdict = attempt(rehearse(@tree, evicted, edits), given)
+    if verdict.is_accepted {
+      return Verdict { ..verdict, free_pages, allowed_pages, evicted }
+    }
   }
 
   Verdict { ..plain, is_eviction_futile: true }
 }
 
-// Evicts the records and makes the edits, if it can first get all the space that they need. It asks
-// the disk for no more than `room` pages, and gives nothing back until the end.
-fn attempt(start: Tree, evicted: [Listing], edits: [Edit], room: Int) -> Verdict {
-  plan = rehearse(start, evicted, edits)
+// Carries out the plan if it can first get all the space that it needs. It asks the disk for no
+// more than `room` pages, and gives nothing back until the end.
+fn attempt(take plan: Plan, room: Int) -> Verdict {
   needed = plan.reservation
-  if not set_aside(needed, room) { return Verdict { is_accepted: false, reservation: needed } }
-  for change in plan.changes { journal.commit(change, needed.total) }
-  trim(plan.tree)
-  Verdict { is_accepted: true, reservation: needed, evicted }
+  is_accepted = set_aside(needed, room)
+  if is_accepted {
+    for change in plan.changes { journal.commit(change, needed.total) }
+    trim(plan.tree)
+  }
+
+  Verdict { is_accepted, reservation: needed }
 }
 
 // The most that a batch may ask the disk for.

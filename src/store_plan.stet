@@ -8,25 +8,37 @@ type Plan { changes: List<Change>, tree: Tree, reservation: Reservation }
 fn rehearse(start: Tree, evicted: [Listing], edits: [Edit]) -> Plan {
   var current = start
   preview = rehearse_evictions(edit current, evicted.map(record => Key(record.key)))
-  Outcome { tree: after, writes, splits } = with Medium = preview { rehearse_edits(current, edits) }
-  change = change_between(current, Header { tree: after }, writes)
-  needed = reservation.reserve_for(change, current, after, splits)
-
-  var changes = take preview.changes
-  changes.push(change)
-  Plan { changes, tree: after, reservation: needed.in_file_of(resting_pages(start)) }
-}
-
-fn rehearse_edits(start: Tree, edits: [Edit]) -> Outcome {
-  var rehearsal = Draft(start)
-  for step in edits {
-    match step {
-      :put(key, value) => rehearsal.put(key, value)
-      :delete(key) => rehearsal.delete(key)
-    }
+  outcome = with Medium = preview {
+    var rehearsal = Draft(current)
+    for step in edits { step.rehearse(edit rehearsal) }
+    rehearsal.finish()
   }
 
-  rehearsal.finish()
+  plan = plan_batch(current, outcome)
+  var changes = take preview.changes
+  changes.append(take plan.changes)
+  Plan { changes, tree: plan.tree, reservation: plan.reservation.in_file_of(resting_pages(start)) }
+}
+
+// A batch that can't evict is only rehearsed once, so each edit's memory is freed as it goes.
+fn rehearse_once(start: Tree, take edits: List<Edit>) -> Plan {
+  var rehearsal = Draft(start)
+  for step in take edits { step.rehearse(edit rehearsal) }
+  plan_batch(start, rehearsal.finish())
+}
+
+fn Edit.rehearse(self, edit rehearsal: Draft) {
+  match self {
+    :put(key, value) => rehearsal.put(key, value)
+    :delete(key) => rehearsal.delete(key)
+  }
+}
+
+fn plan_batch(before: Tree, take outcome: Outcome) -> Plan {
+  Outcome { tree: after, writes, splits } = take outcome
+  change = change_between(before, Header { tree: after }, writes)
+  needed = reservation.reserve_for(change, before, after, splits)
+  Plan { changes: [change], tree: after, reservation: needed }
 }
 
 // These are the steps that `delete` would take. They only count on the file's size at rest, so they
