@@ -1,12 +1,13 @@
 // Runs the engine on a simulated phone, tells what happened, and checks the store's promises. It
 // judges by what the disk saw and by a plain Map of the records, and not by what the engine says.
 import random
+import ./expendable { Prefix }
 import ./explain
 import ./medium { Fault, Medium }
 import ./node { Key }
 import ./reading
 import ./simulated_disk { SimulatedDisk }
-import ./store { Edit }
+import ./store { Edit, Terms, Verdict }
 
 pub data BrokenPromise { what: Text }
 
@@ -56,18 +57,26 @@ fn promise(is_kept: Bool, what: Str) {
   if not is_kept { fail BrokenPromise { what } }
 }
 
-pub fn Phone.save(edit self, what: Str, edits: [Edit]) {
+// The batch may evict records that have the prefix.
+pub fn Phone.save(edit self, what: Str, edits: [Edit], prefix: Prefix? = none) {
   @begin("Save {what}")
-  before = copy @disk.pages
-  verdict = with Medium = edit @disk { store.open().apply(copy edits) }
+  (before, free) = (copy @disk.pages, @disk.free)
+  opened = with Medium = edit @disk { store.open() }
+  @disk.is_contested = prefix is not none
+  verdict = with Medium = edit @disk { opened.apply(copy edits, terms_for(prefix)) }
+  @disk.is_contested = false
   @tell(explain.verdict(verdict))
+  if prefix is not none {
+    @check_evictions(SimulatedDisk(before, free), edits, @expendable(prefix, edits), verdict)
+  }
+
   if verdict.is_accepted {
     (used, reserved) = (@disk.pages_reached, verdict.reservation.total)
     @tell([
       "measured: its writes reached {used} of the {explain.pages(reserved)} reserved in the file",
     ])
     promise(used <= reserved, "a batch used more than its reservation")
-    @records = edited(@records, edits)
+    @records = edited(without(@records, evicted_keys(verdict)), edits)
     @tally.accepted += 1
   } else {
     promise(@disk.pages == before, "a refused batch changed the file")
@@ -77,25 +86,68 @@ pub fn Phone.save(edit self, what: Str, edits: [Edit]) {
   promise(@read_records() == @records, "the store has the wrong records")
 }
 
-pub fn Phone.delete(edit self, what: Str, key: Key) {
+fn terms_for(prefix: Prefix?) -> Terms {
+  if prefix is some(given) { Terms { expendable: [given] } } else { Terms {} }
+}
+
+fn evicted_keys(verdict: Verdict) -> List<Key> { verdict.evicted.map(record => Key(record.key)) }
+
+// The records that a batch may evict, in order.
+fn Phone.expendable(self, prefix: Prefix?, edits: [Edit]) -> List<Key> {
+  given = prefix else return []
+  @records.keys()
+    .filter(key => key.starts_with(given) and not edits.any(step => step.key() == key))
+    .sorted()
+}
+
+// It judges what was needed by trying a `delete` and then a plain batch on the disk as it was.
+fn Phone.check_evictions(
+  edit self,
+  take trial: SimulatedDisk,
+  edits: [Edit],
+  order: [Key],
+  verdict: Verdict,
+) {
+  evicted = evicted_keys(verdict)
+  promise(order.starts_with(evicted), "a batch evicted the wrong records")
+  if verdict.is_accepted and evicted.is_empty() { return }
+
+  too_few = if verdict.is_accepted { evicted[..evicted.size - 1] } else { order }
+  with Medium = edit trial {
+    _ = store.open().delete(too_few)
+    promise(
+      not store.open().apply(copy edits).is_accepted,
+      "a batch misjudged what it had to evict",
+    )
+  }
+
+  tried = if verdict.is_accepted { "one record fewer" } else { "every expendable record" }
+  @tell(["checked: it doesn't fit after deleting {tried}"])
+}
+
+pub fn Phone.delete(edit self, what: Str, keys: [Key]) {
   @begin("Delete {what}")
   size = @disk.pages.size
-  deletion = with Medium = edit @disk { store.open().delete([key]) }
+  deletion = with Medium = edit @disk { store.open().delete(keys) }
   @tell(explain.deletion(deletion))
   promise(@disk.pages_reached <= size, "a deletion wrote past the end of the file")
-  @records = edited(@records, [:delete(key)])
+  @records = without(@records, keys)
   promise(@read_records() == @records, "the store has the wrong records")
   @tally.deletions += deletion.deleted
 }
 
-pub type Job = save(List<Edit>) | delete(Key)
+pub type Job = save(List<Edit>) | evict(List<Edit>, Prefix) | delete(Key)
 
-// Returns false if the job was refused.
-fn Job.run(self, edit disk: SimulatedDisk) -> Bool {
+// Returns the records that it evicted.
+fn Job.run(self, edit disk: SimulatedDisk) -> List<Key> {
   with Medium = edit disk {
     match self {
-      :save(edits) => store.open().apply(edits).is_accepted
-      :delete(key) => store.open().delete([key]).steps.size > 0
+      :save(edits) => evicted_keys(store.open().apply(edits))
+      :evict(edits, prefix) => evicted_keys(store.open().apply(edits, terms_for(prefix)))
+      :delete(key) => {
+        _ = store.open().delete([key])
+        []
+      }
     }
   }
 }
@@ -103,32 +155,39 @@ fn Job.run(self, edit disk: SimulatedDisk) -> Bool {
 // Kills the store partway through the job, fills the disk, and has the store recover.
 pub fn Phone.kill_during(edit self, action: Str, job: Job) {
   @begin(action)
-  @kill(job)
+  planned = @kill(job)
   @leave_free(0)
   @begin("Restart")
   recovered = explain.recovery(with Medium = edit @disk { store.open().recovery })
   @tell(if recovered.is_empty() { ["recovered: no page needed repair"] } else { recovered })
 
   edits: List<Edit> = match job {
-    :save(batch) => batch
+    :save(batch) | :evict(batch, _) => batch
     :delete(key) => [:delete(key)]
   }
 
+  order = if job is :evict(_, prefix) { @expendable(prefix, edits) } else { [] }
+  promise(order.starts_with(planned), "a batch evicted the wrong records")
   found = @read_records()
-  is_undone = found == @records
-  promise(is_undone or found == edited(@records, edits), "a kill left an edit half made")
-  @tell([
-    "checked: the records are exactly as {if is_undone { "before" } else { "after" }} the edit",
-  ])
+  gone = planned.count(key => not found.has(key))
+  is_undone = found == without(@records, planned[..gone])
+  promise(
+    is_undone or found == edited(without(@records, planned), edits),
+    "a kill left an edit half made",
+  )
+  state = "the records are exactly as {if is_undone { "before" } else { "after" }} the edit"
+  evictions = if planned.is_empty() { "" } else { ", with {gone} of {planned.size} evictions done" }
+  @tell(["checked: {state}{evictions}"])
   @records = found
   @tally.kills += 1
 }
 
-fn Phone.kill(edit self, job: Job) {
+// Returns the records that the job would have evicted.
+fn Phone.kill(edit self, job: Job) -> List<Key> {
   // A run on a copy of the disk counts the job's operations. The later ones do the most harm, so
   // the kill leans toward those.
   var trial = copy @disk
-  _ = job.run(edit trial)
+  planned = job.run(edit trial)
   count = trial.changes_made - @disk.changes_made
   allowed = max(@rng.below(count), max(@rng.below(count), @rng.below(count)))
 
@@ -142,6 +201,11 @@ fn Phone.kill(edit self, job: Job) {
   @disk.restart()
   cause = if is_power_cut { "the battery dies" } else { "the store is killed" }
   @tell(["{cause} after {allowed} of {count} disk operations"])
+  planned
+}
+
+fn without(take records: Records, keys: [Key]) -> Records {
+  edited(records, keys.map(key => Edit.delete(key)))
 }
 
 fn edited(take records: Records, edits: [Edit]) -> Records {

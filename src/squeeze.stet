@@ -1,5 +1,6 @@
 // The `squeeze` command: a chat app's life on a phone that keeps filling up.
 import cli
+import ./expendable { Prefix }
 import ./explain
 import ./medium { Fault, page_size }
 import ./node { Key }
@@ -23,6 +24,7 @@ pub data Outcome { story: List<Text>, were_promises_kept: Bool }
 
 const message_slots = 500
 const messages_per_batch = 60
+const download_count = 6
 
 pub fn run(options: Options) -> Outcome {
   claim result.were_promises_kept == (play_round never failed)
@@ -68,7 +70,7 @@ fn play_round(edit device: Phone, round: Int, capacity: Size) {
   device.save(voice_name, [voice_edit])
   device.leave_free(0)
   device.save("a small setting", [:put(key("last-seen"), "round {round}".into_bytes())])
-  device.delete("the photo", photo)
+  device.delete("the photo", [photo])
   device.save("the voice note again", [voice_edit])
 
   device.story.append(["", "== Kills =="])
@@ -77,8 +79,43 @@ fn play_round(edit device: Phone, round: Int, capacity: Size) {
   device.kill_during("Delete the voice note", :delete(voice_note))
   if device.has(voice_note) {
     device.leave_free(0)
-    device.delete("the voice note again", voice_note)
+    device.delete("the voice note again", [voice_note])
   }
+
+  play_evictions(edit device, capacity)
+}
+
+fn play_evictions(edit device: Phone, capacity: Size) {
+  size = capacity * page_size * device.rng.between(3, 5) / 100
+  downloads = List.filled_by(download_count, id => key("cache/{id + 1}"))
+  (video, photo, song) = (key("new/video"), key("new/photo"), key("new/song"))
+  prefix = Prefix(key("cache/"))
+
+  device.story.append(["", "== Evictions =="])
+  device.leave_free(capacity)
+  device.save(
+    "{download_count} downloads of {size / 1024} KiB under cache/",
+    downloads.map(name => Edit.put(name, device.rng.bytes(size))),
+  )
+  device.leave_free(0)
+  for (what, name, length) in [
+    ("a video", video, 2 * download_count * size),
+    ("a photo", photo, size * 3 / 2),
+  ] {
+    edits: List<Edit> = [:put(name, device.rng.bytes(length))]
+    device.save("{what} of {length / 1024} KiB by evicting from cache/", edits, copy prefix)
+  }
+
+  device.leave_free(0)
+  device.kill_during(
+    "Save a song of {size * 5 / 2 / 1024} KiB by evicting from cache/",
+    :evict([:put(song, device.rng.bytes(size * 5 / 2))], prefix),
+  )
+  device.leave_free(0)
+  device.delete(
+    "what's left of those",
+    (downloads + [video, photo, song]).filter(name => device.has(name)),
+  )
 }
 
 fn key(name: Str) -> Key { copy name.bytes }

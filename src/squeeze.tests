@@ -8,6 +8,9 @@ test "the usual story shows each kind of decision" {
     "step 3:",
     "recovered: rolled back",
     "recovered: finished a deletion",
+    "evicted cache/1 ",
+    "Evicting every expendable record wouldn't",
+    "evictions done",
   ] {
     expect outcome.story.any(line => line.contains(words))
   }
