@@ -10,6 +10,13 @@ pub type Queue {
   pub readonly records: List<Listing> = [],  // the front of the order, as far as it has been read
   prefixes_done: Size = 0,
 }
+  claim every record in @records {
+    has_prefix(record.key, @prefixes) and not @spared.has(record.key)
+  }
+
+pub spec fn has_prefix(key: [u8], prefixes: [Prefix]) -> Bool {
+  any prefix in prefixes { key.starts_with(prefix) }
+}
 
 pub fn Queue.new(take prefixes: List<Prefix>, take spared: Set<List<u8>>) -> Queue {
   Queue { prefixes, spared }
@@ -17,6 +24,9 @@ pub fn Queue.new(take prefixes: List<Prefix>, take spared: Set<List<u8>>) -> Que
 
 // Adds records until their keys and values come to this many more bytes, or there are no more.
 pub fn Queue.read_more(edit self, from: Tree, bytes: Int) {
+  claim @records.starts_with(old @records)
+  claim @prefixes == old @prefixes and identical(@spared, old @spared)
+
   var left = bytes
   while left > 0 and @prefixes_done < @prefixes.size {
     prefix = copy @prefixes[@prefixes_done]

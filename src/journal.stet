@@ -28,6 +28,12 @@ fn Change.copy_count(self) -> Int { @writes.count(write => write.number < @pages
 // The copies, and the second marker.
 pub fn Change.journal_pages(self) -> Int { @copy_count() + 1 }
 
+// Whether `commit` can make this change in a file of this size.
+pub spec fn Change.fits_in(self, file_pages: Int) -> Bool {
+  @journal_start() + @journal_pages() <= file_pages
+    and every write in @writes { marker_page < write.number < @pages_after }
+}
+
 // A marker that says that no change is under way.
 pub fn idle_marker() -> List<u8> { page.seal(marker_page, bytes.encode(Marker {})) }
 

@@ -92,6 +92,16 @@ fn run(command: Command) -> Report {
     store_file.open_to_edit never called and store_file.create never called
   }
 
+  // The engine is never allowed a byte more than `--limit`, or to evict without `--evict`.
+  claim before store.Store.apply(_, _, terms) {
+    if command is :put(_, _, _, options) | :batch(_, _, options) {
+      terms.expendable.size == options.evict.size
+        and if options.limit is some(kibibytes) {
+          terms.max_file_pages is some(pages) and pages * 4096 <= kibibytes * 1024
+        }
+    }
+  }
+
   // `squeeze` only exits with 0 if it found nothing wrong.
   claim if succeeds {
     every squeeze.run returned outcome { outcome.were_promises_kept or result.exit == :broken }
@@ -140,6 +150,14 @@ fn put(path: Path, key: Key, given: Text?, terms: Terms) -> Report {
 }
 
 fn apply(path: Path, take edits: List<Edit>, terms: Terms) -> Report {
+  claim if succeeds {
+    any recover_and_apply returned outcome { result.exit == outcome.exit }
+  }
+
+  with Medium = store_file.open_to_edit(path) { recover_and_apply(edits, terms) }
+}
+
+fn recover_and_apply(take edits: List<Edit>, terms: Terms) -> Report {
   // It only says that a batch is saved if the engine accepted it.
   claim if succeeds and result.exit != :broken {
     any store.Store.apply returned verdict {
@@ -147,15 +165,13 @@ fn apply(path: Path, take edits: List<Edit>, terms: Terms) -> Report {
     }
   }
 
-  with Medium = store_file.open_to_edit(path) {
-    opened = store.open()
-    recovered = explain.recovery(opened.recovery)
-    verdict = opened.apply(edits, terms) catch Damaged(damage) {
-      return report_damage(recovered, damage)
-    }
-
-    report(recovered + explain.verdict(verdict), if verdict.is_accepted { :done } else { :refused })
+  opened = store.open()
+  recovered = explain.recovery(opened.recovery)
+  verdict = opened.apply(edits, terms) catch Damaged(damage) {
+    return report_damage(recovered, damage)
   }
+
+  report(recovered + explain.verdict(verdict), if verdict.is_accepted { :done } else { :refused })
 }
 
 fn get(path: Path, key: Key) -> Report {

@@ -3,7 +3,7 @@
 part store_plan, store_progress, store_search
 
 import ./draft { Draft, Outcome }
-import ./expendable { Prefix, Queue }
+import ./expendable { Prefix, Queue, has_prefix }
 import ./header { Header }
 import ./journal { Change }
 import ./medium { Fault, Medium, page_size }
@@ -214,6 +214,13 @@ spec fn has_committed(deleting: Slot?) -> Bool {
   }
 }
 
+// Whether this change has all the pages of the latest rehearsal, and a header for its tree.
+spec fn is_latest_rehearsal(change: Change, after: Tree, deleting: Slot?) -> Bool {
+  last Draft.finish(_) returned outcome
+    and after == outcome.tree
+    and change.writes == outcome.writes + [Header { tree: outcome.tree, deleting }.as_write()]
+}
+
 // Makes all of the edits or none. If two have the same key, the later one wins. If they don't
 // fit, it first evicts as many expendable records as they need, or else none.
 pub fn Store.apply(take self, take edits: List<Edit>, terms: Terms = Terms {}) -> Verdict {
@@ -242,7 +249,9 @@ pub fn Store.apply(take self, take edits: List<Edit>, terms: Terms = Terms {}) -
   }
 
   claim if succeeds {
-    every Medium.grow(size) returned _ { size == result.reservation.total }
+    every Medium.grow(size) returned was_given {
+      size == result.reservation.total or (not was_given and not terms.expendable.is_empty())
+    }
   }
 
   // A refused batch changes nothing, and only the disk or the limit can refuse one.
@@ -268,17 +277,47 @@ pub fn Store.apply(take self, take edits: List<Edit>, terms: Terms = Terms {}) -
 
   claim before Medium.shrink(size) { holds_latest(size, (old self).tree) }
 
-  // The whole batch is one change, whose journal covers the whole tree. It's on the disk before
-  // it's reported as accepted, and before any space is given back.
+  // It only evicts records that the terms allow, and only for a batch that's accepted.
+  claim if succeeds {
+    every record in result.evicted {
+      has_prefix(record.key, terms.expendable) and not is_named(record.key, old edits)
+    }
+  }
+
+  claim if succeeds and not result.is_accepted { result.evicted.is_empty() }
+
+  // What it commits is a rehearsal of the records that it reports, and it never so much as
+  // rehearses the removal of a record that's neither expendable nor named.
+  claim if succeeds and result.is_accepted and not terms.expendable.is_empty() {
+    any rehearse(_, evicted, _) returned plan {
+      evicted == result.evicted
+        and every journal.commit(change) returned _ { plan.changes.has(change) }
+    }
+  }
+
+  claim before Draft.remove(_, slot) {
+    is_named(slot.key, old edits) or has_prefix(slot.key, terms.expendable)
+  }
+
+  // It only evicts if the batch didn't fit without, and wouldn't with one record fewer.
+  claim if succeeds and not result.evicted.is_empty() {
+    was_too_few([], terms, (old self).file_pages())
+      and was_too_few(result.evicted[..result.evicted.size - 1], terms, (old self).file_pages())
+  }
+
+  // The whole batch is one change, which only evictions may come before. Each change's journal
+  // covers the whole tree, and it's on the disk before the next, before the batch is reported as
+  // accepted, and before any space is given back.
   claim never uses Medium.write except [journal.commit]
   claim before journal.commit(change) {
-    journal.commit never called and change.pages_before == (old self).tree.page_count
+    (journal.commit never called and change.pages_before == (old self).tree.page_count)
+      or (not terms.expendable.is_empty() and comes_next(change))
   }
 
   // The journal is told the file's true size, so its second marker is where a recovery will look.
   claim before journal.commit(_, file_pages) {
     Medium.grow(file_pages) returned true
-      or (Medium.grow never called and file_pages == (old self).file_pages())
+      or (Medium.grow never returned true and file_pages == (old self).file_pages())
   }
 
   claim before Medium.shrink(_) { journal.is_settled() }
@@ -295,19 +334,58 @@ pub fn Store.apply(take self, take edits: List<Edit>, terms: Terms = Terms {}) -
   plain = Verdict { ..attempt(rehearse(@tree, [], edits), room), free_pages, allowed_pages }
   if plain.is_accepted { return plain }
 
-  // A disk that won't give the pages that it reported counts as full.
-  extra = plain.reservation.extra
-  rooms: List<Int> = if extra <= room { [0] } else { [room, 0] }
-  for given in rooms {
-    need = Need { start: @tree, edits, extra, room: given }
+  // The second try is for when the disk won't give the pages that the first one counted on.
+  var given = room, refused = plain.reservation.extra
+  for _ in 0..2 {
+    invariant Medium.write never called and Medium.shrink never called
+    invariant journal.commit never called and Medium.grow never returned true
+    invariant every Medium.grow(_) returned was_given { not was_given }
+    invariant refused > 0 and (given == room or (given == 0 and Medium.grow returned false))
+    invariant if refused <= given {
+      Medium.grow returned false
+    } else {
+      Medium.grow never called or given == 0
+    }
+
+    invariant plain.reservation.extra > room or refused <= given or given == 0
+
+    if refused <= given { given = 0 }  // A disk that won't give what it reported counts as full.
+    need = Need { start: @tree, edits, extra: plain.reservation.extra, room: given }
     evicted = need.choose_evictions(terms.expendable) else break
     verdict = attempt(rehearse(@tree, evicted, edits), given)
     if verdict.is_accepted {
       return Verdict { ..verdict, free_pages, allowed_pages, evicted }
     }
+
+    refused = verdict.reservation.extra
   }
 
   Verdict { ..plain, is_eviction_futile: true }
+}
+
+spec fn is_named(key: [u8], edits: [Edit]) -> Bool {
+  any step in edits { step.key() == key }
+}
+
+// Whether this change starts from the tree that the latest one left on the disk.
+spec fn comes_next(change: Change) -> Bool {
+  journal.is_settled()
+    and last journal.commit(earlier, _) returned _
+    and earlier.pages_after == change.pages_before
+}
+
+// Whether a rehearsal that evicted just these records needed a page that wasn't to be had.
+spec fn was_too_few(records: [Listing], terms: Terms, file_pages: Int) -> Bool {
+  any rehearse(_, evicted, _) returned plan {
+    needed = plan.reservation.total
+    evicted == records
+      and needed > file_pages
+      and (Medium.grow returned false
+        or (terms.max_file_pages is some(limit) and needed > limit)
+        or any Medium.free_pages() returned free {
+          free is some(count) and needed > file_pages + count
+        })
+  }
 }
 
 // Carries out the plan if it can first get all the space that it needs. It asks the disk for no
@@ -316,7 +394,7 @@ fn attempt(take plan: Plan, room: Int) -> Verdict {
   needed = plan.reservation
   is_accepted = set_aside(needed, room)
   if is_accepted {
-    for change in plan.changes { journal.commit(change, needed.total) }
+    plan.commit()
     trim(plan.tree)
   }
 
@@ -509,6 +587,30 @@ fn rehearse_step(
   edit work: Work,
   edit deletion: Deletion,
 ) -> Change {
+  proved require reservation.journal_overhead + reservation.removal_cost(current.height) <= room
+  claim current.page_count <= (old current).page_count and current.height <= (old current).height
+  claim if succeeds {
+    result.pages_before == (old current).page_count
+      and result.pages_after == current.page_count
+      and result.fits_in(result.pages_before + room)
+  }
+
+  claim if succeeds { is_latest_rehearsal(result, current, work.deleting) }
+  claim if succeeds {
+    deletion.keys_seen() + work.keys.size == (old deletion).keys_seen() + (old work).keys.size
+  }
+
+  claim if succeeds { work.follows(old work) }
+  claim if succeeds {
+    every key in deletion.missing { (old deletion).missing.has(key) or was_found(key, 0, false) }
+  }
+
+  claim if succeeds { are_failures_among(deletion.untouched, deletion.abandoned) }
+  claim deletion.has_obstacles_of(old deletion)
+  claim before Draft.remove(_, slot) { (old work).names(slot.key) }
+  claim if succeeds and not (old work).is_done() { Draft.remove called }
+  claim if succeeds and not (old work).is_done() { work.is_ahead_of(old work) }
+
   var rehearsal = Draft(current)
   while not work.is_done() and can_afford_removal(rehearsal.cost(), current.height, room) {
     decreases (work.keys.size, work.pieces_left())
