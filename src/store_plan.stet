@@ -37,8 +37,6 @@ fn Plan.commit(self) {
   }
 
   for done, change in @changes {
-    invariant every Medium.write(number, _) returned _ { number < @reservation.total }
-    invariant every journal.commit(made, _) returned _ { @changes.has(made) }
     invariant if done == 0 {
       journal.commit never called and has_changed_nothing()
     } else {

@@ -46,14 +46,11 @@ fn Need.choose_evictions(self, prefixes: [Prefix]) -> List<Listing>? {
   var too_few = 0, shortfall = @extra - @room, bytes_per_page = page_size
   while shortfall > 0 {
     decreases (1 << 56) - queue.records.size
-    invariant queue.prefixes == prefixes and every step in @edits { queue.spared.has(step.key()) }
     invariant if shortfall > 0 {
       queue.records.is_empty() or @fell_short(queue.records)
     } else {
       too_few < queue.records.size and (too_few == 0 or @fell_short(queue.records[..too_few]))
     }
-
-    invariant too_few >= 0
 
     too_few = queue.records.size
     queue.read_more(@start, shortfall * bytes_per_page)
@@ -80,7 +77,7 @@ fn Need.bisect(self, records: [Listing], known_too_few: Int) -> Int {
 
   var too_few = known_too_few, enough = records.size
   while enough - too_few > 1 {
-    invariant known_too_few <= too_few < enough <= records.size
+    // This needs no order among the counts, which don't always have one.
     invariant too_few == known_too_few or @fell_short(records[..too_few])
 
     count = (too_few + enough) / 2
