@@ -822,3 +822,26 @@ test "it stops at the first count that fits, even if a larger one wouldn't" {
   expect not after_delete(disk.pages, 0, names[..each(4, 6, 7)], edits).is_accepted
   expect apply(edit disk, edits, evicting(["00000"])).evicted.size == 5
 }
+
+type Reads { pages: Set<Int> = Set() }
+
+Reads is Medium {
+  fn read(edit self, number: Int) -> List<u8>? {
+    @pages.add(number)
+    Medium.read(number)
+  }
+
+  forward page_count, free_pages, write, sync, grow, shrink
+}
+
+test "evicting a few records reads few pages, however many are expendable" {
+  var disk = full_disk(List.filled_by(5000, id => Edit.put(key(id), value(900)))), reads = Reads {}
+  verdict = with Medium = edit disk {
+    with Medium = edit reads {
+      open().apply([:put(key(99_999), value(10_000))], evicting(["0"]))
+    }
+  }
+
+  expect verdict.is_accepted and not verdict.evicted.is_empty()
+  expect disk.pages.size > 1200 and reads.pages.size < 30
+}
