@@ -31,6 +31,32 @@ head -c 50000000 /dev/urandom > video
 
 "$PROGRAM" create store > out
 "$PROGRAM" batch store short > out
+
+# One large value takes the place of tens of thousands of messages, from the front. This comes
+# first, since how full the pages are later depends on where the kills land.
+head -c 1800000 video > clip
+cp store packed
+"$PROGRAM" list store > listed
+for delay in 0.3 0.6 0.9 1.2 1.5; do
+  kill_after "$delay" put --evict chat/ --limit 0 store a-clip < clip
+  "$PROGRAM" list store chat/ > left
+  tail -n "$(wc -l < left)" listed | cmp - left
+  if [ -n "$("$PROGRAM" list store a-clip)" ]; then "$PROGRAM" get store a-clip | cmp - clip; fi
+  cp packed store
+done
+
+when_full put --evict chat/ store a-clip < clip > out
+sed -n 's/^evicted //p' out > evicted
+[ "$(wc -l < evicted)" -gt 50000 ]
+"$PROGRAM" list store chat/ | cat evicted - | cmp - listed
+
+# A record of any size is evicted with no free disk.
+"$PROGRAM" put store a-video < video > out
+when_full put --evict a-video store b-clip < clip > out
+grep -q '^evicted a-video 50000000$' out
+"$PROGRAM" get store b-clip | cmp - clip
+mv packed store
+
 for delay in 0.2 0.25 0.3 0.35 0.4 0.5; do
   kill_after "$delay" batch store long
   [ "$(count_sizes)" = 1 ]
@@ -45,30 +71,6 @@ done
 
 when_full delete store a-video > out
 [ "$("$PROGRAM" list store | wc -l)" = 200000 ]
-
-# One large value takes the place of tens of thousands of messages, from the front.
-head -c 1800000 video > clip
-"$PROGRAM" list store > listed
-for delay in 0.3 0.6 0.9 1.2 1.5; do
-  cp store copy
-  kill_after "$delay" put --evict chat/ --limit 0 store a-clip < clip
-  "$PROGRAM" list store chat/ > left
-  tail -n "$(wc -l < left)" listed | cmp - left
-  if [ -n "$("$PROGRAM" list store a-clip)" ]; then "$PROGRAM" get store a-clip | cmp - clip; fi
-  mv copy store
-done
-
-when_full put --evict chat/ store a-clip < clip > out
-sed -n 's/^evicted //p' out > evicted
-[ "$(wc -l < evicted)" -gt 50000 ]
-"$PROGRAM" list store chat/ | cat evicted - | cmp - listed
-
-# A record of any size is evicted with no free disk.
-"$PROGRAM" put store a-video < video > out
-when_full put --evict a-video store b-clip < clip > out
-grep -q '^evicted a-video 50000000$' out
-"$PROGRAM" get store b-clip | cmp - clip
-
 "$PROGRAM" list store | cut -d' ' -f1 | xargs "$PROGRAM" delete store > out
 "$PROGRAM" check store | grep -q '^sound: 0 records in a file of 11 pages'
 
