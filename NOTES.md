@@ -15,6 +15,8 @@ None.
 9. Only records that I called expendable are evicted, no more than are needed, and none for a batch that's refused.
 10. Once a record has been evicted, the batch can't run out of space, whatever other apps do.
 11. An edit never grows the file past my limit.
+12. A swap is never refused for lack of space, and never evicts a record.
+13. A swap gives back the space that the old value no longer needs.
 
 ## Other rules
 These five are settled limits.
@@ -26,7 +28,7 @@ These five are settled limits.
 
 The rest:
 - A journal may borrow the emergency reserve, so a small batch that adds no page is accepted even on a full disk.
-- Replacing a large value can be refused even if the new one is smaller, since the old pages have to be kept for a rollback. The record can always be deleted first.
+- Unless it's a swap, replacing a large value can be refused even if the new one is smaller, since the old pages have to be kept for a rollback. The record can always be deleted first.
 - The first `--` on a command line is a separator, so a key or a value of `--` needs another before it. It's wrong input as the last word of a `delete`, or of a `put` with no value, where it may have been meant as a key or the value.
 - If a batch names a key twice, the later edit wins. A batch whose last line has no line end is rejected, since it may have been cut short. One that's cut between two lines can't be told from a whole one. A line may end with CR LF, so write `\x0d` for a value that ends with a CR.
 - A batch that only deletes one record is carried out and explained as `delete` would.
@@ -51,3 +53,11 @@ Limits and evictions:
 - A disk that won't give the pages that it reported, or that reported nothing and won't give them, counts as full. The batch then takes none from it.
 - An expendable record is passed over if `get` couldn't read it. That isn't reported, and doesn't change the exit code.
 - A batch that's killed, or that the disk fails, may have evicted records without printing them. They stay evicted.
+
+Swaps:
+- A batch that names one key twice has several edits, so it's no swap.
+- A swap is first rehearsed as an ordinary batch, to see whether it fits. That takes the time and memory that it would for any batch, which can be the old value's size.
+- Like any replacement, a swap needs every page of the old value. If one is damaged, it exits with 4 and changes nothing.
+- After a kill, the record has its old value or its new one, and is never missing. The next edit frees what's left of the old value, and prints `recovered: finished a swap`.
+- If a page of the old value is damaged once the new one is saved, the new one stays, and the space from that page on is given up. The swap exits with 4, or a recovery says so.
+- If a swap has to recover from an earlier kill, it prints that before its two lines. The second of those says `bytes` even for 1.
