@@ -24,7 +24,9 @@ fn expect_records(saved: Tree, model: Map<Key, List<u8>>) {
   expect audit.count_records(saved) == model.size
   listing = model.map((name, bytes) => Listing { key: name, size: bytes.size })
   expect saved.list("") == listing.sorted_by(record => record.key)
-  for name, bytes in model { expect saved.get(name) == bytes }
+  for name, bytes in model {
+    expect saved.get(name) == bytes and saved.value_size(name) == bytes.size
+  }
 }
 
 test "values of every size near a piece's end read back" with Medium = new_disk() {
@@ -38,6 +40,7 @@ test "values of every size near a piece's end read back" with Medium = new_disk(
   saved = save(draft)
   expect_records(saved, model)
   expect saved.get(key(99)) is none
+  expect saved.value_size(key(99)) is none and saved.value_size(copy key(2)[..5]) is none
   expect saved.list("000002") == [Listing { key: key(2), size: size - 1 }]
 }
 
@@ -271,4 +274,5 @@ test "pieces after a gap are no part of a record, whatever is saved under its ke
   saved = save(draft)
   expect saved.get(key(1)) == value(length, seed: 1)
   expect saved.list(key(1)) == [Listing { key: key(1), size: length }]
+  expect saved.value_size(key(1)) == length
 }

@@ -66,19 +66,33 @@ fn Tree.scan_below<E>(
 }
 
 // A value is its pieces from the first up to one that's missing. Any after that gap are what a
-// deletion had to leave behind a damaged page.
-pub fn Tree.get(self, key: Key) -> List<u8>? {
-  var value: List<u8>? = none, pieces = 0
+// deletion or a swap has yet to remove, or had to leave behind a damaged page.
+fn Tree.each_piece(self, key: Key, visit: fn([u8])) {
+  var pieces = 0
   @scan(Slot { key, piece: 0 }, sight => {
     slot = sight.slot()
     if slot.key != key or slot.piece != pieces { return false }
     :entry(entry) = sight else return true
-    if edit value is some(bytes) { bytes.extend(entry.content) } else { value = entry.content }
+    visit(entry.content)
     pieces += 1
     true
   })
+}
+
+pub fn Tree.get(self, key: Key) -> List<u8>? {
+  var value: List<u8>? = none
+  @each_piece(key, content => {
+    if edit value is some(bytes) { bytes.extend(content) } else { value = copy content }
+  })
 
   value
+}
+
+// The size of what `get` would return, without holding it in memory.
+pub fn Tree.value_size(self, key: Key) -> Int? {
+  var size: Int? = none
+  @each_piece(key, content => size = (size else 0) + content.size)
+  size
 }
 
 // A record's key, and the size of its value.
