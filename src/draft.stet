@@ -61,14 +61,45 @@ fn Draft.release(edit self, number: Int) -> Node {
 }
 
 pub fn Draft.put(edit self, key: Key, value: [u8]) {
-  size = node.piece_size(key)
-  piece_count = max(value.size.ceil_div(size), 1)  // An empty value has one empty piece.
-  for piece in 0..piece_count {
-    content = value[piece * size..].first_items(size)
-    @insert(Entry { slot: Slot { key, piece: u32(piece) }, content: copy content })
+  piece_count = node.piece_count(key, value)
+  for piece in 0..piece_count { @insert(Entry.piece_of(key, value, piece)) }
+  @remove_from(key, piece_count)  // The old value may have been longer.
+}
+
+// Writes a shorter value over the start of a record, and takes out the piece after it, so that the
+// record ends there. Returns whether there was such a piece. It only changes the leaves that those
+// are in, and leaves it to `merge_at` to free any of them.
+pub fn Draft.shorten(edit self, key: Key, value: [u8]) -> Bool {
+  piece_count = node.piece_count(key, value)
+  for piece in 0..piece_count { @overwrite(Entry.piece_of(key, value, piece)) }
+  gap = Slot { key, piece: u32(piece_count) }
+  @remove_from_leaf(@load_leaf(gap), gap)
+}
+
+// Only an old value's last piece isn't full, so a shorter value's pieces all fit in its places.
+fn Draft.overwrite(edit self, take entry: Entry) {
+  number = @load_leaf(entry.slot)
+  edit leaf = @nodes[number]
+  position = leaf.position(entry.slot)
+  if not leaf.has_at(position, entry.slot)
+      or leaf.entries[position].content.size < entry.content.size {
+    fail Damaged { page: number, problem: :malformed }
   }
 
-  @remove_from(key, piece_count)  // The old value may have been longer.
+  leaf.entries[position] = entry
+  @changed.add(number)
+}
+
+// Returns the leaf that the slot belongs in.
+fn Draft.load_leaf(edit self, slot: Slot) -> Int {
+  var number = @tree.root
+  for level in reverse 1..@tree.height {
+    @load(number, level)
+    number = @nodes[number].entries[@nodes[number].route(slot)].child()
+  }
+
+  @load(number, 0)
+  number
 }
 
 pub fn Draft.delete(edit self, key: Key) { @remove_from(key, 0) }
@@ -193,10 +224,7 @@ fn Draft.remove_below(edit self, number: Int, level: Int, slot: Slot) -> Effect?
   @load(number, level)
   if level == 0 {
     if not @remove_from_leaf(number, slot) { return none }
-
-    // An empty leaf stays if its slots would pass to a damaged page, where nothing can be saved.
-    is_kept = @nodes[number].entries.is_empty() and not @can_load_heir(slot)
-    return if is_kept { :same_size } else { :shrank }
+    return @effect_of_shrinking(number, slot)
   }
 
   position = @nodes[number].route(slot)
@@ -220,6 +248,27 @@ fn Draft.remove_from_leaf(edit self, number: Int, slot: Slot) -> Bool {
   @nodes[number].remove(position)
   @changed.add(number)
   true
+}
+
+// Frees what a removal from this slot's leaf would, and removes nothing. If damage keeps it from
+// that leaf, there's nothing to free.
+pub fn Draft.merge_at(edit self, slot: Slot) {
+  if @merge_below(@tree.root, @tree.height - 1, slot) is :shrank { @lower_root() }
+}
+
+fn Draft.merge_below(edit self, number: Int, level: Int, slot: Slot) -> Effect {
+  if not @can_load(number, level) { return :same_size }
+  if level == 0 { return @effect_of_shrinking(number, slot) }
+
+  position = @nodes[number].route(slot)
+  effect = @merge_below(@nodes[number].entries[position].child(), level - 1, slot)
+  if effect is :shrank { @merge_child(number, position, level - 1) } else { effect }
+}
+
+// An empty leaf stays if its slots would pass to a damaged page, where nothing can be saved.
+fn Draft.effect_of_shrinking(edit self, leaf: Int, slot: Slot) -> Effect {
+  is_kept = @nodes[leaf].entries.is_empty() and not @can_load_heir(slot)
+  if is_kept { :same_size } else { :shrank }
 }
 
 // Whether it can reach the leaf that this slot would belong in if its own leaf were freed. That's

@@ -276,3 +276,33 @@ test "pieces after a gap are no part of a record, whatever is saved under its ke
   expect saved.list(key(1)) == [Listing { key: key(1), size: length }]
   expect saved.value_size(key(1)) == length
 }
+
+test "shortening a record changes only its first leaves, and merges free them afterward"
+    with Medium = new_disk() {
+  name = key(1, each(KeyLength.all))
+  size = node.piece_size(name)
+  var draft = Draft(tree.empty)
+  draft.put(name, value(9 * size))
+  before = save(draft)
+
+  short = value(each(0, 1, size, size + 1, 3 * size + 1, 4 * size, 8 * size, 8 * size + 1), seed: 1)
+  count = node.piece_count(name, short)
+  draft = Draft(before)
+  expect draft.shorten(name, short) == (count < 9)
+  expect draft.cost() == count / 4 + 1  // A leaf holds four pieces.
+  expect save(draft) == before and before.get(name) == short
+
+  draft = Draft(before)
+  for piece in [count - 1, count] { draft.merge_at(Slot { key: name, piece: u32(piece) }) }
+  draft.remove_from(name, count + 1)
+  after = save(draft)
+  expect_records(after, Map.of_pairs([(name, short)]))
+  expect after.page_count == tree.first_page + if count <= 4 { 1 } else { count.ceil_div(4) + 1 }
+}
+
+test "a record isn't shortened to a value that's longer" with Medium = new_disk() {
+  var draft = Draft(tree.empty)
+  size = node.piece_size(key(1))
+  draft.put(key(1), value(each(size - 1, size)))
+  expect draft.shorten(key(1), value(size + 1)) fails Damaged { problem: :malformed, .. }
+}

@@ -30,6 +30,15 @@ const max_entry_size = capacity / 4
 // The most bytes of a value that one entry with this key holds.
 pub fn piece_size(key: Key) -> Int { max_entry_size - entry_overhead - key.size }
 
+// An empty value has one empty piece.
+pub fn piece_count(key: Key, value: [u8]) -> Int { max(value.size.ceil_div(piece_size(key)), 1) }
+
+pub fn Entry.piece_of(key: Key, value: [u8], piece: Int) -> Entry {
+  size = piece_size(key)
+  content = value[piece * size..].first_items(size)
+  Entry { slot: Slot { key, piece: u32(piece) }, content: copy content }
+}
+
 pub fn blank_slot() -> Slot { Slot { key: [], piece: 0 } }
 
 // No tree is this tall.
