@@ -1,5 +1,6 @@
 // Checks a whole tree: each page is used exactly once, each entry is where a search would look for
 // it, and no record lacks a piece.
+import ./header { Swap }
 import ./node { Slot }
 import ./page { Damaged }
 import ./tree { Tree }
@@ -7,6 +8,7 @@ import ./tree { Tree }
 type Audit {
   tree: Tree,
   deleting: Slot?,
+  swap: Swap?,
   seen: Set<Int> = Set(),
   previous: Slot? = none,
   records: Int = 0,
@@ -17,9 +19,9 @@ type Audit {
 }
 
 // Fails with Damaged unless the tree is sound. A record that's being deleted starts at the slot
-// `deleting`, and isn't counted.
-pub fn count_records(checked: Tree, deleting: Slot? = none) -> Int {
-  var audit = Audit { tree: checked, deleting }
+// `deleting`, and isn't counted. After a swap, it's the rest of the old value that starts there.
+pub fn count_records(checked: Tree, deleting: Slot? = none, swap: Swap? = none) -> Int {
+  var audit = Audit { tree: checked, deleting, swap }
   audit.visit(checked.root, checked.height - 1, node.blank_slot(), none)
   if audit.oddity is some(damage) { fail damage }
   for number in tree.first_page..checked.page_count {
@@ -35,11 +37,13 @@ fn Audit.visit(edit self, number: Int, level: Int, low: Slot, high: Slot?) {
   entries = @tree.read_node(number, level).entries
   if @seen.has(number) { fail misplaced }
   @seen.add(number)
-  if entries.is_empty() and number != @tree.root { @oddity = @oddity else misplaced }
+  if entries.is_empty() and number != @tree.root and not @awaits_merge(low, high) {
+    @oddity = @oddity else misplaced
+  }
 
   for position, entry in entries {
     slot = if level > 0 and position == 0 { low } else { entry.slot }
-    if slot < low or (high is some(limit) and slot >= limit) { fail misplaced }
+    if not is_between(slot, low, high) { fail misplaced }
     if level > 0 {
       @visit(entry.child(), level - 1, slot, entries.get(position + 1)?.slot else high)
     } else {
@@ -50,7 +54,19 @@ fn Audit.visit(edit self, number: Int, level: Int, low: Slot, high: Slot?) {
   }
 }
 
+fn is_between(slot: Slot, low: Slot, high: Slot?) -> Bool {
+  low <= slot and not (high is some(limit) and slot >= limit)
+}
+
+fn Audit.awaits_merge(self, low: Slot, high: Slot?) -> Bool {
+  @swap is some(swap) and swap.unmerged.any(slot => is_between(slot, low, high))
+}
+
 fn Audit.can_come_next(self, slot: Slot) -> Bool {
+  if @swap is not none and @deleting == slot {
+    return @previous is some(last) and last.key == slot.key and last.piece < slot.piece - 1
+  }
+
   starts_record = slot.piece == 0 or @deleting == slot
   previous = @previous else return starts_record
   if starts_record { return previous.key < slot.key }

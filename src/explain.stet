@@ -94,6 +94,10 @@ fn abandoned_line(obstacle: Obstacle) -> Text {
   obstacle_line(obstacle, "is gone, but the rest of its space is given up")
 }
 
+fn swapped_line(obstacle: Obstacle) -> Text {
+  obstacle_line(obstacle, "has its new value, but the rest of the old one's space is given up")
+}
+
 fn steps(what: Str, taken: [Step]) -> List<Text> {
   freed = taken.sum(step => step.pages_freed)
   var lines: List<Text> = [
@@ -115,10 +119,15 @@ pub fn recovery(done: Recovery) -> List<Text> {
   }
 
   if not done.steps.is_empty() {
-    lines.append(steps("recovered: finished a deletion", done.steps))
+    what = if done.is_swap { "a swap" } else { "a deletion" }
+    lines.append(steps("recovered: finished {what}", done.steps))
   }
 
-  lines + done.abandoned.map(abandoned_line)
+  lines + done.abandoned.map(obstacle => if done.is_swap {
+    swapped_line(obstacle)
+  } else {
+    abandoned_line(obstacle)
+  })
 }
 
 pub fn summary(found: Summary) -> List<Text> {

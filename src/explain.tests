@@ -1,4 +1,5 @@
 import ./medium { Medium }
+import ./page
 import ./samples { key, value }
 import ./simulated_disk { SimulatedDisk }
 import ./store { Edit }
@@ -55,6 +56,17 @@ test "a recovery says what it did" {
     "recovered: rolled back 3 pages of an unfinished change",
     "recovered: finished a deletion in 1 step, which freed 2 pages (8 KiB)",
     "  step 1: journal used 5 of 12 pages, freed 2",
+  ]
+}
+
+test "a recovery doesn't say that a swapped record is gone" {
+  taken = Step { room: 12, journal_pages: 5, pages_freed: 2 }
+  obstacle = store.Obstacle { key: key(1), damage: page.Damaged { page: 9, problem: :missing } }
+  done = Recovery { pages_restored: 0, steps: [taken], abandoned: [obstacle], is_swap: true }
+  expect recovery(done) == [
+    "recovered: finished a swap in 1 step, which freed 2 pages (8 KiB)",
+    "  step 1: journal used 5 of 12 pages, freed 2",
+    "  000001 has its new value, but the rest of the old one's space is given up: page 9 is missing",
   ]
 }
 

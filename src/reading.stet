@@ -34,7 +34,7 @@ pub fn check() -> Summary {
   with Medium = journal.find_undo() {
     saved = header.read()
     Summary {
-      records: audit.count_records(saved.tree, saved.deleting),
+      records: audit.count_records(saved.tree, saved.deleting, saved.swap),
       tree: saved.tree,
       file_pages: saved.check_file_size(),
     }

@@ -1,10 +1,10 @@
 // The engine's writing side. Each batch is rehearsed in memory, then gets all its space or is
 // refused, and only then is written.
-part store_plan, store_progress, store_search
+part store_plan, store_progress, store_search, store_swap
 
 import ./draft { Draft, Outcome }
 import ./expendable { Prefix, Queue, has_prefix }
-import ./header { Header }
+import ./header { Header, Swap }
 import ./journal { Change }
 import ./medium { Fault, Medium, page_size }
 import ./node { Key, Slot }
@@ -85,8 +85,13 @@ spec fn has_finished_each_record() -> Bool {
   }
 }
 
-// A recovery rolls back pages, or takes the steps that a deletion had left, or both.
-pub data Recovery { pages_restored: Int, steps: List<Step> = [], abandoned: List<Obstacle> = [] }
+// A recovery rolls back pages, or takes the steps that a deletion or a swap had left, or both.
+pub data Recovery {
+  pages_restored: Int,
+  steps: List<Step> = [],
+  abandoned: List<Obstacle> = [],
+  is_swap: Bool = false,
+}
 
 // A store that has just been recovered. An edit uses it up, so nothing can go on from an edit that
 // failed without recovering first.
@@ -106,8 +111,8 @@ pub fn empty_file() -> List<List<u8>> {
   pages
 }
 
-// Undoes a batch or finishes a deletion that a kill interrupted, and gives back any space that was
-// set aside for it.
+// Undoes a batch, or finishes a deletion or a swap, that a kill interrupted, and gives back any
+// space that was set aside for it.
 pub fn open() -> Store {
   claim never uses Medium except [recover]
   claim if succeeds {
@@ -170,12 +175,17 @@ fn recover() -> Store {
   journal.clear(file_pages)
 
   var recovered = saved.tree
-  Deletion { steps, abandoned, .. } =
-    delete_in_steps(edit recovered, file_pages, Work { deleting: saved.deleting, keys: [] })
+  work = Work { deleting: saved.deleting, keys: [], swap: saved.swap }
+  Deletion { steps, abandoned, .. } = delete_in_steps(edit recovered, file_pages, work)
   trim(recovered)
   Store {
     tree: recovered,
-    recovery: Recovery { pages_restored: undo.copies.size, steps, abandoned },
+    recovery: Recovery {
+      pages_restored: undo.copies.size,
+      steps,
+      abandoned,
+      is_swap: saved.swap is not none,
+    },
   }
 }
 
@@ -459,9 +469,26 @@ pub fn Store.delete(take self, keys: [Key]) -> Deletion {
 }
 
 // What's left of a deletion: the rest of the record that it has begun, and the records after it.
-type Work { deleting: Slot?, keys: [Key] }
+// A swap has leaves to merge first, and the rest of its old value as the record.
+type Work { deleting: Slot?, keys: [Key], swap: Swap? = none }
 
 fn Work.is_done(self) -> Bool { @deleting is none and @keys.is_empty() }
+
+// The header from which a recovery would go on with this work.
+fn Work.header(self, after: Tree) -> Header {
+  Header { tree: after, deleting: @deleting, swap: @swap }
+}
+
+// A merge costs no more than a removal.
+fn Work.advance(edit self, edit rehearsal: Draft, edit deletion: Deletion) {
+  if edit @swap is some(swap) and swap.unmerged.pop() is some(slot) {
+    rehearsal.merge_at(slot)
+    return
+  }
+
+  @remove_next_piece(edit rehearsal, edit deletion)
+  if @deleting is none { @swap = none }
+}
 
 fn Work.remove_next_piece(edit self, edit rehearsal: Draft, edit deletion: Deletion) {
   if @deleting is some(slot) {
@@ -629,11 +656,11 @@ fn rehearse_step(
     invariant Draft.remove called or (rehearsal.cost() == 0 and work == old work)
     invariant work.is_ahead_of(old work) or (rehearsal.cost() == 0 and work == old work)
 
-    work.remove_next_piece(edit rehearsal, edit deletion)
+    work.advance(edit rehearsal, edit deletion)
   }
 
   Outcome { tree: after, writes, .. } = rehearsal.finish()
-  change = change_between(current, Header { tree: after, deleting: work.deleting }, writes)
+  change = change_between(current, work.header(after), writes)
   current = after
   change
 }
