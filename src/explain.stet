@@ -17,6 +17,11 @@ pub fn space(count: Int) -> Text {
 pub fn listing(record: Listing) -> Text { "{escapes.spell(record.key)} {record.size}" }
 
 pub fn verdict(decided: Verdict) -> List<Text> {
+  if decided.shrunk is some(shrunk) {
+    sizes = "from {shrunk.old_size} to {shrunk.new_size} bytes"
+    return [headline(decided), "  shrinks {escapes.spell(shrunk.key)} {sizes}"]
+  }
+
   needed = decided.reservation
   var lines = decided.evicted.map(record => "evicted {listing(record)}")
   lines.append([headline(decided), tree_line(needed), journal_line(needed), reserve_line(needed)])

@@ -664,3 +664,101 @@ test "whichever change the disk fails, the batch is only there if its eviction i
       or (outcome.exit_code == 4 and listed is "name 6\n" | "name 6\nphoto 20000\n")
   })
 }
+
+// Runs a test's commands on a machine whose store, `s`, has a message and three photos.
+fn with_photos(scene: fn()) {
+  scenarios.run(main, autostart: false, () => {
+    scenarios.main_host().edit_disk(disk => disk.garbles_torn_writes = true)
+    expect run_command("create s").exit_code == 0
+    var lines = "put chat/1 How far?\n"
+    for id in 1..=3 { lines.add("put media/{id} {"{id}".repeat(60_000)}\n") }
+    expect run_command("batch s", input: lines) == CommandResult {
+      stdout: """
+        accepted: 50 pages (200 KiB) set aside from the disk
+          tree: grows by 46 pages, with 45 splits
+          journal: 3 pages to roll back with, lent by the reserve
+          reserve: 12 pages kept for deletions, 4 more for a taller tree
+
+        """,
+    }
+
+    scene()
+  })
+}
+
+fn swapped(what: Str) -> CommandResult {
+  CommandResult { stdout: "accepted: it needs no space from the disk\n  shrinks {what} bytes\n" }
+}
+
+test "a photo is swapped for up to 4,096 bytes under any limit, if that's the only edit"
+    with scenarios {
+  with_photos(() => {
+    expect run_command("put --limit 0 s media/2", input: "p".repeat(4097)) == CommandResult {
+      exit_code: 3,
+      stdout: """
+        refused: it needs 7 pages (28 KiB) from the disk, and the limit allows 0 pages (0 KiB)
+          tree: shrinks by 13 pages, with 0 splits
+          journal: 19 pages to roll back with, 7 more than the reserve can lend
+          reserve: 12 pages kept for deletions
+          Nothing was changed. The delete command needs no free space, and makes room.
+
+        """,
+    }
+
+    expect run_command("batch --limit 0 s", input: "put media/2 blurred\nput chat/2 I dey\n")
+      == CommandResult {
+        exit_code: 3,
+        stdout: """
+          refused: it needs 8 pages (32 KiB) from the disk, and the limit allows 0 pages (0 KiB)
+            tree: shrinks by 15 pages, with 0 splits
+            journal: 20 pages to roll back with, 8 more than the reserve can lend
+            reserve: 12 pages kept for deletions
+            Nothing was changed. The delete command needs no free space, and makes room.
+
+          """,
+      }
+
+    expect run_command("batch --limit 0 s", input: "put media/2 a\nput media/2 b\n").exit_code == 3
+
+    expect run_command("put --evict media/ --limit 0 s media/2", input: "p".repeat(4096))
+      == swapped("media/2 from 60000 to 4096")
+    expect run_command("batch --limit 0 s", input: "put media/1 blurred\n")
+      == swapped("media/1 from 60000 to 7")
+    expect run_command("get s media/1") == CommandResult { stdout: "blurred" }
+    expect run_command("list s")
+      == CommandResult { stdout: "chat/1 8\nmedia/1 7\nmedia/2 4096\nmedia/3 60000\n" }
+  })
+}
+
+fn file_pages() -> Int {
+  bytes = scenarios.read_file_bytes("s") else panic("the store exists")
+  bytes.size / medium.page_size
+}
+
+test "a swap on a full disk may be empty, spells its key as list does, and frees its pages"
+    with scenarios {
+  with_photos(() => {
+    expect run_command(`put s 'a b\xff'`, input: value(1_000_000)).exit_code == 0
+    expect run_command("put s video", input: value(100_000)).exit_code == 0
+    before = file_pages()
+    set_free_bytes(0)
+    expect run_command(`put s 'a b\xff' ''`) == swapped(`a\x20b\xff from 1000000 to 0`)
+    expect file_pages() <= before - 1_000_000 / medium.page_size
+    expect run_command("list s a").stdout == "a\\x20b\\xff 0\n"
+    expect run_command("check s").exit_code == 0
+  })
+}
+
+test "a swap that fits is explained as any batch is" with scenarios {
+  with_photos(() => {
+    expect run_command("put {each("", "--evict media/")} s media/2 blurred") == CommandResult {
+      stdout: """
+        accepted: 7 pages (28 KiB) set aside from the disk
+          tree: shrinks by 15 pages, with 0 splits
+          journal: 19 pages to roll back with, 7 more than the reserve can lend
+          reserve: 12 pages kept for deletions
+
+        """,
+    }
+  })
+}

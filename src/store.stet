@@ -33,6 +33,7 @@ pub data Verdict {
   allowed_pages: Int? = none,  // what the limit let the file grow by
   evicted: List<Listing> = [],
   is_eviction_futile: Bool = false,  // evicting every expendable record wouldn't be enough
+  shrunk: Shrinkage? = none,  // a swap that went in steps, whose reservation is its first step's
 }
 
 // One step of a deletion, whose journal had `room` pages to fit in.
@@ -232,7 +233,8 @@ spec fn is_latest_rehearsal(change: Change, after: Tree, deleting: Slot?) -> Boo
 }
 
 // Makes all of the edits or none. If two have the same key, the later one wins. If they don't
-// fit, it first evicts as many expendable records as they need, or else none.
+// fit, it first evicts as many expendable records as they need, or else none. A swap that doesn't
+// fit goes in steps instead, which need no space.
 pub fn Store.apply(take self, take edits: List<Edit>, terms: Terms = Terms {}) -> Verdict {
   // A batch never runs out of space, even one that's then killed: it only writes to pages that the
   // file already has, and it asks for no more once it has begun.
@@ -337,12 +339,15 @@ pub fn Store.apply(take self, take edits: List<Edit>, terms: Terms = Terms {}) -
   free_pages = Medium.free_pages()
   allowed_pages = terms.max_file_pages.map(limit => max(limit - @file_pages(), 0))
   room = least(free_pages, allowed_pages)
+  small_put = sole_small_put(edits)
   if terms.expendable.is_empty() {
-    return Verdict { ..attempt(rehearse_once(@tree, edits), room), free_pages, allowed_pages }
+    only = Verdict { ..attempt(rehearse_once(@tree, edits), room), free_pages, allowed_pages }
+    return if only.is_accepted { only } else { try_swap(@tree, small_put) else only }
   }
 
   plain = Verdict { ..attempt(rehearse(@tree, [], edits), room), free_pages, allowed_pages }
   if plain.is_accepted { return plain }
+  if try_swap(@tree, small_put) is some(swapped) { return swapped }
 
   // The second try is for when the disk won't give the pages that the first one counted on.
   var given = room, refused = plain.reservation.extra

@@ -59,6 +59,14 @@ fn random_edits(edit rng: random.Rng, count: Int) -> List<Edit> {
   edits
 }
 
+// The ticket's rule, worked out from a plain Map.
+fn is_swap(model: Records, edits: [Edit]) -> Bool {
+  edits is [:put(name, bytes)]
+    and bytes.size <= 4096
+    and model.get(name) is some(had)
+    and bytes.size < had.size
+}
+
 test "a batch is refused one page short of its need, and fits in exactly its need" (seed: u32) {
   var rng = random.new(seed), model = Records(), disk = full_disk([])
   for _ in 0..5 {
@@ -67,7 +75,7 @@ test "a batch is refused one page short of its need, and fits in exactly its nee
     var trial = SimulatedDisk(before, free: plenty)
     needed = apply(edit trial, edits).reservation
 
-    if needed.extra > 0 {
+    if needed.extra > 0 and not is_swap(model, edits) {
       disk.free = needed.extra - 1
       expect not apply(edit disk, edits).is_accepted
       expect disk.pages == before and disk.free == needed.extra - 1
@@ -989,5 +997,71 @@ test "a page that's damaged after a swap is killed never mixes the two values, o
         expect reading.get(name) == newer
       }
     }
+  }
+}
+
+test "a swap goes as a plain batch if that fits, and otherwise takes no space and evicts nothing" (
+  seed: u32,
+  shortage: Shortage,
+  may_evict: Bool,
+) {
+  var rng = random.new(seed)
+  name = key(3, KeyLength.all[rng.below(3)])
+  old_size = rng.between(1, 150_000)
+  first =
+    random_edits(edit rng, 20) + [:put(name, rng.bytes(old_size)), :put(key(16), value(90_000))]
+  edits: List<Edit> = [:put(name, random_preview(name, old_size, edit rng))]
+  var disk = full_disk(first), terms = evicting(if may_evict { ["0"] } else { [] })
+  var plain = SimulatedDisk(disk.pages, free: plenty)
+  needed = apply(edit plain, edits).reservation
+
+  (size, room) = (disk.pages.size, Size(max(needed.extra - rng.below(3), 0)))
+  disk.free = if shortage == :limit { plenty } else { room }
+  disk.pages_reached = 0
+  if shortage == :limit { terms.max_file_pages = size + room }
+  verdict = with Medium = edit disk {
+    with Medium = Overstated { pages: if shortage == :broken_promise { 2 } else { 0 } } {
+      open().apply(copy edits, terms)
+    }
+  }
+
+  expect verdict.is_accepted and verdict.evicted.is_empty()
+  expect records(disk) == after(Records(), first + edits)
+  if room == needed.extra {
+    expect verdict.shrunk is none and verdict.reservation == needed and disk.pages == plain.pages
+  } else {
+    expect verdict.shrunk == Shrinkage { key: name, old_size, new_size: records(disk)[name].size }
+    expect disk.pages_reached <= size and disk.pages.size <= plain.pages.size + 1
+  }
+}
+
+test "a value of the same size is no swap, and nor is a new key" {
+  name = key(1, :longest)
+  var disk = scattered(name, value(4096))
+  for edits in [[Edit.put(name, value(4096, seed: 1))], [Edit.put(key(2), value(5))]] {
+    with Medium = edit disk { expect try_swap(open().tree, sole_small_put(edits)) is none }
+  }
+
+  expect records(disk) == Map.of_pairs([(name, value(4096))])
+}
+
+test "damaged pages only stop the swaps that need them, which then change nothing" (seed: u32) {
+  var rng = random.new(seed)
+  length = KeyLength.all[rng.below(3)]
+  names = List.filled_by(5, id => key(id, length))
+  first = names.map(name => Edit.put(name, rng.bytes(rng.between(1, 90_000))))
+  var damaged = DamagedStore(first, damaged_pages: rng.between(1, 2), edit rng)
+  for name in names {
+    preview = random_preview(name, damaged.model[name].size, edit rng)
+    damaged.disk.free = 0
+    before = copy damaged.disk.pages
+    verdict = apply(edit damaged.disk, [:put(name, preview)]) catch Damaged(_) {
+      expect damaged.needs_damage(name) and damaged.disk.pages == before
+      continue
+    }
+
+    expect verdict.is_accepted and damaged.get(name) == preview
+    damaged.model[name] = preview
+    damaged.expect_records(names)
   }
 }

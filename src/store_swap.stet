@@ -6,6 +6,26 @@ part of store
 // may the piece after them, and the reserve of a tree with two levels can just journal ten leaves.
 const max_swap_size = 4096
 
+pub data Shrinkage { key: List<u8>, old_size: Int, new_size: Int }
+
+// Returns the edit that may be a swap, if the batch is just one put of a small value.
+fn sole_small_put(edits: [Edit]) -> (Key, List<u8>)? {
+  [:put(key, value)] = edits else return none
+  if value.size <= max_swap_size { (key, value) } else { none }
+}
+
+// Returns none, and writes nothing, unless the put shortens a value.
+fn try_swap(start: Tree, small_put: (Key, List<u8>)?) -> Verdict? {
+  (key, value) = try small_put
+  old_size = try start.value_size(key)
+  if old_size <= value.size { return none }
+  Verdict {
+    is_accepted: true,
+    reservation: swap_in_steps(start, key, value),
+    shrunk: Shrinkage { key, old_size, new_size: value.size },
+  }
+}
+
 // The record has to have a longer value. Returns the reservation of the first change, which is the
 // one that a kill either undoes or leaves for a recovery to finish.
 fn swap_in_steps(start: Tree, key: Key, value: [u8]) -> Reservation {
