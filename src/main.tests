@@ -762,3 +762,72 @@ test "a swap that fits is explained as any batch is" with scenarios {
     }
   })
 }
+
+// Runs a test's commands on a full disk, where the photo is just too large to swap in one change.
+fn with_large_photo(scene: fn()) {
+  with_store(() => {
+    for name in ["photo", "video"] {
+      expect run_command("put s {name}", input: "x".repeat(36_000)).exit_code == 0
+    }
+
+    set_free_bytes(0)
+    expect run_command("put s photo", input: "p".repeat(4097)).exit_code == 3
+    scene()
+  })
+}
+
+test "whatever fails, a swap on a full disk is all or nothing" with scenarios {
+  set_time_limit(120s)
+  with_large_photo(() => check_all_or_nothing("put s photo", input: "p".repeat(4096), reads: reads))
+}
+
+test "a swap and another command at once act as if one ran after the other" with scenarios {
+  set_time_limit(120s)
+  other = each("get s photo", "put s photo gray", "delete s photo")
+  with_large_photo(() => check_concurrent("put s photo blurred", other, reads: reads))
+}
+
+// The file that a kill leaves when a swap has saved its new value, and freed nothing yet.
+fn killed_swap() -> List<u8> {
+  var disk = SimulatedDisk(store.empty_file(), free: 100)
+  edits: List<Edit> = [:put(key(1), value(60_000)), :put(key(2), value(60_000))]
+  with Medium = edit disk { expect store.open().apply(edits).is_accepted }
+  disk.free = 0
+  disk.changes_left = 16
+  with Medium = edit disk {
+    expect store.open().apply([:put(key(1), copy "blurred".bytes)]) fails Fault { .. }
+  }
+
+  disk.pages.join([])
+}
+
+test "after a swap is killed, readers see its value, and the next edit frees the old one"
+    with scenarios {
+  scenarios.run(main, autostart: false, () => {
+    scenarios.write_file("s", killed_swap())
+    set_free_bytes(0)
+    before = file_pages()
+    for is_recovered in [false, true] {
+      if is_recovered {
+        next = run_command(each("recover s", "delete s nobody", "put s 000001 blurred"))
+        expect next.exit_code == 0 and next.stdout.starts_with("recovered: finished a swap in ")
+      }
+
+      expect run_command("get s 000001") == CommandResult { stdout: "blurred" }
+      expect run_command("list s").stdout == "000001 7\n000002 60000\n"
+      expect run_command("check s").stdout.starts_with("sound: 2 records ")
+      expect file_pages() == if is_recovered { before - 14 } else { before }
+    }
+  })
+}
+
+test "a swap whose old value is damaged says so, and changes nothing" with scenarios {
+  with_photos(() => {
+    damage_page(28)  // This is one of media/2's.
+    before = scenarios.read_file_bytes("s")
+    expect run_command("put --limit 0 s media/2 blurred")
+      == failure(4, "the store is damaged: page 28 doesn't match its checksum")
+    expect scenarios.read_file_bytes("s") == before
+    expect run_command("put --limit 0 s media/1 blurred") == swapped("media/1 from 60000 to 7")
+  })
+}

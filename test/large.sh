@@ -69,7 +69,26 @@ for delay in 0.01 0.05 0.1; do
   if [ -n "$("$PROGRAM" list store a-video)" ]; then "$PROGRAM" get store a-video | cmp - video; fi
 done
 
-when_full delete store a-video > out
+# A record of any size is swapped for its preview with no free disk, and is never missing. The one
+# after it has to move, so this can't be done in one change.
+head -c 4096 /dev/urandom > preview
+"$PROGRAM" put store a-video < video > out
+"$PROGRAM" put store b-video < video > out
+cp store unswapped
+for delay in 0.1 0.2 0.3 0.5; do
+  kill_after "$delay" put --limit 0 store a-video < preview
+  "$PROGRAM" get store a-video > got
+  cmp -s got video || cmp got preview
+  cp unswapped store
+done
+
+when_full put --evict chat/ store a-video < preview > out
+printf 'accepted: it needs no space from the disk\n  shrinks a-video from 50000000 to 4096 bytes\n' | cmp - out
+[ $(($(wc -c < unswapped) - $(wc -c < store))) -ge $((50000000 - 4096)) ]
+"$PROGRAM" get store a-video | cmp - preview
+"$PROGRAM" get store b-video | cmp - video
+
+when_full delete store a-video b-video > out
 [ "$("$PROGRAM" list store | wc -l)" = 200000 ]
 "$PROGRAM" list store | cut -d' ' -f1 | xargs "$PROGRAM" delete store > out
 "$PROGRAM" check store | grep -q '^sound: 0 records in a file of 11 pages'
