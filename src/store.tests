@@ -956,6 +956,13 @@ test "the reserve affords a swap of the most pieces, each in a leaf of its own" 
   )
 }
 
+test "a swap frees the leaves that it shrank, even with no more of the old value to remove" {
+  size = node.piece_size(key(1))
+  var disk = scattered(key(1), value(2 * size))
+  swap_when_full(edit disk, key(1), value(each(0, size, size + 1)))
+  expect disk.pages.size == empty_file().size
+}
+
 test "a swap that's killed anywhere leaves the old value, or the new one and its space" (
   seed: u32,
 ) {
