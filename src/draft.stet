@@ -70,8 +70,22 @@ pub fn Draft.put(edit self, key: Key, value: [u8]) {
 // record ends there. Returns whether there was such a piece. It only changes the leaves that those
 // are in, and leaves it to `merge_at` to free any of them.
 pub fn Draft.shorten(edit self, key: Key, value: [u8]) -> Bool {
+  proved require @cost() == 0
+  claim @tree == old @tree
+  claim if succeeds {
+    @cost() <= if @tree.height == 1 { 1 } else { node.piece_count(key, value) + 1 }
+  }
+
   piece_count = node.piece_count(key, value)
-  for piece in 0..piece_count { @overwrite(Entry.piece_of(key, value, piece)) }
+  for piece in 0..piece_count {
+    invariant @tree == old @tree and @holes.is_empty() and @changed.size <= piece
+    invariant if @tree.height == 1 {
+      @changed.is_empty() or (@changed.size == 1 and @changed.has(@tree.root))
+    }
+
+    @overwrite(Entry.piece_of(key, value, piece))
+  }
+
   gap = Slot { key, piece: u32(piece_count) }
   @remove_from_leaf(@load_leaf(gap), gap)
 }
@@ -92,6 +106,10 @@ fn Draft.overwrite(edit self, take entry: Entry) {
 
 // Returns the leaf that the slot belongs in.
 fn Draft.load_leaf(edit self, slot: Slot) -> Int {
+  claim @tree == old @tree and identical(@changed, old @changed) and @holes == old @holes
+  claim if succeeds { @nodes.get(result) is some(leaf) and leaf.level == 0 }
+  claim if succeeds and @tree.height == 1 { result == @tree.root }
+
   var number = @tree.root
   for level in reverse 1..@tree.height {
     @load(number, level)
@@ -253,10 +271,20 @@ fn Draft.remove_from_leaf(edit self, number: Int, slot: Slot) -> Bool {
 // Frees what a removal from this slot's leaf would, and removes nothing. If damage keeps it from
 // that leaf, there's nothing to free.
 pub fn Draft.merge_at(edit self, slot: Slot) {
+  claim if succeeds {
+    @cost() <= (old self).cost() + removal_cost(old @tree.height)
+  }
+
+  claim @tree.page_count == old @tree.page_count and @tree.height <= old @tree.height
+
   if @merge_below(@tree.root, @tree.height - 1, slot) is :shrank { @lower_root() }
 }
 
 fn Draft.merge_below(edit self, number: Int, level: Int, slot: Slot) -> Effect {
+  require level >= 0
+  claim if succeeds { @cost() <= (old self).cost() + 4 * level }
+  claim @tree == old @tree
+
   if not @can_load(number, level) { return :same_size }
   if level == 0 { return @effect_of_shrinking(number, slot) }
 

@@ -155,7 +155,8 @@ fn recover() -> Store {
     any header.read() returned found { holds_latest(size, found.tree) }
   }
 
-  // It finishes the record that a deletion had begun, and touches no other.
+  // It finishes the record that a deletion or a swap had begun. It touches no other, and no earlier
+  // piece of that one, which is where a swap's new value is.
   claim if succeeds {
     has_finished_each_record() and any header.read() returned found {
       if found.deleting is some(next) { was_tried(next.key, next.piece) }
@@ -163,7 +164,9 @@ fn recover() -> Store {
   }
 
   claim before Draft.remove(_, slot) {
-    any header.read() returned found { found.hides(slot.key) }
+    any header.read() returned found {
+      found.deleting is some(next) and slot.key == next.key and slot.piece >= next.piece
+    }
   }
 
   undo = journal.find_undo()
@@ -217,19 +220,19 @@ fn change_between(before: Tree, after: Header, take writes: List<PageWrite>) -> 
 }
 
 // Whether all the pages of a rehearsal were committed, along with a header for its tree.
-spec fn has_committed(deleting: Slot?) -> Bool {
+spec fn has_committed(deleting: Slot?, swap: Swap?) -> Bool {
   any journal.commit(change) returned _ {
     any Draft.finish(_) returned outcome {
-      change.writes == outcome.writes + [Header { tree: outcome.tree, deleting }.as_write()]
+      change.writes == outcome.writes + [Header { tree: outcome.tree, deleting, swap }.as_write()]
     }
   }
 }
 
 // Whether this change has all the pages of the latest rehearsal, and a header for its tree.
-spec fn is_latest_rehearsal(change: Change, after: Tree, deleting: Slot?) -> Bool {
+spec fn is_latest_rehearsal(change: Change, after: Tree, deleting: Slot?, swap: Swap?) -> Bool {
   last Draft.finish(_) returned outcome
     and after == outcome.tree
-    and change.writes == outcome.writes + [Header { tree: outcome.tree, deleting }.as_write()]
+    and change.writes == outcome.writes + [Header { tree: outcome.tree, deleting, swap }.as_write()]
 }
 
 // Makes all of the edits or none. If two have the same key, the later one wins. If they don't
@@ -262,7 +265,8 @@ pub fn Store.apply(take self, take edits: List<Edit>, terms: Terms = Terms {}) -
 
   claim if succeeds {
     every Medium.grow(size) returned was_given {
-      size == result.reservation.total or (not was_given and not terms.expendable.is_empty())
+      size == result.reservation.total
+        or (not was_given and (result.shrunk is not none or not terms.expendable.is_empty()))
     }
   }
 
@@ -298,9 +302,43 @@ pub fn Store.apply(take self, take edits: List<Edit>, terms: Terms = Terms {}) -
 
   claim if succeeds and not result.is_accepted { result.evicted.is_empty() }
 
-  // What it commits is a rehearsal of the records that it reports, and it never so much as
-  // rehearses the removal of a record that's neither expendable nor named.
-  claim if succeeds and result.is_accepted and not terms.expendable.is_empty() {
+  // A lone put of up to 4,096 bytes is only refused, and only evicts, if it shortens no value.
+  claim if succeeds and (not result.is_accepted or not result.evicted.is_empty()) {
+    if old edits is [:put(key, value)] and value.size <= 4096 {
+      any Tree.value_size(searched, found_key) returned size {
+        searched == (old self).tree
+          and found_key == key
+          and not (size is some(had) and had > value.size)
+      }
+    }
+  }
+
+  // Nothing else goes in a swap's steps. They take no space, and evict nothing.
+  claim never uses Draft.shorten except [swap_in_steps]
+  claim before swap_in_steps(_, key, value) {
+    old edits is [:put(put_key, put_value)]
+      and key == put_key
+      and value == put_value
+      and value.size <= 4096
+      and any Tree.value_size(_, found_key) returned size {
+        found_key == key and size is some(had) and had > value.size
+      }
+  }
+
+  claim if succeeds { (result.shrunk is not none) == (swap_in_steps called) }
+  claim if succeeds and result.shrunk is not none {
+    result.is_accepted
+      and result.evicted.is_empty()
+      and result.reservation.extra == 0
+      and Medium.grow never returned true
+  }
+
+  // What any other batch commits is a rehearsal of the records that it reports, and it never so
+  // much as rehearses the removal of a record that's neither expendable nor named.
+  claim if succeeds
+      and result.is_accepted
+      and result.shrunk is none
+      and not terms.expendable.is_empty() {
     any rehearse(_, evicted, _) returned plan {
       evicted == result.evicted
         and every journal.commit(change) returned _ { plan.changes.has(change) }
@@ -317,13 +355,13 @@ pub fn Store.apply(take self, take edits: List<Edit>, terms: Terms = Terms {}) -
       and was_too_few(result.evicted[..result.evicted.size - 1], terms, (old self).file_pages())
   }
 
-  // The whole batch is one change, which only evictions may come before. Each change's journal
-  // covers the whole tree, and it's on the disk before the next, before the batch is reported as
-  // accepted, and before any space is given back.
+  // The whole batch is one change, which only evictions may come before, and only a swap's steps
+  // after. Each change's journal covers the whole tree, and it's on the disk before the next,
+  // before the batch is reported as accepted, and before any space is given back.
   claim never uses Medium.write except [journal.commit]
   claim before journal.commit(change) {
     (journal.commit never called and change.pages_before == (old self).tree.page_count)
-      or (not terms.expendable.is_empty() and comes_next(change))
+      or ((not terms.expendable.is_empty() or Draft.shorten called) and comes_next(change))
   }
 
   // The journal is told the file's true size, so its second marker is where a recovery will look.
@@ -333,7 +371,7 @@ pub fn Store.apply(take self, take edits: List<Edit>, terms: Terms = Terms {}) -
   }
 
   claim before Medium.shrink(_) { journal.is_settled() }
-  claim if succeeds and result.is_accepted { has_committed(none) and journal.is_settled() }
+  claim if succeeds and result.is_accepted { has_committed(none, none) and journal.is_settled() }
 
   edits.sort_with((a, b) => a.key() < b.key())  // Keys that arrive in order fill their pages.
   free_pages = Medium.free_pages()
@@ -383,10 +421,13 @@ spec fn is_named(key: [u8], edits: [Edit]) -> Bool {
 }
 
 // Whether this change starts from the tree that the latest one left on the disk.
-spec fn comes_next(change: Change) -> Bool {
+spec fn comes_next(change: Change) -> Bool { has_left(change.pages_before) }
+
+// Whether the latest change is on the disk, and has left a tree of this size.
+spec fn has_left(page_count: Int) -> Bool {
   journal.is_settled()
     and last journal.commit(earlier, _) returned _
-    and earlier.pages_after == change.pages_before
+    and earlier.pages_after == page_count
 }
 
 // Whether a rehearsal that evicted just these records needed a page that wasn't to be had.
@@ -527,6 +568,7 @@ fn Work.remove_next_piece(edit self, edit rehearsal: Draft, edit deletion: Delet
 fn delete_in_steps(edit current: Tree, file_pages: Int, take work: Work) -> Deletion {
   proved require resting_pages(current) <= file_pages
   claim before Medium.write(number, _) { number < file_pages }
+  claim every Medium.write(number, _) returned _ { number < file_pages }
   claim resting_pages(current) <= file_pages
   claim if succeeds { is_latest(current, old current) }
   claim if succeeds { result.keys_seen() == (old work).keys.size }
@@ -535,18 +577,29 @@ fn delete_in_steps(edit current: Tree, file_pages: Int, take work: Work) -> Dele
     if (old work).is_done() { has_changed_nothing() } else { journal.is_settled() }
   }
 
+  claim before journal.commit(change, size) {
+    size == file_pages
+      and ((journal.commit never called and change.pages_before == (old current).page_count)
+        or comes_next(change))
+  }
+
+  claim if succeeds and (old work).deleting is not none { has_committed(none, none) }
   claim if succeeds { Work { deleting: none, keys: [] }.follows(old work) }
   claim if succeeds {
     every key in result.missing { was_found(key, 0, false) }
   }
 
   claim if succeeds { are_failures_among(result.untouched, result.abandoned) }
-  claim before Draft.remove(_, slot) { (old work).names(slot.key) }
+  claim before Draft.remove(_, slot) { (old work).names(slot) }
 
   var deletion = Deletion {}
   while not work.is_done() {
     decreases (work.keys.size, work.pieces_left())
     invariant is_latest(current, old current)
+    invariant (journal.commit never called and current == old current)
+      or has_left(current.page_count)
+    invariant every Medium.write(number, _) returned _ { number < file_pages }
+    invariant work == old work or has_committed(work.deleting, work.swap)
     invariant work.follows(old work)
     invariant every key in deletion.missing { was_found(key, 0, false) }
     invariant are_failures_among(deletion.untouched, deletion.abandoned)
@@ -569,17 +622,23 @@ fn take_step(
 ) -> Step {
   proved require resting_pages(current) <= file_pages
   claim before Medium.write(number, _) { number < file_pages }
+  claim every Medium.write(number, _) returned _ { number < file_pages }
   claim resting_pages(current) <= file_pages
   claim if succeeds { result.journal_pages <= result.room <= max_step_pages }
   claim if succeeds {
     deletion.keys_seen() + work.keys.size == (old deletion).keys_seen() + (old work).keys.size
   }
 
-  claim before journal.commit(change) {
-    has_changed_nothing() and change.pages_before == (old current).page_count
+  claim before journal.commit(change, size) {
+    has_changed_nothing() and change.pages_before == (old current).page_count and size == file_pages
   }
 
-  claim if succeeds { has_committed(work.deleting) and journal.is_settled() }
+  claim if succeeds { has_left(current.page_count) }
+
+  claim if succeeds {
+    has_committed(work.deleting, work.swap) and journal.is_settled()
+  }
+
   claim if succeeds {
     last Draft.finish(_) returned outcome and current == outcome.tree
   }
@@ -591,10 +650,10 @@ fn take_step(
 
   claim if succeeds { are_failures_among(deletion.untouched, deletion.abandoned) }
   claim deletion.has_obstacles_of(old deletion)
-  claim before Draft.remove(_, slot) { (old work).names(slot.key) }
+  claim before Draft.remove(_, slot) { (old work).names(slot) }
 
   // The emergency reserve always affords a removal, so every step makes progress.
-  claim if succeeds and not (old work).is_done() { Draft.remove called }
+  claim if succeeds and not (old work).is_done() { has_done_some(old work) }
   claim if succeeds and not (old work).is_done() { work.is_ahead_of(old work) }
 
   room = step_room(current, file_pages)
@@ -627,7 +686,10 @@ fn rehearse_step(
       and result.fits_in(result.pages_before + room)
   }
 
-  claim if succeeds { is_latest_rehearsal(result, current, work.deleting) }
+  claim if succeeds {
+    is_latest_rehearsal(result, current, work.deleting, work.swap)
+  }
+
   claim if succeeds {
     deletion.keys_seen() + work.keys.size == (old deletion).keys_seen() + (old work).keys.size
   }
@@ -639,8 +701,8 @@ fn rehearse_step(
 
   claim if succeeds { are_failures_among(deletion.untouched, deletion.abandoned) }
   claim deletion.has_obstacles_of(old deletion)
-  claim before Draft.remove(_, slot) { (old work).names(slot.key) }
-  claim if succeeds and not (old work).is_done() { Draft.remove called }
+  claim before Draft.remove(_, slot) { (old work).names(slot) }
+  claim if succeeds and not (old work).is_done() { has_done_some(old work) }
   claim if succeeds and not (old work).is_done() { work.is_ahead_of(old work) }
 
   var rehearsal = Draft(current)
@@ -658,7 +720,7 @@ fn rehearse_step(
       and rehearsal.tree.height <= current.height
     invariant deletion.keys_seen() + work.keys.size
       == (old deletion).keys_seen() + (old work).keys.size
-    invariant Draft.remove called or (rehearsal.cost() == 0 and work == old work)
+    invariant has_done_some(old work) or (rehearsal.cost() == 0 and work == old work)
     invariant work.is_ahead_of(old work) or (rehearsal.cost() == 0 and work == old work)
 
     work.advance(edit rehearsal, edit deletion)

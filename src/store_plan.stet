@@ -18,7 +18,7 @@ spec fn Plan.is_for(self, start: Tree) -> Bool {
   @changes[0].pages_before == start.page_count
     and @reservation.extra == @reservation.total - resting_pages(start)
     and @reservation.extra >= 0
-    and is_latest_rehearsal(@changes[@changes.size - 1], @tree, none)
+    and is_latest_rehearsal(@changes[@changes.size - 1], @tree, none, none)
 }
 
 fn Plan.commit(self) {

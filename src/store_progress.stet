@@ -2,18 +2,22 @@
 part of store
 
 // The most pieces that the record being deleted could still have, since they're numbered by a u32.
+// Each of a swap's merges counts as one.
 spec fn Work.pieces_left(self) -> Int {
-  if @deleting is some(slot) { (1 << 32) - slot.piece } else { 0 }
+  merges = if @swap is some(swap) { swap.unmerged.size } else { 0 }
+  merges + if @deleting is some(slot) { (1 << 32) - slot.piece } else { 0 }
 }
 
-// Whether it has got to a later key, or to a later piece of the same record.
+// Whether it has got to a later key, or further with the same record.
 spec fn Work.is_ahead_of(self, earlier: Work) -> Bool {
   @keys.size < earlier.keys.size
     or (@keys.size == earlier.keys.size and @pieces_left() < earlier.pieces_left())
 }
 
-spec fn Work.names(self, key: [u8]) -> Bool {
-  (@deleting is some(slot) and slot.key == key) or any named in @keys { named == key }
+// Whether this piece is one that it's to remove.
+spec fn Work.names(self, slot: Slot) -> Bool {
+  (@deleting is some(next) and slot.key == next.key and slot.piece >= next.piece)
+    or any named in @keys { named == slot.key }
 }
 
 // Whether this piece has been tried, or is the next to be.
@@ -26,12 +30,18 @@ spec fn Work.follows(self, start: Work) -> Bool {
   done = start.keys.size - @keys.size
   done >= 0
     and @keys == start.keys[done..]
+    and (@swap is none
+      or (start.swap is not none and (start.deleting is none or @deleting is not none)))
     and (every key in start.keys[..done] { was_tried(key, 0) })
     and (if start.deleting is some(slot) { @has_reached(slot.key, slot.piece) })
-    and (if @deleting is some(slot) { start.names(slot.key) })
+    and (if @deleting is some(slot) { start.names(slot) })
     and every Draft.remove(_, slot) returned was_there {
       not was_there or @has_reached(slot.key, slot.piece + 1)
     }
+}
+
+spec fn has_done_some(work: Work) -> Bool {
+  Draft.remove called or (work.swap is not none and Draft.merge_at called)
 }
 
 spec fn Deletion.has_obstacles_of(self, earlier: Deletion) -> Bool {

@@ -8,15 +8,18 @@ const max_swap_size = 4096
 
 pub data Shrinkage { key: List<u8>, old_size: Int, new_size: Int }
 
-// Returns the edit that may be a swap, if the batch is just one put of a small value.
-fn sole_small_put(edits: [Edit]) -> (Key, List<u8>)? {
+// A batch's only edit, which is a swap if the record has a longer value.
+type SmallPut { key: Key, value: List<u8> }
+  claim @value.size <= max_swap_size
+
+fn sole_small_put(edits: [Edit]) -> SmallPut? {
   [:put(key, value)] = edits else return none
-  if value.size <= max_swap_size { (key, value) } else { none }
+  if value.size <= max_swap_size { SmallPut { key, value } } else { none }
 }
 
 // Returns none, and writes nothing, unless the put shortens a value.
-fn try_swap(start: Tree, small_put: (Key, List<u8>)?) -> Verdict? {
-  (key, value) = try small_put
+fn try_swap(start: Tree, small_put: SmallPut?) -> Verdict? {
+  SmallPut { key, value } = try small_put
   old_size = try start.value_size(key)
   if old_size <= value.size { return none }
   Verdict {
@@ -30,6 +33,47 @@ fn try_swap(start: Tree, small_put: (Key, List<u8>)?) -> Verdict? {
 // one that a kill either undoes or leaves for a recovery to finish.
 fn swap_in_steps(start: Tree, key: Key, value: [u8]) -> Reservation {
   proved require value.size <= max_swap_size
+
+  // It takes no space: each step's journal fits in the file as it is at rest.
+  claim Medium.grow never called
+  claim before Medium.write(number, _) {
+    Medium.shrink never called and number < resting_pages(start)
+  }
+
+  claim every Medium.write(number, _) returned _ { number < resting_pages(start) }
+  claim if succeeds { result.total == resting_pages(start) and result.extra == 0 }
+
+  // After its first change, it only removes pieces of this record that are beyond the new value.
+  claim before Draft.remove(_, slot) {
+    slot.key == key and slot.piece >= node.piece_count(key, value) and journal.commit returned _
+  }
+
+  // It removes the old value's pieces until there's no next one, and then gives back every page but
+  // the tree's and the reserve's.
+  claim if succeeds { Draft.remove never failed and has_finished_each_record() }
+  claim if succeeds {
+    any Draft.shorten returned was_cut {
+      if was_cut { was_tried(key, node.piece_count(key, value) + 1) }
+    }
+  }
+
+  claim if succeeds { Medium.shrink returned _ and trim returned _ }
+  claim before Medium.shrink(size) {
+    journal.is_settled()
+      and last Draft.finish(_) returned outcome
+      and size == resting_pages(outcome.tree)
+  }
+
+  claim before trim(after) { resting_pages(after) <= resting_pages(start) }
+
+  // Each step is journaled, and is on the disk before the next.
+  claim before journal.commit(change, file_pages) {
+    file_pages == resting_pages(start)
+      and ((journal.commit never called and change.pages_before == start.page_count)
+        or (Draft.shorten called and comes_next(change)))
+  }
+
+  claim if succeeds { has_committed(none, none) and journal.is_settled() }
 
   file_pages = resting_pages(start)
   var rehearsal = Draft(start)
@@ -49,6 +93,13 @@ fn swap_in_steps(start: Tree, key: Key, value: [u8]) -> Reservation {
 
 // Returns the work that's left after the first change.
 fn rehearse_swap(edit rehearsal: Draft, key: Key, value: [u8]) -> Work {
+  proved require rehearsal.cost() == 0 and value.size <= max_swap_size
+  claim if succeeds {
+    reservation.journal_overhead + rehearsal.cost()
+      <= reservation.reserve_pages(rehearsal.tree.height)
+  }
+
+  prove node.piece_count(key, value) <= 9
   was_cut = rehearsal.shorten(key, value)
   gap = Slot { key, piece: u32(node.piece_count(key, value)) }
   Work {
