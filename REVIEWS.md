@@ -35,3 +35,41 @@ README.md or NOTES.md gives each of these. I tried them, and each could hurt a u
 - Four writers at once, whose swaps were told at a sync that the disk was full.
 - Saving, reading and swapping a value of 4.4 GB, and `squeeze` with 1,350 pairs of a disk and a seed.
 - I didn't try a real full disk or a power cut. Limits on the file's size and injected errors stood in for the first.
+
+## 2027-01-07, second review, of 3625a0e
+Two more bugs, both in a sound store. Each needs `--evict`, and a large value that's replaced by a smaller one of over 4,096 bytes, as when a video is compressed. The code is as it was for the review above, so its bugs are still open.
+
+### Bugs, worst first
+
+**1. A batch evicts every expendable record, 62.5 MB, where 1 MB would do.**
+- Input: build this store of 231 MB. The order of the puts matters.
+
+      z() { head -c $1 /dev/zero; }
+      headroom create s
+      for n in 1 2; do z 30000000 | headroom put s media/$n; done
+      for i in $(seq 0 4999); do z 500 | headroom put s icon/$(printf %04d $((i*137%5000))); done
+      for i in $(seq 0 999); do z 60000 | headroom put s photo/$(printf %03d $((i*137%1000))); done
+      z 100000000 | headroom put s video
+
+  Then run `z 2000000 | headroom put --limit 0 --evict icon/ --evict media/ s video`.
+- Right answer: it evicts about 1,935 icons, and neither of the media. With `--evict icon/0 --evict icon/1`, which gives the front of the same order, it evicts 1,935 and is accepted. It also fits in the file's old size after a `delete` of the first 2,000 or 2,500. Rule 9 of NOTES.md says "no more than are needed", README.md says "just enough", and the ticket said that it evicts from the front until it fits.
+- What it did: it evicted all 5,000 icons and both media, and exited 0. With `--evict icon/` alone it's refused, with exit 3 and `Evicting every expendable record wouldn't make enough room.`, though 1,935 of them would.
+- It's no narrow edge. New values of 1, 1.2, 1.5 and 4 MB gave the same two answers, while 0.5 MB evicted 436 icons. In another store, adding a second prefix took the evictions from 896 thumbnails (3.6 MB) to 1,000 thumbnails and 11 files (59 MB).
+- What's proved is only that one record fewer wouldn't fit, and NOTES.md says that only the nearest smaller numbers are tried. I count it as a bug all the same, since that note speaks of a page's difference, and this loses 60 times what's needed.
+
+**2. Evicting 161 small records takes over two minutes.**
+- Input: create `s`. In one batch, put `cache/0000` to `cache/1999`, 500 bytes each. Put `video/1` as 1,000,000,000 bytes. Then run `put --limit 0 --evict cache/ s video/1` with 150,000 bytes.
+- Right answer: a few seconds. The same `put` with no options takes 2 s, and is only 23 pages short of fitting. The ticket allowed "seconds at most" for 50,000 records.
+- What it did: it took 134 s and 141 s in two runs, and other commands have to wait meanwhile. It was accepted, with 161 evictions. Replacing 500 MB by 1 MB among thumbnails of 4,000 bytes took 34 s, against 1 s.
+
+### A gap, for the owner to decide
+- **A page that goes back to its earlier contents isn't noticed.** Put `photo` as 20,000 `A`s, copy the store, put it again as 20,000 `B`s, and write the copy's page 2 into the store. `get` gives 4,032 `A`s and 15,968 `B`s, and `check` says "sound". A card that drops a synced write could leave that, as could a backup that's copied during an edit. I don't count it as a bug, since the ticket's damage was a flipped bit, but rule 6 says just "one damaged page".
+
+### What I tried
+- Power cuts on the built program, by replaying its traced writes with the unsynced ones dropped or torn at sectors. There were 19,000 in puts, batches, deletions, evictions and swaps, and 19,000 more in their recoveries. Each left an allowed state, and no recovery wrote past the file's end.
+- About 8,000 of those edits were made by three earlier releases (6284d07, f6a29b3 and 556f28f), and then read and recovered by this one.
+- Evictions with one prefix against two, and against a `delete` and a plain `put`, while replacing values of 100 MB to 1 GB.
+- 6,000 stores with a page that was zeroed, out of date or copied from elsewhere. No edit panicked, and each zeroed page was noticed.
+- Every code point in a key, through `list` and back into a batch. Non-blocking pipes, and input that's closed, write-only or a folder. A quota error at a write, and errors from the lock.
+- `squeeze` with its largest disk, and for 1,500 rounds on four small ones.
+- I didn't try a real full disk or a real power cut.
