@@ -665,6 +665,49 @@ test "whichever change the disk fails, the batch is only there if its eviction i
   })
 }
 
+// Records that are saved out of order, and then a video, which has the file's last pages.
+fn scattered_lines() -> Text {
+  var lines = ""
+  for id in 1..=2 { lines.add("put media/{id} {"{id}".repeat(20_000)}\n") }
+  for id in 0..200 {
+    lines.add("put icon/{(id * 137 % 200).zero_pad(3)} {"i".repeat(500)}\n")
+  }
+
+  for id in 0..10 { lines.add("put photo/{id * 137 % 10} {"p".repeat(6000)}\n") }
+  lines + "put video {"v".repeat(150_000)}\n"
+}
+
+test "a video that's compressed evicts the first icons, and no more" with scenarios {
+  scenarios.run(main, autostart: false, () => {
+    expect run_command("create s").exit_code == 0
+    expect run_command("batch s", input: scattered_lines()).stdout
+      .starts_with("accepted: 95 pages (380 KiB) set aside from the disk\n")
+    video = "w".repeat(80_000)
+    needs = """
+        tree: shrinks by 17 pages, with 0 splits
+        journal: 24 pages to roll back with, 12 more than the reserve can lend
+        reserve: 12 pages kept for deletions
+
+      """
+    expect run_command("put --limit 0 --evict icon/00 s video", input: video) == CommandResult {
+      exit_code: 3,
+      stdout: "refused: it needs 12 pages (48 KiB) from the disk,"
+        + " and the limit allows 0 pages (0 KiB)\n"
+        + needs
+        + "  Nothing was changed. The delete command needs no free space, and makes room.\n"
+        + "  Evicting every expendable record wouldn't make enough room.\n",
+    }
+
+    evicted = List.filled_by(84, id => "evicted icon/{id.zero_pad(3)} 500\n").join("")
+    options = each("--evict icon/ --evict media/", "--evict icon/")
+    expect run_command("put --limit 0 {options} s video", input: video)
+      == CommandResult { stdout: evicted + "accepted: it needs no space from the disk\n" + needs }
+    expect run_command("list s media/").stdout == "media/1 20000\nmedia/2 20000\n"
+    expect run_command("recover s").stdout == "nothing to recover\n"
+    expect run_command("list s video").stdout == "video 80000\n"
+  })
+}
+
 // Runs a test's commands on a machine whose store, `s`, has a message and three photos.
 fn with_photos(scene: fn()) {
   scenarios.run(main, autostart: false, () => {

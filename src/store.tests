@@ -832,6 +832,36 @@ test "it stops at the first count that fits, even if a larger one wouldn't" {
   expect apply(edit disk, edits, evicting(["00000"])).evicted.size == 5
 }
 
+fn named(prefix: Str, id: Int) -> Key { "{prefix}{id.zero_pad(4)}".into_bytes() }
+
+// Saves records one at a time and out of order, so that pages that are side by side in the file
+// have different parents.
+fn scatter(edit disk: SimulatedDisk, prefix: Str, count: Int, size: Size) {
+  disk.free = plenty
+  for id in 0..count {
+    expect apply(edit disk, [:put(named(prefix, id * 137 % count), value(size))]).is_accepted
+  }
+}
+
+fn evictions_for(take disk: SimulatedDisk, edits: [Edit], prefixes: [Text]) -> Int {
+  disk.free = 0
+  verdict = apply(edit disk, edits, evicting(prefixes))
+  expect verdict.is_accepted
+  verdict.evicted.size
+}
+
+test "a value that shrinks evicts the same few icons, whatever else is expendable" {
+  var disk = full_disk([:put(named("media/", 1), value(1_000_000))])
+  scatter(edit disk, "icon/", 1000, 500)
+  scatter(edit disk, "photo/{"p".repeat(200)}", 400, 6000)
+  expect apply(edit disk, [:put(named("video/", 1), value(3_000_000))]).is_accepted
+
+  edits: List<Edit> = [:put(named("video/", 1), value(400_000))]
+  needed = evictions_for(disk, edits, List.filled_by(5, digit => "icon/0{digit}"))
+  expect evictions_for(disk, edits, ["icon/", "media/"]) == needed
+  expect evictions_for(disk, edits, ["icon/"]) == needed
+}
+
 type Reads { pages: Set<Int> = Set() }
 
 Reads is Medium {
