@@ -862,6 +862,30 @@ test "a value that shrinks evicts the same few icons, whatever else is expendabl
   expect evictions_for(disk, edits, ["icon/"]) == needed
 }
 
+// A full disk with too many icons to try every number of them, and edits that compress its video.
+// Evictions move the video's pages, so the batch may fit after some icons and not after more.
+fn crowded(edit rng: random.Rng) -> (SimulatedDisk, List<Edit>) {
+  var disk = full_disk([:put(named("media/", 1), value(300_000))])
+  scatter(edit disk, "icon/", rng.between(600, 800), Size(rng.between(500, 900)))
+  scatter(edit disk, "photo/{"p".repeat(200)}", 400, Size(rng.between(1000, 6000)))
+  expect apply(edit disk, [:put(named("video/", 1), value(2_500_000))]).is_accepted
+  if rng.chance(0.3) { scatter(edit disk, "word/", rng.below(60), 900) }
+  (disk, [:put(named("video/", 1), value(Size(rng.between(250_000, 500_000))))])
+}
+
+test "among hundreds of records, a batch evicts the fewest that it fits after" {
+  set_time_limit(120s)
+  var rng = random.new(each(0..10))
+  (disk, edits) = crowded(edit rng)
+  count = evictions_for(disk, edits, ["icon/", "media/", "photo/"])
+  with Medium = take disk {
+    (start, order) = (header.read().tree, reading.list(""))
+    for fewer in 0..count {
+      expect rehearse(start, order[..fewer], edits).reservation.extra > 0
+    }
+  }
+}
+
 type Reads { pages: Set<Int> = Set() }
 
 Reads is Medium {
