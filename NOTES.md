@@ -49,7 +49,7 @@ The rest:
 Limits and evictions:
 - If the limit and the disk are both too low, the refusal names the limit. If `--limit` is given twice, the later one counts.
 - A file that's past the limit isn't made to shrink. A batch may use all the pages that the file has, and those that its evictions free.
-- The batch always fits after its evictions, and wouldn't with one record fewer. Evicting one more can cost a page, by moving a split, so smaller numbers are tried too, even if all the records wouldn't be enough. That's every number in a small case, and only the nearest ones, if any, once there are hundreds of records or thousands of pages.
+- The batch always fits after its evictions, and wouldn't with one record fewer. README.md gives the rule for which smaller numbers may be missed.
 - A disk that won't give the pages that it reported, or that reported nothing and won't give them, counts as full. The batch then takes none from it.
 - An expendable record is passed over if `get` couldn't read it. That isn't reported, and doesn't change the exit code.
 - A batch that's killed, or that the disk fails, may have evicted records without printing them. They stay evicted.

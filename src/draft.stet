@@ -23,6 +23,8 @@ pub fn Draft.new(tree: Tree) -> Draft { Draft { tree } }
 // of the page that moves there.
 pub fn Draft.cost(self) -> Int { @changed.size + 2 * @holes.size }
 
+pub fn Draft.pages_freed(self) -> Int { @holes.size }
+
 // Makes sure that the node is in `nodes`.
 fn Draft.load(edit self, number: Int, level: Int) {
   if @nodes.get(number) is some(known) {

@@ -886,6 +886,32 @@ test "among hundreds of records, a batch evicts the fewest that it fits after" {
   }
 }
 
+test "a stride frees what's asked for, and only more if that's just one record" (seed: u32) {
+  var rng = random.new(seed)
+  disk = full_disk(random_edits(edit rng, 40))
+  order = eviction_order(records(disk), [], evicting(["0"]))
+  freed = List.filled_by(order.size + 1, count => {
+    var trial = copy disk
+    delete_when_full(edit trial, order[..count]).steps.sum(step => step.pages_freed)
+  })
+
+  with Medium = take disk {
+    start = header.read().tree
+    queue = Queue(evicting(["0"]).expendable, spared: Set())
+    var candidates = Candidates { start, queue, removal: Draft(start) }, from = 0
+    while from < order.size {
+      pages = rng.between(1, 8)
+      (count, goal) = (candidates.stride(from, pages), freed[from] + pages)
+      expect count > from and freed[count - 1] < goal
+      expect freed[count] <= goal or count == from + 1
+      expect freed[count] >= goal or count == order.size or freed[count + 1] > goal
+      from = count
+    }
+
+    expect candidates.stride(from, 1) == from and candidates.freed == freed
+  }
+}
+
 type Reads { pages: Set<Int> = Set() }
 
 Reads is Medium {

@@ -1,5 +1,9 @@
-// Finds how many records a batch has to evict. Only a rehearsal can tell what some records free,
+// Finds how many records a batch has to evict. Only a rehearsal can tell whether some are enough,
 // and there's no time for one at every count.
+//
+// A batch that fits after some records may not after more. Each page that's freed moves the file's
+// last page, and if the batch frees that one too, it has another hole to fill and to journal. So
+// the search works up from none, in strides that free no more than the batch is short of.
 part of store
 
 // Roughly how many pages and records `look_back` may rehearse in all. That takes a fraction of a
@@ -25,6 +29,40 @@ spec fn Need.may_remove(self, key: [u8], records: [Listing]) -> Bool {
   is_named(key, @edits) or any record in records { record.key == key }
 }
 
+// The front of the order, and the pages that evicting it would free.
+type Candidates {
+  start: Tree,
+  queue: Queue,
+  removal: Draft,          // has removed the records that have been measured
+  freed: List<Int> = [0],  // for each count of those
+}
+
+// Returns the first count that frees this many more pages than `from` does, or all the records if
+// none does. It stops before a record that would free more than that, unless that's the next one.
+fn Candidates.stride(edit self, from: Int, pages: Int) -> Int {
+  claim @queue.records.starts_with(old @queue.records)
+  claim @queue.prefixes == old @queue.prefixes and identical(@queue.spared, old @queue.spared)
+  claim before Draft.remove(_, slot) { has_prefix(slot.key, old @queue.prefixes) }
+
+  goal = @freed[from] + pages
+  var count = from
+  while @freed[count] < goal {
+    decreases (1 << 56) - count
+
+    if count == @queue.records.size { @queue.read_more(@start, (goal - @freed[count]) * page_size) }
+    if count == @queue.records.size { break }
+    if count == @freed.size - 1 {
+      @removal.delete(Key(@queue.records[count].key))
+      @freed.push(@removal.pages_freed())
+    }
+
+    if count > from and @freed[count + 1] > goal { break }
+    count += 1
+  }
+
+  count
+}
+
 // Returns none if all the expendable records wouldn't be enough.
 fn Need.choose_evictions(self, prefixes: [Prefix]) -> List<Listing>? {
   proved require @extra > @room
@@ -42,27 +80,25 @@ fn Need.choose_evictions(self, prefixes: [Prefix]) -> List<Listing>? {
     is_named(slot.key, @edits) or has_prefix(slot.key, prefixes)
   }
 
-  var queue = Queue(copy prefixes, spared: Set.of(@edits.map(step => copy step.key()[..])))
-  var too_few = 0, shortfall = @extra - @room, bytes_per_page = page_size
-  while shortfall > 0 {
-    decreases (1 << 56) - queue.records.size
-    invariant if shortfall > 0 {
-      queue.records.is_empty() or @fell_short(queue.records)
-    } else {
-      too_few < queue.records.size and (too_few == 0 or @fell_short(queue.records[..too_few]))
+  queue = Queue(copy prefixes, spared: Set.of(@edits.map(step => copy step.key()[..])))
+  var candidates = Candidates { start: @start, queue, removal: Draft(@start) }
+  var too_few = 0, shortfall = @extra - @room, least_stride = 1
+  loop {
+    decreases (1 << 56) - too_few
+    invariant too_few == 0 or @fell_short(candidates.queue.records[..too_few])
+
+    count = candidates.stride(too_few, max(shortfall, least_stride))
+    records = candidates.queue.records[..count]
+    if count == too_few { return copy records[..try @look_back(records)] }
+    shortfall = @shortfall(records)
+    if shortfall <= 0 {
+      enough = @bisect(records, too_few)
+      return copy records[..@look_back(records[..enough - 1]) else enough]
     }
 
-    too_few = queue.records.size
-    queue.read_more(@start, shortfall * bytes_per_page)
-    if queue.records.size == too_few { break }
-    shortfall = @shortfall(queue.records)
-    bytes_per_page *= 2  // Records that share their pages with spared ones may free very little.
+    too_few = count
+    least_stride *= 2  // A batch can stay a few pages short for a long way.
   }
-
-  records = queue.records
-  if shortfall > 0 { return copy records[..try @look_back(records)] }
-  enough = @bisect(records, too_few)
-  copy records[..@look_back(records[..enough - 1]) else enough]
 }
 
 // All these records are enough. Returns a number of them that is too, when one fewer isn't.
