@@ -912,11 +912,12 @@ test "a stride frees what's asked for, and only more if that's just one record" 
   }
 }
 
-type Reads { pages: Set<Int> = Set() }
+type Reads { pages: Set<Int> = Set(), count: Int = 0 }
 
 Reads is Medium {
   fn read(edit self, number: Int) -> List<u8>? {
     @pages.add(number)
+    @count += 1
     Medium.read(number)
   }
 
@@ -933,6 +934,32 @@ test "evicting a few records reads few pages, however many are expendable" {
 
   expect verdict.is_accepted and not verdict.evicted.is_empty()
   expect disk.pages.size > 1200 and reads.pages.size < 30
+}
+
+// Counts the reads that a batch takes, which stand in for its time.
+fn count_reads(take disk: SimulatedDisk, edits: [Edit], terms: Terms = Terms {}) -> (Int, Verdict) {
+  var reads = Reads {}
+  verdict = with Medium = take disk {
+    with Medium = edit reads { open().apply(copy edits, terms) }
+  }
+
+  (reads.count, verdict)
+}
+
+fn cache(count: Int, size: Size) -> List<Edit> {
+  List.filled_by(count, id => Edit.put(named("cache/", id), value(size)))
+}
+
+fn long_video(name: Key) -> Edit { :put(name, List.filled(40_000_000, u8('v'))) }
+
+test "evicting a few records for a long video's sake takes at most ten times the plain put" {
+  set_time_limit(120s)
+  disk = full_disk(cache(2000, 500) + [long_video(named("video/", 1))])
+  edits: List<Edit> = [:put(named("video/", 1), value(150_000))]
+  (plain, _) = count_reads(SimulatedDisk(disk.pages, free: plenty), edits)
+  (reads, verdict) = count_reads(disk, edits, evicting(["cache/"]))
+  expect verdict.is_accepted and 100 < verdict.evicted.size < 200
+  expect reads <= 10 * plain
 }
 
 // Swaps in steps with no free disk, even if one change would have fitted.
