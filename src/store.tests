@@ -962,6 +962,36 @@ test "evicting a few records for a long video's sake takes at most ten times the
   expect reads <= 10 * plain
 }
 
+// Batches that are only a few pages short, though rehearsing them reads a whole video.
+type Costly = followed | deleted | among_large_records | hopeless | always_just_short
+
+test "whatever makes a batch costly to rehearse, choosing its evictions takes few rehearsals" {
+  set_time_limit(120s)
+  (costly, video) = (each(Costly.all), named("video/", 1))
+  records = match costly {
+    :among_large_records => cache(300, 4000)
+    :hopeless => cache(100, 500)
+    else => cache(2000, 500)
+  }
+
+  var disk = full_disk(records + [long_video(video)])
+  var edits: List<Edit> = [:put(video, value(150_000))]
+  match costly {
+    :followed => scatter(edit disk, "word/", 40, 900)
+    :deleted => edits = [:put(named("video/", 0), value(150_000)), :delete(video)]
+    :among_large_records => edits = [:put(video, value(1_000_000))]
+    :hopeless => {}
+    :always_just_short =>
+      edits.append(List.filled_by(25, id => Edit.put(named("cache/", 1999 - 8 * id), value(500))))
+  }
+
+  (plain, _) = count_reads(SimulatedDisk(disk.pages, free: plenty), edits)
+  disk.free = 0
+  (reads, verdict) = count_reads(disk, edits, evicting(["cache/"]))
+  expect verdict.is_accepted == (costly is not :hopeless | :always_just_short)
+  expect reads <= 10 * plain
+}
+
 // Swaps in steps with no free disk, even if one change would have fitted.
 fn swap_when_full(edit disk: SimulatedDisk, name: Key, bytes: [u8]) {
   require bytes.size <= 4096
