@@ -43,7 +43,7 @@ The rest:
 - A file that has lost part of its reserve is damaged. `get` and `list` still work, and edits don't.
 - Writers take turns, and wait for readers, with no time limit.
 - Deleted bytes aren't wiped, and may stay in the file's spare pages.
-- A batch is held in memory with the pages that it touches, so a `put` takes about twice its value's size. Evictions can add as much as the evicted records' size, and the batch is rehearsed many times to choose them. `get` and `list` hold their output in memory.
+- A batch is held in memory with the pages that it touches, so a `put` takes about twice its value's size. Evictions can add as much as the evicted records' size, and the batch is rehearsed several times to choose them. `get` and `list` hold their output in memory.
 - If an edit's explanation can't be printed, the exit code still says what happened to the store.
 
 Limits and evictions:

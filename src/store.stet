@@ -403,7 +403,7 @@ pub fn Store.apply(take self, take edits: List<Edit>, terms: Terms = Terms {}) -
     invariant plain.reservation.extra > room or refused <= given or given == 0
 
     if refused <= given { given = 0 }  // A disk that won't give what it reported counts as full.
-    need = Need { start: @tree, edits, extra: plain.reservation.extra, room: given }
+    need = Need { start: @tree, edits, plain: plain.reservation, room: given }
     evicted = need.choose_evictions(terms.expendable) else break
     verdict = attempt(rehearse(@tree, evicted, edits), given)
     if verdict.is_accepted {

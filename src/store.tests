@@ -962,8 +962,13 @@ test "evicting a few records for a long video's sake takes at most ten times the
   expect reads <= 10 * plain
 }
 
+// These fill more pages than the reserve can journal, at the start of the file.
+fn albums(seed: Int) -> List<Edit> {
+  List.filled_by(20, id => Edit.put(named("album/", id), value(4000, seed)))
+}
+
 // Batches that are only a few pages short, though rehearsing them reads a whole video.
-type Costly = followed | deleted | among_large_records | hopeless | always_just_short
+type Costly = followed | deleted | among_large_records | hopeless | long_just_short
 
 test "whatever makes a batch costly to rehearse, choosing its evictions takes few rehearsals" {
   set_time_limit(120s)
@@ -971,6 +976,7 @@ test "whatever makes a batch costly to rehearse, choosing its evictions takes fe
   records = match costly {
     :among_large_records => cache(300, 4000)
     :hopeless => cache(100, 500)
+    :long_just_short => albums(1) + cache(2000, 500)
     else => cache(2000, 500)
   }
 
@@ -981,15 +987,16 @@ test "whatever makes a batch costly to rehearse, choosing its evictions takes fe
     :deleted => edits = [:put(named("video/", 0), value(150_000)), :delete(video)]
     :among_large_records => edits = [:put(video, value(1_000_000))]
     :hopeless => {}
-    :always_just_short =>
-      edits.append(List.filled_by(25, id => Edit.put(named("cache/", 1999 - 8 * id), value(500))))
+    :long_just_short => edits.append(albums(2))
   }
 
   (plain, _) = count_reads(SimulatedDisk(disk.pages, free: plenty), edits)
   disk.free = 0
   (reads, verdict) = count_reads(disk, edits, evicting(["cache/"]))
-  expect verdict.is_accepted == (costly is not :hopeless | :always_just_short)
-  expect reads <= 10 * plain
+  expect verdict.is_accepted == (costly != :hopeless)
+
+  // The strides double while a batch stays short, so 150 pages of that take seven more.
+  expect reads <= (if costly == :long_just_short { 17 } else { 10 }) * plain
 }
 
 // Swaps in steps with no free disk, even if one change would have fitted.

@@ -10,11 +10,20 @@ part of store
 // second.
 const look_back_effort = 20_000
 
-// The batch may ask the disk for `room` pages, and needs `extra` if nothing is evicted.
-type Need { start: Tree, edits: [Edit], extra: Int, room: Int }
+// If this many guesses haven't found where the batch starts to fit, `narrow` goes on by halves.
+const max_guesses = 6
 
-fn Need.shortfall(self, evicted: [Listing]) -> Int {
-  rehearse(@start, evicted, @edits).reservation.extra - @room
+// The batch may ask the disk for `room` pages, and needs `plain` if nothing is evicted.
+type Need { start: Tree, edits: [Edit], plain: Reservation, room: Int }
+
+// A rehearsal that evicted this many records, and so freed this many pages. Its shortfall is
+// negative if the batch had pages to spare.
+data Trial { count: Int, freed: Int, shortfall: Int }
+
+fn Need.trial(self, evicted: [Listing], freed: Int) -> Trial {
+  needed = rehearse(@start, evicted, @edits).reservation
+  unused = if needed.extra > 0 { 0 } else { max(freed - needed.reused, 0) }
+  Trial { count: evicted.size, freed, shortfall: needed.extra - @room - unused }
 }
 
 // Whether a rehearsal that evicted just these records needed more than the room.
@@ -65,7 +74,7 @@ fn Candidates.stride(edit self, from: Int, pages: Int) -> Int {
 
 // Returns none if all the expendable records wouldn't be enough.
 fn Need.choose_evictions(self, prefixes: [Prefix]) -> List<Listing>? {
-  proved require @extra > @room
+  proved require @plain.extra > @room
   claim if succeeds and result is some(chosen) {
     every record in chosen {
       has_prefix(record.key, prefixes) and not is_named(record.key, @edits)
@@ -82,57 +91,79 @@ fn Need.choose_evictions(self, prefixes: [Prefix]) -> List<Listing>? {
 
   queue = Queue(copy prefixes, spared: Set.of(@edits.map(step => copy step.key()[..])))
   var candidates = Candidates { start: @start, queue, removal: Draft(@start) }
-  var too_few = 0, shortfall = @extra - @room, least_stride = 1
+  var too_few = Trial { count: 0, freed: 0, shortfall: @plain.extra - @room }, least_stride = 1
   loop {
-    decreases (1 << 56) - too_few
-    invariant too_few == 0 or @fell_short(candidates.queue.records[..too_few])
+    decreases (1 << 56) - too_few.count
+    invariant too_few.count == 0 or @fell_short(candidates.queue.records[..too_few.count])
 
-    count = candidates.stride(too_few, max(shortfall, least_stride))
+    count = candidates.stride(too_few.count, max(too_few.shortfall, least_stride))
     records = candidates.queue.records[..count]
-    if count == too_few { return copy records[..try @look_back(records)] }
-    shortfall = @shortfall(records)
-    if shortfall <= 0 {
-      enough = @bisect(records, too_few)
-      return copy records[..@look_back(records[..enough - 1]) else enough]
+    freed = candidates.freed[..count + 1]
+    if count == too_few.count { return copy records[..try @look_back(records, freed)] }
+    trial = @trial(records, freed[count])
+    if trial.shortfall <= 0 {
+      enough = @narrow(records, freed, too_few, trial)
+      return copy records[..@look_back(records[..enough - 1], freed) else enough]
     }
 
-    too_few = count
+    too_few = trial
     least_stride *= 2  // A batch can stay a few pages short for a long way.
   }
 }
 
-// All these records are enough. Returns a number of them that is too, when one fewer isn't.
-fn Need.bisect(self, records: [Listing], known_too_few: Int) -> Int {
-  proved require 0 <= known_too_few < records.size
-  claim if succeeds { known_too_few < result <= records.size }
+// Returns a count in this stride that's enough, when one fewer isn't.
+fn Need.narrow(self, records: [Listing], freed: [Int], first: Trial, last: Trial) -> Int {
+  proved require 0 <= first.count < last.count <= records.size
+  claim if succeeds { first.count < result <= last.count }
   claim if succeeds {
-    result == known_too_few + 1 or @fell_short(records[..result - 1])
+    result == first.count + 1 or @fell_short(records[..result - 1])
   }
 
   claim before Draft.remove(_, slot) { @may_remove(slot.key, records) }
 
-  var too_few = known_too_few, enough = records.size
-  while enough - too_few > 1 {
+  var too_few = first, enough = last, tries = 0
+  while enough.count - too_few.count > 1 {
     // This needs no order among the counts, which don't always have one.
-    invariant too_few == known_too_few or @fell_short(records[..too_few])
+    invariant too_few.count == first.count or @fell_short(records[..too_few.count])
 
-    count = (too_few + enough) / 2
-    if @shortfall(records[..count]) > 0 { too_few = count } else { enough = count }
+    count = if tries < max_guesses and too_few.freed < enough.freed {
+      guess_between(too_few, enough, freed)
+    } else {
+      (too_few.count + enough.count) / 2
+    }
+
+    trial = @trial(records[..count], freed[count])
+    if trial.shortfall > 0 { too_few = trial } else { enough = trial }
+    tries += 1
   }
 
-  enough
+  enough.count
+}
+
+// Guesses that just the pages to spare weren't needed. If that's known to be too few, it goes by
+// how much each page between these two has helped.
+fn guess_between(too_few: Trial, enough: Trial, freed: [Int]) -> Int {
+  var goal = enough.freed + enough.shortfall
+  if goal <= too_few.freed {
+    gain = too_few.shortfall - enough.shortfall
+    goal = too_few.freed + ((enough.freed - too_few.freed) * too_few.shortfall).ceil_div(gain)
+  }
+
+  freed.partition_point(pages => pages < goal).clamp(too_few.count + 1, enough.count - 1)
 }
 
 // These records aren't enough, but fewer may be, since evicting one can move a split and so cost a
 // page. Returns the least such number that it finds.
-fn Need.look_back(self, records: [Listing]) -> Int? {
+fn Need.look_back(self, records: [Listing], freed: [Int]) -> Int? {
   claim if succeeds and result is some(count) {
     0 < count < records.size and (count == 1 or @fell_short(records[..count - 1]))
   }
 
   claim before Draft.remove(_, slot) { @may_remove(slot.key, records) }
 
-  tries = look_back_effort / (@extra + @edits.size + records.size)
+  // A rehearsal goes through each page that it frees, as well as each one that it needs.
+  pages = @plain.extra + max(-@plain.tree_growth, 0) + freed[records.size]
+  tries = look_back_effort / (pages + @edits.size + records.size)
   var fewest: Int? = none
   for count in reverse 1..records.size {
     invariant if fewest is some(found) {
@@ -140,7 +171,7 @@ fn Need.look_back(self, records: [Listing]) -> Int? {
     }
 
     if records.size - count > tries and fewest != count + 1 { break }
-    if @shortfall(records[..count]) <= 0 { fewest = count }
+    if @trial(records[..count], freed[count]).shortfall <= 0 { fewest = count }
   }
 
   fewest
