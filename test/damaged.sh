@@ -39,10 +39,23 @@ expect_as_quick() {
 
 head -c 4096 /dev/zero > preview
 "$PROGRAM" create sound > out
-for name in a b c d; do head -c 30000000 /dev/zero | "$PROGRAM" put sound "$(video $name)" > out; done
-"$PROGRAM" put sound zz hello > out
+for name in a b c d; do
+  head -c 30000000 /dev/zero | "$PROGRAM" put sound "$(video $name)" > out
+done
+head -c 10000 /dev/zero | "$PROGRAM" put sound zz > out
 tree_pages=$("$PROGRAM" check sound | sed -n 's/,//; s/^  tree: \([0-9]*\) pages.*/\1/p')
 
-branch=$(last_page_at 3 "$(last_page_at 3 "$tree_pages")")
-expect_as_quick "$branch" delete store "$(video a)"
-expect_as_quick "$branch" put --limit 0 store "$(video a)"
+# The file's last pages are the last video's and zz's, and have to move when the first video goes.
+upper=$(last_page_at 3 "$tree_pages")
+leaf=$(last_page_at 0 "$tree_pages")
+for page in "$(last_page_at 3 "$upper")" "$upper" "$(last_page_at 2 "$tree_pages")" \
+    "$(last_page_at 1 "$tree_pages")" "$leaf"; do
+  expect_as_quick "$page" delete store "$(video a)"
+  expect_as_quick "$page" put --limit 0 store "$(video a)"
+done
+
+# When the video just before it goes, zz's last page moves again and again.
+printf 'delete %s\ndelete nobody\n' "$(video d)" > two_deletions
+expect_as_quick "$leaf" batch store two_deletions
+expect_as_quick "$leaf" delete store "$(video d)"
+expect_as_quick "$leaf" put --limit 0 store "$(video d)"
