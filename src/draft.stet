@@ -398,81 +398,102 @@ fn Draft.close_holes(edit self) {
   claim @tree.page_count <= old @tree.page_count and @tree.height == old @tree.height
 
   @holes.sort()
+  var survey: Survey? = none
   while @holes.pop() is some(hole) {
     last = @tree.page_count - 1
-    if hole != last { @move_node(last, hole) }
+    if hole != last { @move_node(last, hole, edit survey) }
     @tree.page_count -= 1
   }
 }
 
+// Where a branch links to a page.
+data Link { parent: Int, position: Int }
+
+// The parent of each page that the root leads to. It takes a walk of every branch, so it's only
+// made for a page that no slot leads to, and is then kept up to date.
+type Survey { parents: Map<Int, Int> = Map() }
+
+fn Survey.note_move(edit self, from: Int, to: Int, moved: Node, link: Link?) {
+  if link is some(found) { @parents[to] = found.parent }
+  if moved.level == 0 { return }
+  for entry in moved.entries {
+    if @parents.get(entry.child()) == from { @parents[entry.child()] = to }
+  }
+}
+
 // Damage never stops a move, or one page at the end of the file would keep all the space before it.
-fn Draft.move_node(edit self, from: Int, to: Int) {
+fn Draft.move_node(edit self, from: Int, to: Int, edit survey: Survey?) {
   if not @nodes.has(from) {
     @nodes[from] = node.read(from) catch Damaged(_) { node.stand_in(from) }
   }
 
-  if from == @tree.root {
-    @tree.root = to
-  } else if @link_to_update(from) is some((parent, position)) {
+  link = if from == @tree.root { none } else { @link_to_update(from, edit survey) }
+  if from == @tree.root { @tree.root = to }
+  if link is some(Link { parent, position }) {
     @nodes[parent].entries[position].relink(to)
     @changed.add(parent)
   }
 
   @nodes[to] = @take_node(from)
   @changed.add(to)
+  if edit survey is some(known) { known.note_move(from, to, @nodes[to], link) }
 }
 
-// Returns the parent and the position of the link that has to follow this page when it moves, or
-// none if damage has cut the page off from the tree.
-fn Draft.link_to_update(edit self, moving: Int) -> (Int, Int)? {
-  (root, top) = (@tree.root, @tree.height - 1)
-  @find_parent(moving) catch Damaged(damage) {
-    // The page is a stand-in, or there's damage above or below it.
-    if @search_for_parent(moving, root, top) is some(link) { return link }
-
-    // The damaged branch above it can't be updated, so it mustn't be followed even if it can be
-    // read one day. The page becomes that branch's stand-in, unless it has one already.
-    if damage.problem != :bad_checksum { return none }
-    @nodes[moving] = node.stand_in(damage.page)
-    @search_for_parent(damage.page, root, top)
-  }
-}
-
-// Tries every branch that can be read, from this one down.
-fn Draft.search_for_parent(edit self, child: Int, number: Int, level: Int) -> (Int, Int)? {
-  if level <= 0 or not @can_load(number, level) { return none }
-  for position, next in @nodes[number].entries.map(link => link.child()) {
-    if next == child { return (number, position) }
-    if @search_for_parent(child, next, level - 1) is some(link) { return link }
-  }
-
-  none
-}
-
-// Nodes don't point to their parents, so this follows a slot that's under the child down from the
-// root. It returns the parent, and the child's position there.
-fn Draft.find_parent(edit self, child: Int) -> (Int, Int) {
-  slot = @first_slot_under(child)
-  var number = @tree.root
+// Returns the link that has to follow this page when it moves, or none if damage has cut the page
+// off from the tree. Nodes don't point to their parents, so it follows a slot down from the root.
+fn Draft.link_to_update(edit self, moving: Int, edit survey: Survey?) -> Link? {
+  slot = @slot_under(moving) else return @look_up_link(moving, edit survey)
+  var number = @tree.root, link: Link? = none
   for level in reverse 1..@tree.height {
-    @load(number, level)
+    @load(number, level) catch Damaged(damage) {
+      // The damaged branch above it can't be updated, so it mustn't be followed even if it can be
+      // read one day. The page becomes that branch's stand-in, unless it has one already.
+      if damage.problem != :bad_checksum { return none }
+      @nodes[moving] = node.stand_in(number)
+      return link
+    }
+
     position = @nodes[number].route(slot)
-    next = @nodes[number].entries[position].child()
-    if next == child { return (number, position) }
-    number = next
+    link = Link { parent: number, position }
+    number = @nodes[number].entries[position].child()
+    if number == moving { return link }
   }
 
-  fail Damaged { page: child, problem: :misplaced }
+  @look_up_link(moving, edit survey)
 }
 
-fn Draft.first_slot_under(edit self, top: Int) -> Slot {
+// A slot that belongs in this page or below it. A stand-in has none, and nor has an empty leaf.
+fn Draft.slot_under(edit self, top: Int) -> Slot? {
+  if @nodes[top].is_stand_in() { return none }
   var number = top
   for level in reverse 0..@nodes[top].level {
+    if @nodes[number].entries.get(1) is some(link) { return link.slot }
     number = @nodes[number].entries[0].child()
-    @load(number, level)
+    if not @can_load(number, level) { return none }
   }
 
-  @nodes[number].entries.first()?.slot else fail Damaged { page: number, problem: :misplaced }
+  @nodes[number].entries.first()?.slot
+}
+
+fn Draft.look_up_link(edit self, child: Int, edit survey: Survey?) -> Link? {
+  if survey is none {
+    var made = Survey {}
+    @survey_below(@tree.root, @tree.height - 1, edit made)
+    survey = made
+  }
+
+  // A damaged branch may have lost its link to a stand-in since then.
+  parent = try (try survey).parents.get(child)
+  position = try (try @nodes.get(parent)).entries.find_where(link => link.child() == child)
+  Link { parent, position }
+}
+
+fn Draft.survey_below(edit self, number: Int, level: Int, edit survey: Survey) {
+  if level <= 0 or not @can_load(number, level) { return }
+  for child in @nodes[number].entries.map(link => link.child()) {
+    survey.parents[child] = number
+    @survey_below(child, level - 1, edit survey)
+  }
 }
 
 pub fn Draft.finish(take self) -> Outcome {

@@ -49,9 +49,11 @@ pub fn stand_in(damaged_page: Int) -> Node {
   Node { level: stand_in_level, entries: [Entry.link(blank_slot(), damaged_page)] }
 }
 
+pub fn Node.is_stand_in(self) -> Bool { @level == stand_in_level }
+
 // Fails with Damaged unless this node, from that page, can be used at that level of the tree.
 pub fn Node.check_level(self, number: Int, level: Int) {
-  if @level == stand_in_level {
+  if @is_stand_in() {
     fail Damaged { page: @entries[0].child(), problem: :replaced }
   }
 
