@@ -1,6 +1,7 @@
 // These tests run the real file's layer on a fake disk, whose calls they can fail one by one.
 import random
 import system { FakeDisk, FsError }
+import ./page { Damaged }
 import ./reading
 import ./samples
 import ./simulated_disk { SimulatedDisk }
@@ -250,5 +251,49 @@ test "a recovery from a kill anywhere works, even if its first sync finds the di
   Disk.restart(0)
   with Medium = open_to_read("s") {
     expect reading.check().records == 1 and reading.get(samples.key(1)) == found
+  }
+}
+
+// Has the disk fail each read of these pages, until they're written again.
+type BadSectors { pages: Set<Int> }
+
+BadSectors is Medium {
+  fn read(self, number: Int) -> List<u8>? {
+    if @pages.has(number) { Disk.failing_calls = List.filled(100, 0) }
+    found = Medium.read(number) catch e {
+      Disk.failing_calls = []
+      fail e
+    }
+
+    Disk.failing_calls = []
+    found
+  }
+
+  fn write(edit self, number: Int, bytes: [u8]) {
+    _ = @pages.swap_remove(number)
+    Medium.write(number, bytes)
+  }
+
+  forward page_count, free_pages, sync, grow, shrink
+}
+
+test "edits go on after a deletion meets a page that can't be read" {
+  (a, b, z) = (samples.key(1), samples.key(2), samples.key(3))
+  create("s", store.empty_file())
+  with Medium = open_to_edit("s") {
+    for (name, size) in [(a, 300_000), (b, 300_000), (z, 5)] {
+      expect store.open().apply([:put(name, samples.value(size))]).is_accepted
+    }
+
+    Fs.free_bytes = 0
+    with Medium = BadSectors { pages: Set.of([140]) } {  // This is one of b's.
+      expect reading.get(b) fails Damaged { page: 140, .. }
+      expect store.open().delete([a]).first_obstacle() is none
+      expect store.open().apply([:put(z, samples.value(1))]).is_accepted
+      expect store.open().delete([z]).deleted == 1
+      expect store.open().recovery.steps.is_empty()
+      expect reading.get(b) fails Damaged { page: 140, .. }
+      expect reading.get(a) is none
+    }
   }
 }
