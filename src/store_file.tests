@@ -1,11 +1,12 @@
 // These tests run the real file's layer on a fake disk, whose calls they can fail one by one.
 import random
 import system { FakeDisk, FsError }
+import ./node { Key }
 import ./page { Damaged }
 import ./reading
 import ./samples
 import ./simulated_disk { SimulatedDisk }
-import ./store
+import ./store { Edit }
 
 with Fs, Disk, FileInfo, FileControl = FakeDisk.new()
 
@@ -294,6 +295,172 @@ test "edits go on after a deletion meets a page that can't be read" {
       expect store.open().recovery.steps.is_empty()
       expect reading.get(b) fails Damaged { page: 140, .. }
       expect reading.get(a) is none
+    }
+  }
+}
+
+// Long keys make a tall tree out of these few records.
+fn names() -> List<Key> { List.filled_by(6, id => samples.key(id, :longest)) }
+
+fn random_value(edit rng: random.Rng) -> List<u8> {
+  rng.bytes(rng.below([10, 4000, 30_000][rng.below(3)]))
+}
+
+// A deletion, a put that may be a swap, or a batch of two puts.
+fn random_edits(edit rng: random.Rng) -> List<Edit> {
+  var keys = names()
+  rng.shuffle(edit keys)
+  if rng.chance(0.4) { return [:delete(keys[0])] }
+  keys[..rng.between(1, 2)].map(name => Edit.put(name, random_value(edit rng)))
+}
+
+// Returns whether all of the edits were made.
+fn make(edits: [Edit], max_file_pages: Int? = none) -> Bool {
+  if edits is [:delete(name)] { return store.open().delete([name]).first_obstacle() is none }
+  store.open().apply(copy edits, store.Terms { max_file_pages }).is_accepted
+}
+
+// The pages of a store that has every name, and whose last edit may have been killed.
+fn random_store(edit rng: random.Rng) -> List<List<u8>> {
+  var disk = SimulatedDisk(store.empty_file(), free: 1000)
+  for name in names() {
+    with Medium = edit disk { expect make([:put(name, random_value(edit rng))]) }
+  }
+
+  disk.changes_left = Size(rng.below(60))
+  with Medium = edit disk {
+    _ = make(random_edits(edit rng)) catch Fault(_) { false }
+  }
+
+  disk.pages
+}
+
+// Makes some edits, and tells how each one ended and what every record was before it.
+fn story(seed: u32) -> List<Text> {
+  var rng = random.new(seed), told = List<Text>()
+  for _ in 0..4 {
+    for name in names() {
+      told.push("{reading.get(name)?.size else -1}" catch Damaged(damage) { "page {damage.page}" })
+    }
+
+    edits = random_edits(edit rng)
+    limit = if rng.chance(0.5) { some(0) } else { none }
+    told.push("{make(edits, limit)}" catch Damaged(damage) { "page {damage.page}" })
+  }
+
+  told + ["{Medium.page_count()} pages"]
+}
+
+test "a page that can't be read does just what one with a flipped bit does" (seed: u32) {
+  var rng = random.new(seed)
+  pages = random_store(edit rng)
+  for number in [0, pages.size - 1, rng.below(pages.size), rng.below(pages.size)] {
+    var flipped = copy pages
+    flipped[number][100] ^= 1
+    expected = with Medium = SimulatedDisk(flipped, free: 1000) { story(seed) }
+
+    create("s", pages)
+    with Medium = open_to_edit("s") {
+      with Medium = BadSectors { pages: Set.of([number]) } { expect story(seed) == expected }
+    }
+
+    io.remove("s")
+  }
+}
+
+// Has the disk fail the first try at every read.
+type Hesitant {}
+
+Hesitant is Medium {
+  fn read(self, number: Int) -> List<u8>? {
+    Disk.read_at.answer_next(:failed(:other))
+    Medium.read(number)
+  }
+
+  forward page_count, free_pages, write, sync, grow, shrink
+}
+
+test "reads that fail once change nothing" (seed: u32) {
+  var rng = random.new(seed)
+  pages = random_store(edit rng)
+  create("s", pages)
+  create("t", pages)
+  expected = with Medium = open_to_edit("s") { story(seed) }
+  with Medium = open_to_edit("t") {
+    with Medium = Hesitant {} { expect story(seed) == expected }
+  }
+
+  expect io.read("t") == io.read("s")
+}
+
+// These may be both markers, or the tree's last pages, which are the next to move.
+fn random_bad_sectors(edit rng: random.Rng) -> BadSectors {
+  size = Medium.page_count()
+  var pages = Set.of(List.filled_by(rng.below(3), _ => rng.below(size)))
+  for marker in [0, size - 1] {
+    if rng.chance(0.2) { pages.add(marker) }
+  }
+
+  if rng.chance(0.5) {
+    for number in max(size - 35, 2)..size - 1 {
+      if rng.chance(0.6) { pages.add(number) }
+    }
+  }
+
+  BadSectors { pages }
+}
+
+type Records = Map<Key, List<u8>>
+
+fn after(take records: Records, edits: [Edit]) -> Records {
+  for step in edits {
+    match step {
+      :put(name, bytes) => records[name] = bytes
+      :delete(name) => _ = records.swap_remove(name)
+    }
+  }
+
+  records
+}
+
+// Returns those of the states that agree with every record that can be read.
+fn agreeing(take states: List<Records>) -> List<Records> {
+  for name in names() {
+    found = reading.get(name) catch _ { continue }
+    states.retain(records => records.get(name) == found)
+  }
+
+  states
+}
+
+test "whichever reads fail, and work again later, nobody sees half of a batch or a record" (
+  seed: u32,
+) {
+  var rng = random.new(seed)
+  first = names().map(name => Edit.put(name, random_value(edit rng)))
+  var states: List<Records> = [after(Records(), first)]
+  create("s", store.empty_file())
+  with Medium = open_to_edit("s") {
+    expect make(first)
+    for _ in 0..10 {
+      edits = random_edits(edit rng)
+      limit = if rng.chance(0.3) { some(0) } else { none }
+      is_made = with Medium = random_bad_sectors(edit rng) {
+        with Medium = Mortal { changes_left: if rng.chance(0.3) { rng.below(60) } else { 1000 } } {
+          make(edits, limit) catch _ { false }
+        }
+      }
+
+      edited = states.map(records => after(records, edits))
+      states = if is_made { edited } else { states + edited }
+      with Medium = random_bad_sectors(edit rng) {
+        expect not agreeing(states).is_empty()
+        _ = store.open() catch _ {}
+      }
+
+      _ = store.open()
+      states = agreeing(states)
+      expect not states.is_empty()
     }
   }
 }
