@@ -8,6 +8,9 @@ import ./medium { Fault, Medium, page_size }
 // The file grows by this many pages in each write.
 const pages_per_write = 64
 
+// A read that fails may work the next time.
+const read_tries = 3
+
 pub type StoreFile { file: io.File }
 
 pub fn create(path: Path, pages: [List<u8>]) {
@@ -85,6 +88,10 @@ pub StoreFile is Medium {
   }
 
   fn read(self, number: Int) -> List<u8>? {
+    for _ in 1..read_tries {
+      return @file.read_exact(number * page_size, page_size) catch _ { continue }
+    }
+
     or_fault(() => @file.read_exact(number * page_size, page_size))
   }
 

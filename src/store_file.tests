@@ -92,7 +92,7 @@ test "a disk that doesn't say what's free can still give space" with Medium = ne
 
 test "a read that fails isn't taken for the end of the file" with Medium = new_file() {
   expect Medium.read(1) == page_of(2) and Medium.read(2) is none
-  Disk.read_at.answer_next(:failed(:other))
+  for _ in 0..read_tries { Disk.read_at.answer_next(:failed(:other)) }
   expect Medium.read(1) fails Fault { .. }
 }
 
