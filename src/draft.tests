@@ -193,6 +193,36 @@ test "a damaged page doesn't keep the space before it, and is still reported"
   expect audit.count_records(after) fails Damaged { page: damaged, problem: :replaced }
 }
 
+test "a branch isn't followed again once a damaged page may have moved from under it"
+    with Medium = new_disk() {
+  var draft = Draft(tree.empty)
+  draft.put(key(0, :longest), value(2000))  // This fills one leaf.
+  for id in [1, 2] { draft.put(key(id, :longest), value(60_000, id)) }
+  var saved = save(draft)
+
+  // The last page's parent is damaged, and another branch may be too.
+  leaf = saved.page_count - 1
+  expect node.read(leaf).level == 0
+  earlier = Tree { ..saved, page_count: saved.page_count - each(0, 10, 40) }
+  damaged = Set.of([leaf, last_page_at(saved, level: 1), last_page_at(earlier, level: 1)])
+  for number in damaged { flip_bit(number) }
+  draft = Draft(saved)
+  draft.delete(key(0, :longest))
+  saved = save(draft)
+
+  // They only looked damaged, and the last page's place is used again.
+  for number in damaged { flip_bit(number) }
+  draft = Draft(saved)
+  draft.put(key(0, :longest), value(9000))
+  saved = save(draft)
+  found = saved.get(key(2, :longest)) catch Damaged(damage) {
+    expect damaged.has(damage.page)
+    return
+  }
+
+  expect found?.size == 60_000
+}
+
 test "a record that's in no damaged page can be read, shortened, deleted and saved again"
     with Medium = new_disk() {
   var first = Draft(tree.empty)
