@@ -401,20 +401,21 @@ fn Draft.close_holes(edit self) {
   var survey: Survey? = none
   while @holes.pop() is some(hole) {
     last = @tree.page_count - 1
-    if hole != last { @move_node(last, hole, edit survey) }
-    @tree.page_count -= 1
+    if hole == last or @move_node(last, hole, edit survey) { @tree.page_count -= 1 }
   }
 }
 
 // Where a branch links to a page.
 data Link { parent: Int, position: Int }
 
-// The parent of each page that the root leads to. It takes a walk of every branch, so it's only
-// made for a page that no slot leads to, and is then kept up to date.
-type Survey { parents: Map<Int, Int> = Map() }
+// What a walk of every branch found. That's slow, so it's only done for a page that no slot leads
+// to, and is then kept up to date.
+type Survey {
+  parents: Map<Int, Int> = Map(),    // for each page that the root leads to
+  damaged_branches: List<Int> = [],  // those that have no stand-in on the disk
+}
 
-fn Survey.note_move(edit self, from: Int, to: Int, moved: Node, link: Link?) {
-  if link is some(found) { @parents[to] = found.parent }
+fn Survey.note_move(edit self, from: Int, to: Int, moved: Node) {
   if moved.level == 0 { return }
   for entry in moved.entries {
     if @parents.get(entry.child()) == from { @parents[entry.child()] = to }
@@ -422,21 +423,50 @@ fn Survey.note_move(edit self, from: Int, to: Int, moved: Node, link: Link?) {
 }
 
 // Damage never stops a move, or one page at the end of the file would keep all the space before it.
-fn Draft.move_node(edit self, from: Int, to: Int, edit survey: Survey?) {
+// A damaged branch can't be updated, though, so before a page moves from under one, it's given a
+// stand-in. It's then never followed, even if it can be read one day.
+//
+// Returns false if the hole was needed for such a stand-in, and the page has yet to move.
+fn Draft.move_node(edit self, from: Int, to: Int, edit survey: Survey?) -> Bool {
   if not @nodes.has(from) {
     @nodes[from] = node.read(from) catch Damaged(_) { node.stand_in(from) }
   }
 
-  link = if from == @tree.root { none } else { @link_to_update(from, edit survey) }
-  if from == @tree.root { @tree.root = to }
-  if link is some(Link { parent, position }) {
-    @nodes[parent].entries[position].relink(to)
-    @changed.add(parent)
+  var link: Link? = none
+  if from == @tree.root {
+    @tree.root = to
+  } else {
+    link = @link_to_update(from, edit survey)
+
+    // A page that the survey didn't find could be under any of the damaged branches.
+    if link is none and @next_damaged_branch(edit survey) is some((branch, branch_link)) {
+      @place(node.stand_in(branch), to, branch_link, edit survey)
+      return false
+    }
   }
 
-  @nodes[to] = @take_node(from)
-  @changed.add(to)
-  if edit survey is some(known) { known.note_move(from, to, @nodes[to], link) }
+  moved = @take_node(from)
+  if edit survey is some(known) { known.note_move(from, to, moved) }
+  @place(moved, to, link, edit survey)
+  true
+}
+
+fn Draft.place(edit self, take placed: Node, hole: Int, link: Link?, edit survey: Survey?) {
+  @nodes[hole] = placed
+  @changed.add(hole)
+  Link { parent, position } = link else return
+  @nodes[parent].entries[position].relink(hole)
+  @changed.add(parent)
+  if edit survey is some(known) { known.parents[hole] = parent }
+}
+
+fn Draft.next_damaged_branch(self, edit survey: Survey?) -> (Int, Link)? {
+  edit known = try survey
+  while known.damaged_branches.pop() is some(branch) {
+    if @link_in(known, branch) is some(link) { return (branch, link) }
+  }
+
+  none
 }
 
 // Returns the link that has to follow this page when it moves, or none if damage has cut the page
@@ -446,9 +476,8 @@ fn Draft.link_to_update(edit self, moving: Int, edit survey: Survey?) -> Link? {
   var number = @tree.root, link: Link? = none
   for level in reverse 1..@tree.height {
     @load(number, level) catch Damaged(damage) {
-      // The damaged branch above it can't be updated, so it mustn't be followed even if it can be
-      // read one day. The page becomes that branch's stand-in, unless it has one already.
-      if damage.problem != :bad_checksum { return none }
+      // The page becomes the stand-in of the branch above it, unless that has one already.
+      if not needs_stand_in(number, damage) { return none }
       @nodes[moving] = node.stand_in(number)
       return link
     }
@@ -460,6 +489,11 @@ fn Draft.link_to_update(edit self, moving: Int, edit survey: Survey?) -> Link? {
   }
 
   @look_up_link(moving, edit survey)
+}
+
+// Whether the link to this page leads to the damaged page itself.
+fn needs_stand_in(number: Int, damage: Damaged) -> Bool {
+  damage.page == number and damage.problem != :misplaced
 }
 
 // A slot that belongs in this page or below it. A stand-in has none, and nor has an empty leaf.
@@ -482,14 +516,27 @@ fn Draft.look_up_link(edit self, child: Int, edit survey: Survey?) -> Link? {
     survey = made
   }
 
-  // A damaged branch may have lost its link to a stand-in since then.
-  parent = try (try survey).parents.get(child)
+  @link_in(try survey, child)
+}
+
+// A damaged branch may have lost its link to a stand-in since the survey.
+fn Draft.link_in(self, survey: Survey, child: Int) -> Link? {
+  parent = try survey.parents.get(child)
   position = try (try @nodes.get(parent)).entries.find_where(link => link.child() == child)
   Link { parent, position }
 }
 
 fn Draft.survey_below(edit self, number: Int, level: Int, edit survey: Survey) {
-  if level <= 0 or not @can_load(number, level) { return }
+  if level <= 0 { return }
+  @load(number, level) catch Damaged(damage) {
+    if needs_stand_in(number, damage) {
+      @nodes[number] = node.stand_in(number)  // The survey would be wrong if it were read later.
+      survey.damaged_branches.push(number)
+    }
+
+    return
+  }
+
   for child in @nodes[number].entries.map(link => link.child()) {
     survey.parents[child] = number
     @survey_below(child, level - 1, edit survey)

@@ -215,12 +215,12 @@ test "a branch isn't followed again once a damaged page may have moved from unde
   draft = Draft(saved)
   draft.put(key(0, :longest), value(9000))
   saved = save(draft)
-  found = saved.get(key(2, :longest)) catch Damaged(damage) {
+  _ = saved.get(key(2, :longest)) catch Damaged(damage) {
     expect damaged.has(damage.page)
     return
   }
 
-  expect found?.size == 60_000
+  panic("a record was read though its last page is lost")
 }
 
 test "a record that's in no damaged page can be read, shortened, deleted and saved again"
