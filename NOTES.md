@@ -10,13 +10,15 @@ None.
 4. After a kill, the store recovers with no free disk left.
 5. A batch never uses more pages than were reserved for it.
 6. What I was told is saved stays saved, and I never see half of a batch or half of a record, even after a kill and one damaged page.
-7. A damaged page only stops the edits that need that page.
+7. A damaged page, even one that can't be read, only stops the edits that need that page.
 8. No key or value makes an edit exit with 0 without being saved.
 9. Only records that I called expendable are evicted, no more than are needed, and none for a batch that's refused.
 10. Once a record has been evicted, the batch can't run out of space, whatever other apps do.
 11. An edit never grows the file past my limit.
 12. A swap is never refused for lack of space, and never evicts a record.
 13. A swap gives back the space that the old value no longer needs.
+14. Whichever reads fail, I'm never shown half of a batch or half of a record.
+15. A read that fails once, and would work the next time, never costs a record.
 
 ## Other rules
 These five are settled limits.
@@ -40,6 +42,8 @@ The rest:
 - A command needs a page if one of its record's pieces belongs there, or the piece after its last, whose absence marks the end. It also needs the header, and the branches above those pages.
 - A deletion that meets damage goes on to its other keys, and exits with 4 at the end. A recovery that gives up on one doesn't change its command's exit code. An edit that damage stops still prints what its recovery did.
 - A damaged page that has to move, so that the file can shrink, is replaced by a stand-in. Its bytes are then lost, and it's still reported under its old number. Pages that a damaged branch has cut off keep their space.
+- A damaged branch also gets a stand-in before a page that may be under it moves, which can take one of the pages that an edit frees. What has a stand-in stays lost, even if the disk can read it later.
+- A read that fails for a reason that's about the whole file, such as its permissions, is a disk failure and not damage.
 - A file that has lost part of its reserve is damaged. `get` and `list` still work, and edits don't.
 - Writers take turns, and wait for readers, with no time limit.
 - Deleted bytes aren't wiped, and may stay in the file's spare pages.

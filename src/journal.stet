@@ -177,17 +177,21 @@ fn write_marker(at: Int, marker: Marker) {
   Medium.write(at, page.seal(marker_page, bytes.encode(marker)))
 }
 
-// Clears the markers, even if they look clear. A last page that isn't a marker is left alone, since
-// it may be a copy, or have no space behind it yet.
+// Clears the markers, even if they look clear. A last page that's seen not to be a marker is left
+// alone, since it may be a copy, or have no space behind it yet.
 pub fn clear(file_pages: Int) {
   // A second marker that stayed set could undo a later edit, if the first were damaged.
   claim if succeeds {
     is_settled() and any read_marker(at) returned found {
-      at == file_pages - 1 and (found is none or Medium.write(at, idle_marker()) returned _)
+      at == file_pages - 1
+        and (found is :unrelated | :garbled or Medium.write(at, idle_marker()) returned _)
     }
   }
 
-  if read_marker(file_pages - 1) is not none { Medium.write(file_pages - 1, idle_marker()) }
+  if read_marker(file_pages - 1) is :marker(_) | :unreadable(_) {
+    Medium.write(file_pages - 1, idle_marker())
+  }
+
   clear_first()
 }
 
@@ -251,16 +255,30 @@ pub fn find_undo() -> Undo {
 }
 
 fn find_marker() -> Marker? {
-  if read_marker(marker_page) is some(first) { return first }
+  first = read_marker(marker_page)
+  if first is :marker(found) { return found }
   file_pages = Medium.page_count()
-  if file_pages == 0 { none } else { read_marker(file_pages - 1) }
+  if file_pages == 0 { return none }
+  match (first, read_marker(file_pages - 1)) {
+    (_, :marker(second)) => second
+
+    // A power cut doesn't explain these, and there may be a journal that neither can show.
+    (:unreadable(damage), :unreadable(_) | :garbled) | (_, :unreadable(damage)) => fail damage
+    else => none
+  }
 }
 
-fn read_marker(number: Int) -> Marker? {
-  sealed = try Medium.read(number)
-  if page.number_of(sealed) != marker_page { return none }
+// What's in a page that may be a marker. It's `unrelated` if it's missing, spare or another page.
+type Finding = marker(Marker) | unrelated | garbled | unreadable(Damaged)
+
+fn read_marker(number: Int) -> Finding {
+  read = Medium.read(number) catch Damaged(damage) { return :unreadable(damage) }
+  sealed = read else return :unrelated
+  home = page.number_of(sealed)
+    else return if medium.is_spare(sealed) { :unrelated } else { :garbled }
+  if home != marker_page { return :unrelated }
   var at = 0
-  bytes.try_decode_at<Marker>(page.body_of(sealed), edit at)
+  :marker(bytes.try_decode_at<Marker>(page.body_of(sealed), edit at) else return :garbled)
 }
 
 // It's safe to be killed here and start again. Call `clear` afterward.
@@ -289,21 +307,21 @@ fn Undo.mend_markers(self) {
   // An earlier release had one marker, and its copies may reach the end of the file.
   last_page = Medium.page_count() - 1
   if last_page < Int(@marker.start) + @marker.copies { return }
-  if read_marker(last_page) != @marker {
+  if read_marker(last_page) != :marker(@marker) {
     write_marker(last_page, @marker)
     Medium.sync()
   }
 
   // What a failed sync lost still reads back, and no later sync saves it. So only a page that was
   // overwritten shows that the first marker reached the disk.
-  if read_marker(marker_page) != @marker or not @has_changed_page() {
+  if read_marker(marker_page) != :marker(@marker) or not @has_changed_page() {
     write_marker(marker_page, @marker)
     Medium.sync()
   }
 }
 
 fn Undo.has_changed_page(self) -> Bool {
-  @copies.any((home, at) => Medium.read(home) != Medium.read(at))
+  @copies.any((home, at) => (Medium.read(home) != Medium.read(at)) catch Damaged(_) { false })
 }
 
 fn Undo.restore_pages(self) {

@@ -136,3 +136,48 @@ test "a garbled marker isn't taken for a damaged journal" {
     expect find_undo().copies.is_empty()
   }
 }
+
+// These pages can't be read, even once they're written.
+type Unreadable { pages: List<Int> }
+
+Unreadable is Medium {
+  fn read(self, number: Int) -> List<u8>? {
+    if @pages.has(number) { fail Damaged { page: number, problem: :unreadable } }
+    Medium.read(number)
+  }
+
+  forward page_count, free_pages, write, sync, grow, shrink
+}
+
+fn half_changed() -> SimulatedDisk {
+  var disk = full_disk()
+  disk.changes_left = 7
+  with Medium = edit disk { expect commit(change(), file_pages) fails _ }
+  disk.restart()
+  expect not is_old(disk) and not is_new(disk)
+  disk
+}
+
+test "a recovery needs only one marker, and none of the pages that it restores" {
+  var disk = half_changed()
+  with Medium = edit disk {
+    with Medium = Unreadable { pages: [each(marker_page, file_pages - 1), 1, 3] } { recover() }
+  }
+
+  expect is_old(disk)
+  expect disk.pages[marker_page] == idle_marker() and disk.pages[file_pages - 1] == idle_marker()
+}
+
+test "a marker that can't be read isn't taken for no journal if the other is damaged too" {
+  (unreadable, other) = each((marker_page, file_pages - 1), (file_pages - 1, marker_page))
+  with Medium = half_changed() {
+    with Medium = Unreadable { pages: [unreadable, other] } {
+      expect find_undo() fails Damaged { page: marker_page, problem: :unreadable }
+    }
+
+    Medium.write(other, List.filled(medium.page_size, u8('?')))
+    with Medium = Unreadable { pages: [unreadable] } {
+      expect find_undo() fails Damaged { page: unreadable, problem: :unreadable }
+    }
+  }
+}

@@ -1,7 +1,10 @@
 // What the store needs from a disk: one file of pages. Only `grow` takes disk space, as long as
 // every `write` is inside the file.
+import ./page { Damaged }
 
 pub const page_size = 4096
+
+const filler: u8 = 0xa5
 
 // The disk failed, or a simulated process was killed. `is_full_at_sync` says that a sync found no
 // room for what had been written.
@@ -18,8 +21,8 @@ pub port Medium {
   // How many more pages the disk has room for, or none if it doesn't say.
   free_pages() readonly -> Size? fails Fault
 
-  // Returns none if the file ends first.
-  read(number: Int) readonly -> List<u8>? fails Fault
+  // Returns none if the file ends first, and fails with Damaged if the disk can't read this page.
+  read(number: Int) readonly -> List<u8>? fails Fault | Damaged
 
   write(number: Int, bytes: [u8]) keeps fails Fault
 
@@ -46,5 +49,8 @@ pub spec fn is_all_synced() -> Bool {
 pub fn spare_page() -> List<u8> {
   claim result.size == page_size and not result.has(0)
 
-  List.filled(page_size, u8(0xa5))
+  List.filled(page_size, filler)
 }
+
+// Whether nothing has been put in this page. A power cut or an earlier release can leave zeros.
+pub fn is_spare(bytes: [u8]) -> Bool { bytes.all(byte => byte == filler or byte == 0) }

@@ -12,6 +12,7 @@ pub data Damaged { page: Int, problem: Problem }
 
 pub table Problem | description: Str {
   missing         | "is missing"
+  unreadable      | "can't be read"
   bad_checksum    | "doesn't match its checksum"
   malformed       | "can't be understood"
   misplaced       | "doesn't fit its place in the tree"

@@ -4,11 +4,12 @@ import file_details
 import io
 import system { Disk }
 import ./medium { Fault, Medium, page_size }
+import ./page { Damaged }
 
 // The file grows by this many pages in each write.
 const pages_per_write = 64
 
-// A read that fails may work the next time.
+// A read that fails may work the next time, and an edit may give up a page that it can't read.
 const read_tries = 3
 
 pub type StoreFile { file: io.File }
@@ -92,7 +93,11 @@ pub StoreFile is Medium {
       return @file.read_exact(number * page_size, page_size) catch _ { continue }
     }
 
-    or_fault(() => @file.read_exact(number * page_size, page_size))
+    @file.read_exact(number * page_size, page_size) catch e {
+      // Any other reason is about the file, and not about this page.
+      if e.reason is :other { fail Damaged { page: number, problem: :unreadable } }
+      fail Fault { message: "{e}" }
+    }
   }
 
   fn write(self, number: Int, bytes: [u8]) {

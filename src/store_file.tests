@@ -93,6 +93,8 @@ test "a disk that doesn't say what's free can still give space" with Medium = ne
 test "a read that fails isn't taken for the end of the file" with Medium = new_file() {
   expect Medium.read(1) == page_of(2) and Medium.read(2) is none
   for _ in 0..read_tries { Disk.read_at.answer_next(:failed(:other)) }
+  expect Medium.read(1) fails Damaged { page: 1, problem: :unreadable }
+  for _ in 0..read_tries { Disk.read_at.answer_next(:failed(:denied)) }
   expect Medium.read(1) fails Fault { .. }
 }
 
