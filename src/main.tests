@@ -180,7 +180,10 @@ test "each mistake has its message and exit code" with scenarios {
     expect run_command("delete s").exit_code == 2
 
     scenarios.write_file("letter", "Dear Tunde")
-    expect run_command("put letter a b") == failure(4, "the store is damaged: page 1 is missing")
+    for command in ["put letter a b", "recover letter"] {
+      expect run_command(command) == failure(4, "the store is damaged: page 1 is missing")
+    }
+
     expect scenarios.read_file("letter") == "Dear Tunde"
   })
 }
@@ -485,6 +488,44 @@ test "a store that has lost part of its reserve isn't called sound" with scenari
     scenarios.write_file("s", bytes[..bytes.size - 1])
     expect run_command("check s")
       == failure(4, "the store is damaged: page {bytes.size / medium.page_size - 1} is missing")
+  })
+}
+
+test "a store that has lost its last byte works again after recover" with scenarios {
+  scenarios.run(main, autostart: false, () => {
+    expect run_command("create s").exit_code == 0
+    for name in ["a", "b"] {
+      expect run_command("put s {name}", input: value(300_000)).exit_code == 0
+    }
+
+    expect run_command("put s z hello").exit_code == 0
+    whole = scenarios.read_file_bytes("s") else panic("the store exists")
+    scenarios.write_file("s", whole[..whole.size - 1])
+    for command in ["put s z x", "delete s a", "batch s"] {
+      expect run_command(command) == failure(
+        4,
+        "the store is damaged: page 163 is missing from the reserve, so run `headroom recover`",
+      )
+    }
+
+    set_free_bytes(0)
+    expect run_command("recover s") == failure(
+      4,
+      "the disk has no room to restore the reserve, which needs 1 page (4 KiB) of free space",
+    )
+    expect scenarios.read_file_bytes("s") == copy whole[..whole.size - 1]
+
+    set_free_bytes(medium.page_size)
+    expect run_command("recover s") == CommandResult { stdout: "recovered: restored the reserve\n" }
+    expect scenarios.read_file_bytes("s")?.size == whole.size
+
+    set_free_bytes(0)
+    expect run_command("recover s") == CommandResult { stdout: "nothing to recover\n" }
+    for command in ["check s", "put s z x", "delete s a"] {
+      expect run_command(command).exit_code == 0
+    }
+
+    expect run_command("list s").stdout == "b 300000\nz 1\n"
   })
 }
 
