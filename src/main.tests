@@ -1,5 +1,8 @@
 // These tests run the real main, with real file calls, on a simulated machine.
 import server/scenarios { CommandResult, check_all_or_nothing, check_concurrent, run_command }
+import ./header
+import ./journal
+import ./reservation
 import ./samples { key, value }
 import ./simulated_disk { SimulatedDisk }
 
@@ -526,6 +529,77 @@ test "a store that has lost its last byte works again after recover" with scenar
     }
 
     expect run_command("list s").stdout == "b 300000\nz 1\n"
+  })
+}
+
+type Interrupted = deletion | replacement | addition
+
+// A store whose last edit was killed after this many changes, if it takes more.
+fn interrupted(edit_kind: Interrupted, changes: Size) -> SimulatedDisk {
+  var disk = SimulatedDisk(store.empty_file(), free: 100)
+  edits: List<Edit> = [:put(key(1), value(40_000)), :put(key(2), value(5))]
+  with Medium = edit disk { expect store.open().apply(edits).is_accepted }
+  disk.changes_left = changes
+  with Medium = edit disk {
+    {
+      match edit_kind {
+        :deletion => _ = store.open().delete([key(1)])
+        :replacement => _ = store.open().apply([:put(key(1), value(50_000, seed: 1))])
+        :addition => _ = store.open().apply([:put(key(3), value(20_000))])
+      }
+    } catch Fault(_) {}
+  }
+
+  disk
+}
+
+type Changes = Int where 0 <= it <= 50
+type LostPages = Int where 0 <= it <= 25
+
+test "however much a file has lost, recover mends it unless that's the tree's or a journal's" (
+  edit_kind: Interrupted,
+  changes: Changes,
+  lost_pages: LostPages,
+  lost_bytes: u8,
+) with scenarios {
+  var disk = interrupted(edit_kind, changes)
+  whole = disk.pages.join([])
+  cut = whole[..max(whole.size - lost_pages * medium.page_size - lost_bytes, 0)]
+  undo = with Medium = edit disk { journal.find_undo() }
+  found = with Medium = edit disk {
+    with Medium = undo { header.read().tree }
+  }
+
+  size = cut.size / medium.page_size
+  is_harmed = size < found.page_count or undo.copies.any((_, at) => at >= size)
+  is_short = size < reservation.resting_pages(found)
+  scenarios.run(main, autostart: false, () => {
+    scenarios.write_file("whole", whole)
+    scenarios.write_file("s", cut)
+    if is_short and changes % 2 == 0 {
+      refusal = run_command("delete s 000002")
+      expect refusal.exit_code == 4 and refusal.stderr.contains("recover") == not is_harmed
+    }
+
+    before = scenarios.read_file_bytes("s")
+    set_free_bytes(0)
+    expect run_command("recover s").exit_code == if is_short or is_harmed { 4 } else { 0 }
+    if is_short or is_harmed { expect scenarios.read_file_bytes("s") == before }
+
+    set_free_bytes(1_000_000)
+    recovery = run_command("recover s")
+    if is_harmed {
+      expect recovery.exit_code == 4 and scenarios.read_file_bytes("s") == before
+      return
+    }
+
+    expect recovery.exit_code == 0
+    expect recovery.stdout.starts_with("recovered: restored the reserve\n") == is_short
+    expect run_command("recover whole").exit_code == 0
+    set_free_bytes(0)
+    for command in ["check _", "list _", "get _ 000001", "delete _ 000001 000003", "check _"] {
+      expect run_command(command.replace("_", "s")) == run_command(command.replace("_", "whole"))
+    }
   })
 }
 
