@@ -1,7 +1,7 @@
 # Notes
 
 ## Open questions
-None.
+- Should `recover` restore the reserve of a file that's cut short if its page 0 is damaged too? Both markers are then gone, so a half-made edit can't be ruled out. For now it exits with 4, names page 0 and changes nothing, for the sake of rules 6 and 14.
 
 ## Rules that must always hold
 1. Once my batch is accepted, it never runs out of space.
@@ -19,6 +19,7 @@ None.
 13. A swap gives back the space that the old value no longer needs.
 14. Whichever reads fail, I'm never shown half of a batch or half of a record.
 15. A read that fails once, and would work the next time, never costs a record.
+16. In a file that's whole, deleting and recovering take nothing from the disk.
 
 ## Other rules
 These five are settled limits.
@@ -44,7 +45,7 @@ The rest:
 - A damaged page that has to move, so that the file can shrink, is replaced by a stand-in. Its bytes are then lost, and it's still reported under its old number. Pages that a damaged branch has cut off keep their space.
 - A damaged branch also gets a stand-in before a page that may be under it moves, which can take one of the pages that an edit frees. What has a stand-in stays lost, even if the disk can read it later.
 - A read that fails for a reason that's about the whole file, such as its permissions, is a disk failure and not damage.
-- A file that has lost part of its reserve is damaged. `get` and `list` still work, and edits don't.
+- `check` calls a file that has lost part of its reserve damaged, until `recover` has restored it. `get` and `list` work on it, unless page 0 can't be read. Another edit may roll back a killed one before it says to run `recover`.
 - Writers take turns, and wait for readers, with no time limit.
 - Deleted bytes aren't wiped, and may stay in the file's spare pages.
 - A batch is held in memory with the pages that it touches, so a `put` takes about twice its value's size. Evictions can add as much as the evicted records' size, and the batch is rehearsed several times to choose them. `get` and `list` hold their output in memory.

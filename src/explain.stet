@@ -135,6 +135,10 @@ pub fn recovery(done: Recovery) -> List<Text> {
   })
 }
 
+pub fn no_room_for_reserve(count: Int) -> Text {
+  "the disk has no room to restore the reserve, which needs {space(count)} of free space"
+}
+
 pub fn summary(found: Summary) -> List<Text> {
   [
     "sound: {found.records.with_noun("record", "records")} in a file of {space(found.file_pages)}",

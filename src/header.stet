@@ -44,6 +44,11 @@ pub fn read() -> Header {
   Header { ..saved, swap: bytes.try_decode_at<Swap>(body, edit at) }  // Zeros read as none.
 }
 
+// Whether a file of this size has all of the tree, and not all of the reserve.
+pub fn Header.lacks_only_reserve(self, file_pages: Int) -> Bool {
+  @tree.page_count <= file_pages < reservation.resting_pages(@tree)
+}
+
 // Returns the number of pages in the file, and fails if it has been cut short.
 pub fn Header.check_file_size(self) -> Size {
   pages = Medium.page_count()

@@ -195,13 +195,24 @@ pub fn clear(file_pages: Int) {
   clear_first()
 }
 
+// Clears a marker in a page that's no longer the file's last, since a trim could make it so again.
+pub fn clear_former_last(number: Int) {
+  if read_marker(number) is :marker(_) { Medium.write(number, idle_marker()) }
+}
+
 fn clear_first() {
   Medium.write(marker_page, idle_marker())
   Medium.sync()
 }
 
 // For each page that an unfinished change may have overwritten, where its copy is.
-pub type Undo { pub readonly copies: Map<Int, Int> = Map(), marker: Marker = Marker {} }
+pub type Undo {
+  pub readonly copies: Map<Int, Int> = Map(),
+  marker: Marker = Marker {},
+
+  // A file that's been cut short has lost its second marker, so with this it could hide a journal.
+  pub readonly first_marker_damage: Damaged? = none,
+}
 
 // Whether this page of the file was read, and is the copy of a page that will be restored.
 spec fn Undo.restores_from(self, at: Int) -> Bool {
@@ -218,7 +229,7 @@ spec fn Undo.restores_from(self, at: Int) -> Bool {
 pub fn find_undo() -> Undo {
   // It doesn't give up on a journal that the marker names, or on any copy in it.
   claim if succeeds {
-    any find_marker() returned found {
+    any find_marker(_) returned found {
       if found is some(marker) {
         every at in Int(marker.start)..Int(marker.start) + marker.copies {
           result.restores_from(at)
@@ -233,7 +244,14 @@ pub fn find_undo() -> Undo {
     }
   }
 
-  marker = find_marker() else return Undo {}
+  first = read_marker(marker_page)
+  first_marker_damage: Damaged? = match first {
+    :marker(_) => none
+    :unreadable(damage) => damage
+    :unrelated | :garbled => Damaged { page: marker_page, problem: :bad_checksum }
+  }
+
+  marker = find_marker(first) else return Undo { first_marker_damage }
   file_pages = Medium.page_count()
   if marker.start > file_pages { fail Damaged { page: file_pages, problem: :missing } }
   var copies = Map<Int, Int>(), hash = xxh.Xxh64.new()
@@ -251,11 +269,10 @@ pub fn find_undo() -> Undo {
     fail Damaged { page: marker_page, problem: :wrong_journal }
   }
 
-  Undo { copies, marker }
+  Undo { copies, marker, first_marker_damage }
 }
 
-fn find_marker() -> Marker? {
-  first = read_marker(marker_page)
+fn find_marker(first: Finding) -> Marker? {
   if first is :marker(found) { return found }
   file_pages = Medium.page_count()
   if file_pages == 0 { return none }

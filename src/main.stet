@@ -84,10 +84,16 @@ fn run(command: Command) -> Report {
     store_file.open_to_read,
     store_file.open_to_edit,
   ]
-  claim never uses Medium.write except [store.open, store.Store.apply, store.Store.delete]
-  claim never uses Medium.grow except [store.Store.apply]
+  claim never uses Medium.write except [
+    store.restore_reserve,
+    store.open,
+    store.Store.apply,
+    store.Store.delete,
+  ]
+  claim never uses Medium.grow except [store.restore_reserve, store.Store.apply]
   claim never uses Medium.shrink except [store.open, store.Store.apply, store.Store.delete]
 
+  claim before store.restore_reserve() { command is :recover(_) }
   claim if command is :get(_, _) | :list(_, _) | :check(_) {
     store_file.open_to_edit never called and store_file.create never called
   }
@@ -210,7 +216,9 @@ fn delete(path: Path, keys: [Key]) -> Report {
 
 fn recover(path: Path) -> Report {
   with Medium = store_file.open_to_edit(path) {
-    recovered = explain.recovery(store.open().recovery)
+    var recovered = List<Text>()
+    if store.restore_reserve() { recovered.push("recovered: restored the reserve") }
+    recovered.append(explain.recovery(store.open().recovery))
     report(if recovered.is_empty() { ["nothing to recover"] } else { recovered })
   }
 }
@@ -286,6 +294,7 @@ fn main() -> u8 {
       batch.BadLine(line) => stop(:bad_input, "line {line.number}: {line.problem}")
       io.Error(reason) => stop(:bad_input, "{reason}")
       Damaged(damage) => stop(:broken, "{damage}")
+      store.NoRoomForReserve(lack) => stop(:broken, explain.no_room_for_reserve(lack.pages))
       Fault(fault) => stop(:broken, "the disk failed: {fault}")
     }
   }

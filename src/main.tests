@@ -648,6 +648,16 @@ test "whatever fails, a batch that shrinks the tree is all or nothing" with scen
   )
 }
 
+test "whatever fails, restoring the reserve loses nothing" with scenarios {
+  with_store(() => {
+    bytes = scenarios.read_file_bytes("s") else panic("the store exists")
+    scenarios.write_file("s", bytes[..bytes.size - 5000])
+
+    // A last page that can't be read is cleared as a marker, so the spare pages may differ.
+    check_all_or_nothing("recover s", reads: reads + ["check s"], ignored_files: ["s"])
+  })
+}
+
 test "whatever fails, a deletion on a full disk is all or nothing" with scenarios {
   with_store(() => {
     set_free_bytes(0)

@@ -12,6 +12,7 @@ pub data Damaged { page: Int, problem: Problem }
 
 pub table Problem | description: Str {
   missing         | "is missing"
+  lost_reserve    | "is missing from the reserve, so run `headroom recover`"
   unreadable      | "can't be read"
   bad_checksum    | "doesn't match its checksum"
   malformed       | "can't be understood"

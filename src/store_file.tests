@@ -1,6 +1,7 @@
 // These tests run the real file's layer on a fake disk, whose calls they can fail one by one.
 import random
 import system { FakeDisk, FsError }
+import ./journal
 import ./node { Key }
 import ./page { Damaged }
 import ./reading
@@ -463,6 +464,56 @@ test "whichever reads fail, and work again later, nobody sees half of a batch or
       _ = store.open()
       states = agreeing(states)
       expect not states.is_empty()
+    }
+  }
+}
+
+test "a file that has lost one marker isn't mended, or read, if the other can't be" {
+  var disk = SimulatedDisk(store.empty_file(), free: 100)
+  with Medium = edit disk { expect make([:put(samples.key(1), samples.value(9000))]) }
+  disk.changes_left = 11
+  with Medium = edit disk {
+    expect make([:put(samples.key(1), samples.value(9000, seed: 1))]) fails Fault { .. }
+  }
+
+  var pages = copy disk.pages[..disk.pages.size - 1]
+  create("s", pages)
+  with Medium = open_to_edit("s") {
+    expect reading.get(samples.key(1)) == samples.value(9000)
+    with Medium = BadSectors { pages: Set.of([0]) } {
+      expect reading.get(samples.key(1)) fails Damaged { page: 0, problem: :unreadable }
+      expect store.restore_reserve() fails Damaged { page: 0, problem: :unreadable }
+    }
+
+    pages[0][100] ^= 1
+    Medium.write(0, pages[0])
+    expect store.restore_reserve() fails Damaged { page: 0, problem: :bad_checksum }
+  }
+
+  expect io.read("s") == pages.join([])
+}
+
+test "a reserve that's restored has no torn page, and no marker that's still set" {
+  var disk = SimulatedDisk(store.empty_file(), free: 100)
+  disk.changes_left = 8
+  with Medium = edit disk {
+    expect make([:put(samples.key(1), samples.value(5))]) fails Fault { .. }
+  }
+
+  whole = disk.pages.join([])
+  create("s", [copy whole[..whole.size - each(1, page_size + 1)]])
+  with Medium = open_to_edit("s") {
+    // This puts a second marker in what's now the last page.
+    expect store.open() fails Damaged { problem: :lost_reserve, .. }
+    expect store.restore_reserve() and store.open().recovery.pages_restored == 2
+  }
+
+  for bytes in io.read("s").chunks(page_size) {
+    number = page.number_of(bytes)
+    expect if number is none {
+      bytes == medium.spare_page()
+    } else {
+      number != 0 or bytes == journal.idle_marker()
     }
   }
 }
