@@ -944,9 +944,42 @@ fn with_large_photo(scene: fn()) {
   })
 }
 
-test "whatever fails, a swap on a full disk is all or nothing" with scenarios {
+test "through kills and power cuts, a swap on a full disk is all or nothing" with scenarios {
   set_time_limit(120s)
-  with_large_photo(() => check_all_or_nothing("put s photo", input: "p".repeat(4096), reads: reads))
+  with_large_photo(
+    () => check_all_or_nothing("put s photo", input: "p".repeat(4096), reads: reads, except: [
+      :error,
+    ])
+  )
+}
+
+// These errors include every try at one read. That page is damaged, so the video may lose it.
+test "whatever fails, a swap on a full disk leaves the old value or the new one" with scenarios {
+  set_time_limit(120s)
+  with_large_photo(
+    () => check_all_or_nothing(
+      "put s photo",
+      input: "p".repeat(4096),
+      reads: ["get s name", "get s photo"],
+      ignored_files: ["s"],
+    )
+  )
+}
+
+test "whichever call the disk fails once, a swap on a full disk loses no record" with scenarios {
+  passed = each(0..300)
+  with_large_photo(() => {
+    scenarios.main_host().edit_disk(disk => disk.failing_calls = [passed])
+    outcome = run_command("put s photo", input: "p".repeat(4096))
+    scenarios.main_host().edit_disk(disk => disk.failing_calls = [])
+    expect outcome.exit_code == 0 or passed < 299  // The swap has fewer calls than that.
+    scenarios.power_loss()
+
+    expect run_command("recover s").exit_code == 0 and run_command("check s").exit_code == 0
+    listed = run_command("list s").stdout
+    expect listed == "name 6\nphoto 4096\nvideo 36000\n"
+      or (outcome.exit_code != 0 and listed == "name 6\nphoto 36000\nvideo 36000\n")
+  })
 }
 
 test "a swap and another command at once act as if one ran after the other" with scenarios {
