@@ -12,6 +12,9 @@ pub type Draft {
   holes: List<Int> = [],  // pages that the tree no longer uses
   splits: Int = 0,
   latest: Slot? = none,  // the slot that was inserted last
+
+  // A bad sector can take seconds to fail, and each merge beside it would try it again.
+  unreadable: Set<Int> = Set(),
 }
 
 // The pages to write, and the tree that they make.
@@ -29,8 +32,13 @@ pub fn Draft.pages_freed(self) -> Int { @holes.size }
 fn Draft.load(edit self, number: Int, level: Int) {
   if @nodes.get(number) is some(known) {
     known.check_level(number, level)
-  } else {
-    @nodes[number] = @tree.read_node(number, level)
+    return
+  }
+
+  if @unreadable.has(number) { fail Damaged { page: number, problem: :unreadable } }
+  @nodes[number] = @tree.read_node(number, level) catch Damaged(damage) {
+    if damage.problem == :unreadable { @unreadable.add(number) }
+    fail damage
   }
 }
 
