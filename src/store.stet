@@ -1,6 +1,7 @@
 // The engine's writing side. Each batch is rehearsed in memory, then gets all its space or is
 // refused, and only then is written.
-part store_plan, store_progress, store_search, store_swap
+part store_deletion, store_plan, store_recovery, store_reserve, store_search, store_swap
+part store_progress, store_promises
 
 import ./draft { Draft, Outcome }
 import ./expendable { Prefix, Queue, has_prefix }
@@ -11,9 +12,6 @@ import ./node { Key, Slot }
 import ./page { Damaged, PageWrite }
 import ./reservation { Reservation, can_afford_removal, resting_pages }
 import ./tree { Listing, Tree }
-
-// A deletion's step holds its pages in memory, so it's kept to this many even if there's more room.
-const max_step_pages = 2048
 
 pub type Edit = put(Key, List<u8>) | delete(Key)
 
@@ -36,64 +34,6 @@ pub data Verdict {
   shrunk: Shrinkage? = none,  // a swap that went in steps, whose reservation is its first step's
 }
 
-// One step of a deletion, whose journal had `room` pages to fit in.
-pub data Step { room: Int, journal_pages: Int, pages_freed: Int }
-
-// The damage that kept a deletion from a piece of this record.
-pub data Obstacle { key: List<u8>, damage: Damaged }
-
-pub data Deletion {
-  steps: List<Step> = [],
-  deleted: Int = 0,
-  missing: List<Key> = [],
-  untouched: List<Obstacle> = [],  // records whose first piece it couldn't reach
-  abandoned: List<Obstacle> = [],  // records that are gone, though their later pieces stay
-}
-
-pub fn Deletion.first_obstacle(self) -> read Obstacle? {
-  @untouched.first() else @abandoned.first()
-}
-
-spec fn Deletion.keys_seen(self) -> Int { @deleted + @missing.size + @untouched.size }
-
-// Whether the tree was asked to remove this piece of a record, and said that it was there, that it
-// wasn't, or that damage was in the way.
-spec fn was_tried(key: [u8], piece: Int) -> Bool {
-  (any Draft.remove(_, slot) returned _ { slot.key == key and slot.piece == piece })
-    or any Draft.remove(_, slot) failed _ { slot.key == key and slot.piece == piece }
-}
-
-spec fn was_found(key: [u8], piece: Int, answer: Bool) -> Bool {
-  any Draft.remove(_, slot) returned was_there {
-    slot.key == key and slot.piece == piece and was_there == answer
-  }
-}
-
-// Whether each record that a removal failed on is among these.
-spec fn are_failures_among(untouched: [Obstacle], abandoned: [Obstacle]) -> Bool {
-  every Draft.remove(_, slot) failed _ {
-    has_key(untouched, slot.key) or has_key(abandoned, slot.key)
-  }
-}
-
-spec fn has_key(obstacles: [Obstacle], key: [u8]) -> Bool {
-  any obstacle in obstacles { obstacle.key == key }
-}
-
-spec fn has_finished_each_record() -> Bool {
-  every Draft.remove(_, slot) returned was_there {
-    not was_there or was_tried(slot.key, slot.piece + 1)
-  }
-}
-
-// A recovery rolls back pages, or takes the steps that a deletion or a swap had left, or both.
-pub data Recovery {
-  pages_restored: Int,
-  steps: List<Step> = [],
-  abandoned: List<Obstacle> = [],
-  is_swap: Bool = false,
-}
-
 // A store that has just been recovered. An edit uses it up, so nothing can go on from an edit that
 // failed without recovering first.
 pub unique type Store { tree: Tree, pub readonly recovery: Recovery }
@@ -112,161 +52,9 @@ pub fn empty_file() -> List<List<u8>> {
   pages
 }
 
-pub data NoRoomForReserve { pages: Int }
-
-// Takes from the disk again any spare pages that the file has lost, and returns whether there were
-// any. Call `open` afterward.
-pub fn restore_reserve() -> Bool {
-  // It only takes space for a file that has its whole tree, and only what the reserve lacks.
-  claim before Medium.grow(size) {
-    any header.read() returned found {
-      size == resting_pages(found.tree)
-        and any Medium.page_count() returned had { found.tree.page_count <= had and had < size }
-    }
-  }
-
-  // If it doesn't get that space, it changes nothing.
-  claim before Medium.write(_, _) { Medium.grow returned true }
-  claim Medium.shrink never called
-  claim if succeeds { result == (Medium.grow returned true) }
-
-  undo = journal.find_undo()
-  saved = with Medium = undo { header.read() }
-  file_pages = Medium.page_count()
-  if not saved.lacks_only_reserve(file_pages) { return false }
-  if undo.first_marker_damage is some(damage) { fail damage }
-
-  needed = resting_pages(saved.tree)
-  if not Medium.grow(needed) { fail NoRoomForReserve { pages: needed - file_pages } }
-  Medium.write(file_pages, medium.spare_page())  // What was left of it would look garbled.
-  journal.clear_former_last(file_pages - 1)
-  true
-}
-
-// Undoes a batch, or finishes a deletion or a swap, that a kill interrupted, and gives back any
-// space that was set aside for it.
-pub fn open() -> Store {
-  claim never uses Medium except [recover]
-  claim if succeeds {
-    any recover() returned recovered { result.tree == recovered.tree }
-  }
-
-  // A disk may accept pages and only find out at a sync that it has no room for them. If the run
-  // that added them was killed, it's this one that's told. Starting over is safe after any fault.
-  recover() catch Fault { is_full_at_sync: true, .. } { recover() }
-}
-
-fn recover() -> Store {
-  // Recovery takes no space: it only writes inside the file as it found it.
-  claim Medium.grow never called
-  claim before Medium.write(number, _) {
-    Medium.shrink never called and any Medium.page_count() returned size { number < size }
-  }
-
-  // It leaves a file that has the whole emergency reserve, which the other claims here start from.
-  claim if succeeds {
-    last Medium.shrink(size) returned _ and size == result.file_pages()
-  }
-
-  claim before Medium.shrink(size) {
-    any Medium.page_count() returned found { size <= found }
-  }
-
-  // The journal that it finds is rolled back, and on the disk, before anything else relies on that.
-  claim never uses Medium.write except [journal.Undo.roll_back, journal.clear, journal.commit]
-  claim before header.read() { has_rolled_back() }
-  claim before journal.clear(_) { has_rolled_back() }
-
-  // Pages are only reused or given back once no journal could come back to need them.
-  claim before journal.commit(_) { journal.is_settled() }
-  claim before Medium.shrink(_) { journal.is_settled() }
-
-  // What it gives back is no part of the tree, or of the reserve.
-  claim before Medium.shrink(size) {
-    any header.read() returned found { holds_latest(size, found.tree) }
-  }
-
-  // It finishes the record that a deletion or a swap had begun. It touches no other, and no earlier
-  // piece of that one, which is where a swap's new value is.
-  claim if succeeds {
-    has_finished_each_record() and any header.read() returned found {
-      if found.deleting is some(next) { was_tried(next.key, next.piece) }
-    }
-  }
-
-  claim before Draft.remove(_, slot) {
-    any header.read() returned found {
-      found.deleting is some(next) and slot.key == next.key and slot.piece >= next.piece
-    }
-  }
-
-  undo = journal.find_undo()
-  undo.roll_back()
-  saved = header.read()
-  file_pages = saved.check_file_size() catch Damaged(damage) {
-    is_mendable = saved.lacks_only_reserve(damage.page)
-    fail if is_mendable { Damaged { ..damage, problem: :lost_reserve } } else { damage }
-  }
-
-  // The markers may only look clear, if the last run was killed before it synced that. A power cut
-  // would then bring their journal back, over pages that this run has reused.
-  journal.clear(file_pages)
-
-  var recovered = saved.tree
-  work = Work { deleting: saved.deleting, keys: [], swap: saved.swap }
-  Deletion { steps, abandoned, .. } = delete_in_steps(edit recovered, file_pages, work)
-  trim(recovered)
-  Store {
-    tree: recovered,
-    recovery: Recovery {
-      pages_restored: undo.copies.size,
-      steps,
-      abandoned,
-      is_swap: saved.swap is not none,
-    },
-  }
-}
-
-spec fn has_rolled_back() -> Bool {
-  any journal.Undo.roll_back(undo) returned _ {
-    any journal.find_undo() returned found { identical(found, undo) }
-  }
-}
-
-// Gives back all the spare pages but the emergency reserve.
-fn trim(current: Tree) { Medium.shrink(resting_pages(current)) }
-
-// Whether this is the tree that the latest rehearsal made, or `start` if there hasn't been one.
-spec fn is_latest(current: Tree, start: Tree) -> Bool {
-  (Draft.finish never called and current == start)
-    or (last Draft.finish(_) returned outcome and current == outcome.tree)
-}
-
-// Whether a file of this size holds all of that tree, and its emergency reserve.
-spec fn holds_latest(size: Int, start: Tree) -> Bool {
-  (Draft.finish never called and size == resting_pages(start))
-    or (last Draft.finish(_) returned outcome and size == resting_pages(outcome.tree))
-}
-
 fn change_between(before: Tree, after: Header, take writes: List<PageWrite>) -> Change {
   writes.push(after.as_write())
   Change { writes, pages_before: before.page_count, pages_after: after.tree.page_count }
-}
-
-// Whether all the pages of a rehearsal were committed, along with a header for its tree.
-spec fn has_committed(deleting: Slot?, swap: Swap?) -> Bool {
-  any journal.commit(change) returned _ {
-    any Draft.finish(_) returned outcome {
-      change.writes == outcome.writes + [Header { tree: outcome.tree, deleting, swap }.as_write()]
-    }
-  }
-}
-
-// Whether this change has all the pages of the latest rehearsal, and a header for its tree.
-spec fn is_latest_rehearsal(change: Change, after: Tree, deleting: Slot?, swap: Swap?) -> Bool {
-  last Draft.finish(_) returned outcome
-    and after == outcome.tree
-    and change.writes == outcome.writes + [Header { tree: outcome.tree, deleting, swap }.as_write()]
 }
 
 // Makes all of the edits or none. If two have the same key, the later one wins. If they don't
@@ -450,34 +238,6 @@ pub fn Store.apply(take self, take edits: List<Edit>, terms: Terms = Terms {}) -
   Verdict { ..plain, is_eviction_futile: true }
 }
 
-spec fn is_named(key: [u8], edits: [Edit]) -> Bool {
-  any step in edits { step.key() == key }
-}
-
-// Whether this change starts from the tree that the latest one left on the disk.
-spec fn comes_next(change: Change) -> Bool { has_left(change.pages_before) }
-
-// Whether the latest change is on the disk, and has left a tree of this size.
-spec fn has_left(page_count: Int) -> Bool {
-  journal.is_settled()
-    and last journal.commit(earlier, _) returned _
-    and earlier.pages_after == page_count
-}
-
-// Whether a rehearsal that evicted just these records needed a page that wasn't to be had.
-spec fn was_too_few(records: [Listing], terms: Terms, file_pages: Int) -> Bool {
-  any rehearse(_, evicted, _) returned plan {
-    needed = plan.reservation.total
-    evicted == records
-      and needed > file_pages
-      and (Medium.grow returned false
-        or (terms.max_file_pages is some(limit) and needed > limit)
-        or any Medium.free_pages() returned free {
-          free is some(count) and needed > file_pages + count
-        })
-  }
-}
-
 // Carries out the plan if it can first get all the space that it needs. It asks the disk for no
 // more than `room` pages, and gives nothing back until the end.
 fn attempt(take plan: Plan, room: Int) -> Verdict {
@@ -501,267 +261,4 @@ fn least(free_pages: Size?, allowed_pages: Int?) -> Int {
 fn set_aside(needed: Reservation, room: Int) -> Bool {
   if needed.extra == 0 { return true }
   needed.extra <= room and Medium.grow(needed.total)
-}
-
-// Deletes the records one after another, with no space but the file's own. A kill leaves each one
-// whole or gone, and so does a damaged page, after which it goes on to the next.
-pub fn Store.delete(take self, keys: [Key]) -> Deletion {
-  // A deletion takes no space: it only writes inside the file, and leaves it no longer.
-  claim Medium.grow never called
-  claim before Medium.write(number, _) {
-    Medium.shrink never called and number < (old self).file_pages()
-  }
-
-  claim before Medium.shrink(size) { size <= (old self).file_pages() }
-
-  // What it gives back is no part of the tree that's left, or of the reserve.
-  claim before Medium.shrink(size) { holds_latest(size, (old self).tree) }
-
-  // Each step is journaled, and is on the disk before the next one, the trim or the report.
-  claim never uses Medium.write except [journal.commit]
-  claim before journal.commit(_) { medium.is_all_synced() }
-  claim before Medium.shrink(_) { medium.is_all_synced() }
-  claim if succeeds and not keys.is_empty() { journal.is_settled() }
-
-  // It doesn't give up on any key, and only calls one missing if the tree lacked its first piece.
-  claim if succeeds { result.keys_seen() == keys.size }
-  claim if succeeds {
-    every key in keys { was_tried(key, 0) }
-  }
-
-  claim if succeeds {
-    every key in result.missing { was_found(key, 0, false) }
-  }
-
-  // It reports each record that it had to leave, or to leave some of.
-  claim if succeeds { are_failures_among(result.untouched, result.abandoned) }
-
-  // It goes on with each record until it can find no next piece, and it touches no other record.
-  claim if succeeds { has_finished_each_record() }
-  claim before Draft.remove(_, slot) {
-    any key in keys { slot.key == key }
-  }
-
-  file_pages = @file_pages()
-  deletion = delete_in_steps(edit @tree, file_pages, Work { deleting: none, keys })
-  trim(@tree)
-  deletion
-}
-
-// What's left of a deletion: the rest of the record that it has begun, and the records after it.
-// A swap has leaves to merge first, and the rest of its old value as the record.
-type Work { deleting: Slot?, keys: [Key], swap: Swap? = none }
-
-fn Work.is_done(self) -> Bool { @deleting is none and @keys.is_empty() }
-
-// The header from which a recovery would go on with this work.
-fn Work.header(self, after: Tree) -> Header {
-  Header { tree: after, deleting: @deleting, swap: @swap }
-}
-
-// A merge costs no more than a removal.
-fn Work.advance(edit self, edit rehearsal: Draft, edit deletion: Deletion) {
-  if edit @swap is some(swap) and swap.unmerged.pop() is some(slot) {
-    rehearsal.merge_at(slot)
-    return
-  }
-
-  @remove_next_piece(edit rehearsal, edit deletion)
-  if @deleting is none { @swap = none }
-}
-
-fn Work.remove_next_piece(edit self, edit rehearsal: Draft, edit deletion: Deletion) {
-  if @deleting is some(slot) {
-    // Every edit finishes this work first, so damage has to end it.
-    was_there = rehearsal.remove(slot) catch Damaged(damage) {
-      deletion.abandoned.push(Obstacle { key: slot.key, damage })
-      false
-    }
-
-    @deleting = if was_there { Slot { key: slot.key, piece: slot.piece + 1 } } else { none }
-    return
-  }
-
-  key = @keys[0]
-  @keys = @keys[1..]
-  was_there = rehearsal.remove(Slot { key, piece: 0 }) catch Damaged(damage) {
-    deletion.untouched.push(Obstacle { key, damage })
-    return
-  }
-
-  if was_there {
-    @deleting = Slot { key, piece: 1 }
-    deletion.deleted += 1
-  } else {
-    deletion.missing.push(key)
-  }
-}
-
-// The file isn't trimmed between steps. What one step frees is room for the next one's journal, so
-// the steps grow, and a large record takes few.
-fn delete_in_steps(edit current: Tree, file_pages: Int, take work: Work) -> Deletion {
-  proved require resting_pages(current) <= file_pages
-  claim before Medium.write(number, _) { number < file_pages }
-  claim every Medium.write(number, _) returned _ { number < file_pages }
-  claim resting_pages(current) <= file_pages
-  claim if succeeds { is_latest(current, old current) }
-  claim if succeeds { result.keys_seen() == (old work).keys.size }
-  claim before journal.commit(_) { has_changed_nothing() or journal.is_settled() }
-  claim if succeeds {
-    if (old work).is_done() { has_changed_nothing() } else { journal.is_settled() }
-  }
-
-  claim before journal.commit(change, size) {
-    size == file_pages
-      and ((journal.commit never called and change.pages_before == (old current).page_count)
-        or comes_next(change))
-  }
-
-  claim if succeeds and (old work).deleting is not none { has_committed(none, none) }
-  claim if succeeds { Work { deleting: none, keys: [] }.follows(old work) }
-  claim if succeeds {
-    every key in result.missing { was_found(key, 0, false) }
-  }
-
-  claim if succeeds { are_failures_among(result.untouched, result.abandoned) }
-  claim before Draft.remove(_, slot) { (old work).names(slot) }
-
-  var deletion = Deletion {}
-  while not work.is_done() {
-    decreases (work.keys.size, work.pieces_left())
-    invariant is_latest(current, old current)
-    invariant (journal.commit never called and current == old current)
-      or has_left(current.page_count)
-    invariant every Medium.write(number, _) returned _ { number < file_pages }
-    invariant work == old work or has_committed(work.deleting, work.swap)
-    invariant work.follows(old work)
-    invariant every key in deletion.missing { was_found(key, 0, false) }
-    invariant are_failures_among(deletion.untouched, deletion.abandoned)
-    invariant (work == old work and has_changed_nothing())
-      or (not (old work).is_done() and journal.is_settled())
-    invariant deletion.keys_seen() + work.keys.size == (old work).keys.size
-
-    step = take_step(edit current, file_pages, edit work, edit deletion)
-    deletion.steps.push(step)
-  }
-
-  deletion
-}
-
-fn take_step(
-  edit current: Tree,
-  file_pages: Int,
-  edit work: Work,
-  edit deletion: Deletion,
-) -> Step {
-  proved require resting_pages(current) <= file_pages
-  claim before Medium.write(number, _) { number < file_pages }
-  claim every Medium.write(number, _) returned _ { number < file_pages }
-  claim resting_pages(current) <= file_pages
-  claim if succeeds { result.journal_pages <= result.room <= max_step_pages }
-  claim if succeeds {
-    deletion.keys_seen() + work.keys.size == (old deletion).keys_seen() + (old work).keys.size
-  }
-
-  claim before journal.commit(change, size) {
-    has_changed_nothing() and change.pages_before == (old current).page_count and size == file_pages
-  }
-
-  claim if succeeds { has_left(current.page_count) }
-
-  claim if succeeds {
-    has_committed(work.deleting, work.swap) and journal.is_settled()
-  }
-
-  claim if succeeds {
-    last Draft.finish(_) returned outcome and current == outcome.tree
-  }
-
-  claim if succeeds { work.follows(old work) }
-  claim if succeeds {
-    every key in deletion.missing { (old deletion).missing.has(key) or was_found(key, 0, false) }
-  }
-
-  claim if succeeds { are_failures_among(deletion.untouched, deletion.abandoned) }
-  claim deletion.has_obstacles_of(old deletion)
-  claim before Draft.remove(_, slot) { (old work).names(slot) }
-
-  // The emergency reserve always affords a removal, so every step makes progress.
-  claim if succeeds and not (old work).is_done() { has_done_some(old work) }
-  claim if succeeds and not (old work).is_done() { work.is_ahead_of(old work) }
-
-  room = step_room(current, file_pages)
-  change = rehearse_step(edit current, room, edit work, edit deletion)
-  journal.commit(change, file_pages)
-  Step {
-    room,
-    journal_pages: change.journal_pages(),
-    pages_freed: change.pages_before - change.pages_after,
-  }
-}
-
-// The pages that a step's journal has to fit in.
-fn step_room(current: Tree, file_pages: Int) -> Int {
-  min(file_pages - current.page_count, max_step_pages)
-}
-
-// Does as much of the work as a journal of `room` pages is sure to cover, and writes nothing.
-fn rehearse_step(
-  edit current: Tree,
-  room: Int,
-  edit work: Work,
-  edit deletion: Deletion,
-) -> Change {
-  proved require reservation.journal_overhead + reservation.removal_cost(current.height) <= room
-  claim current.page_count <= (old current).page_count and current.height <= (old current).height
-  claim if succeeds {
-    result.pages_before == (old current).page_count
-      and result.pages_after == current.page_count
-      and result.fits_in(result.pages_before + room)
-  }
-
-  claim if succeeds {
-    is_latest_rehearsal(result, current, work.deleting, work.swap)
-  }
-
-  claim if succeeds {
-    deletion.keys_seen() + work.keys.size == (old deletion).keys_seen() + (old work).keys.size
-  }
-
-  claim if succeeds { work.follows(old work) }
-  claim if succeeds {
-    every key in deletion.missing { (old deletion).missing.has(key) or was_found(key, 0, false) }
-  }
-
-  claim if succeeds { are_failures_among(deletion.untouched, deletion.abandoned) }
-  claim deletion.has_obstacles_of(old deletion)
-  claim before Draft.remove(_, slot) { (old work).names(slot) }
-  claim if succeeds and not (old work).is_done() { has_done_some(old work) }
-  claim if succeeds and not (old work).is_done() { work.is_ahead_of(old work) }
-
-  var rehearsal = Draft(current)
-  while not work.is_done() and can_afford_removal(rehearsal.cost(), current.height, room) {
-    decreases (work.keys.size, work.pieces_left())
-    invariant reservation.journal_overhead + rehearsal.cost() <= room
-    invariant work.follows(old work)
-    invariant every key in deletion.missing {
-      (old deletion).missing.has(key) or was_found(key, 0, false)
-    }
-
-    invariant are_failures_among(deletion.untouched, deletion.abandoned)
-    invariant deletion.has_obstacles_of(old deletion)
-    invariant rehearsal.tree.page_count == current.page_count
-      and rehearsal.tree.height <= current.height
-    invariant deletion.keys_seen() + work.keys.size
-      == (old deletion).keys_seen() + (old work).keys.size
-    invariant has_done_some(old work) or (rehearsal.cost() == 0 and work == old work)
-    invariant work.is_ahead_of(old work) or (rehearsal.cost() == 0 and work == old work)
-
-    work.advance(edit rehearsal, edit deletion)
-  }
-
-  Outcome { tree: after, writes, .. } = rehearsal.finish()
-  change = change_between(current, work.header(after), writes)
-  current = after
-  change
 }

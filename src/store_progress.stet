@@ -1,5 +1,37 @@
-// How far a deletion has got. Only the proofs of its loops use these.
+// How far a deletion has got. Only claims and invariants use these.
 part of store
+
+spec fn Deletion.keys_seen(self) -> Int { @deleted + @missing.size + @untouched.size }
+
+// Whether the tree was asked to remove this piece of a record, and said that it was there, that it
+// wasn't, or that damage was in the way.
+spec fn was_tried(key: [u8], piece: Int) -> Bool {
+  (any Draft.remove(_, slot) returned _ { slot.key == key and slot.piece == piece })
+    or any Draft.remove(_, slot) failed _ { slot.key == key and slot.piece == piece }
+}
+
+spec fn was_found(key: [u8], piece: Int, answer: Bool) -> Bool {
+  any Draft.remove(_, slot) returned was_there {
+    slot.key == key and slot.piece == piece and was_there == answer
+  }
+}
+
+// Whether each record that a removal failed on is among these.
+spec fn are_failures_among(untouched: [Obstacle], abandoned: [Obstacle]) -> Bool {
+  every Draft.remove(_, slot) failed _ {
+    has_key(untouched, slot.key) or has_key(abandoned, slot.key)
+  }
+}
+
+spec fn has_key(obstacles: [Obstacle], key: [u8]) -> Bool {
+  any obstacle in obstacles { obstacle.key == key }
+}
+
+spec fn has_finished_each_record() -> Bool {
+  every Draft.remove(_, slot) returned was_there {
+    not was_there or was_tried(slot.key, slot.piece + 1)
+  }
+}
 
 // The most pieces that the record being deleted could still have, since they're numbered by a u32.
 // Each of a swap's merges counts as one.
