@@ -198,57 +198,52 @@ pub fn Store.apply(take self, take edits: List<Edit>, terms: Terms = Terms {}) -
   edits.sort_with((a, b) => a.key() < b.key())  // Keys that arrive in order fill their pages.
   free_pages = Medium.free_pages()
   allowed_pages = terms.max_file_pages.map(limit => max(limit - @file_pages(), 0))
-  room = least(free_pages, allowed_pages)
+  var room = least(free_pages, allowed_pages)
   small_put = sole_small_put(edits)
-  if terms.expendable.is_empty() {
-    only = Verdict { ..attempt(rehearse_once(@tree, edits), room), free_pages, allowed_pages }
-    return if only.is_accepted { only } else { try_swap(@tree, small_put) else only }
+  may_evict = not terms.expendable.is_empty()
+  plan = if may_evict {
+    rehearse(@tree, [], edits)
+  } else {
+    rehearse_once(@tree, replace(edit edits, []))
   }
 
-  plain = Verdict { ..attempt(rehearse(@tree, [], edits), room), free_pages, allowed_pages }
-  if plain.is_accepted { return plain }
-  if try_swap(@tree, small_put) is some(swapped) { return swapped }
-
-  // The second try is for when the disk won't give the pages that the first one counted on.
-  var given = room, refused = plain.reservation.extra
-  for _ in 0..2 {
-    invariant Medium.write never called and Medium.shrink never called
-    invariant journal.commit never called and Medium.grow never returned true
-    invariant every Medium.grow(_) returned was_given { not was_given }
-    invariant refused > 0 and (given == room or (given == 0 and Medium.grow returned false))
-    invariant if refused <= given {
-      Medium.grow returned false
-    } else {
-      Medium.grow never called or given == 0
-    }
-
-    invariant plain.reservation.extra > room or refused <= given or given == 0
-
-    if refused <= given { given = 0 }  // A disk that won't give what it reported counts as full.
-    need = Need { start: @tree, edits, plain: plain.reservation, room: given }
-    evicted = need.choose_evictions(terms.expendable) else break
-    verdict = attempt(rehearse(@tree, evicted, edits), given)
-    if verdict.is_accepted {
-      return Verdict { ..verdict, free_pages, allowed_pages, evicted }
-    }
-
-    refused = verdict.reservation.extra
+  plain = copy plan.reservation
+  if attempt(plan, edit room) { return Verdict { is_accepted: true, reservation: plain } }
+  if try_swap(@tree, small_put) is some(verdict) { return verdict }
+  need = Need { start: @tree, edits, plain, room }
+  if may_evict and need.try_evictions(terms.expendable) is some(verdict) { return verdict }
+  Verdict {
+    is_accepted: false,
+    reservation: plain,
+    free_pages,
+    allowed_pages,
+    is_eviction_futile: may_evict,
   }
-
-  Verdict { ..plain, is_eviction_futile: true }
 }
 
-// Carries out the plan if it can first get all the space that it needs. It asks the disk for no
-// more than `room` pages, and gives nothing back until the end.
-fn attempt(take plan: Plan, room: Int) -> Verdict {
-  needed = plan.reservation
-  is_accepted = set_aside(needed, room)
-  if is_accepted {
-    plan.commit()
-    trim(plan.tree)
-  }
+// Returns none, and writes nothing, if all the expendable records wouldn't be enough.
+fn Need.try_evictions(take self, prefixes: [Prefix]) -> Verdict? {
+  chosen = try @choose_evictions(prefixes)
+  if @attempt_after(chosen) is some(verdict) { return verdict }
 
-  Verdict { is_accepted, reservation: needed }
+  // The disk wouldn't give the pages that the choice counted on, so it's made again without them.
+  @attempt_after(try @choose_evictions(prefixes))
+}
+
+fn Need.attempt_after(edit self, take evicted: List<Listing>) -> Verdict? {
+  plan = rehearse(@start, evicted, @edits)
+  needed = copy plan.reservation
+  if not attempt(plan, edit @room) { return none }
+  Verdict { is_accepted: true, reservation: needed, evicted }
+}
+
+// Carries out the plan if it can first get all the space that it needs, and returns whether it did.
+// It gives nothing back until the end.
+fn attempt(take plan: Plan, edit room: Int) -> Bool {
+  if not set_aside(plan.reservation, edit room) { return false }
+  plan.commit()
+  trim(plan.tree)
+  true
 }
 
 // The most that a batch may ask the disk for.
@@ -256,9 +251,11 @@ fn least(free_pages: Size?, allowed_pages: Int?) -> Int {
   min(free_pages else Int.max_value(), allowed_pages else Int.max_value())
 }
 
-// The disk's own figure only saves filling it up for nothing. Another app could take that space at
-// any moment, so a batch is accepted only once the pages are in the file.
-fn set_aside(needed: Reservation, room: Int) -> Bool {
-  if needed.extra == 0 { return true }
-  needed.extra <= room and Medium.grow(needed.total)
+// Asks the disk for no more than `room` pages. Another app could take those at any moment, so a
+// batch is accepted only once they're in the file.
+fn set_aside(needed: Reservation, edit room: Int) -> Bool {
+  if needed.extra > room { return false }
+  if needed.extra == 0 or Medium.grow(needed.total) { return true }
+  room = 0  // A disk that won't give what it reported counts as full.
+  false
 }
