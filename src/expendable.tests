@@ -8,7 +8,7 @@ import ./store { Edit }
 fn disk_with(keys: [List<u8>]) -> SimulatedDisk {
   var disk = SimulatedDisk(store.empty_file(), free: 1000)
   edits = keys.map(name => Edit.put(name, value(1500)))
-  with Medium = edit disk { expect store.open().apply(edits).is_accepted }
+  with Medium = edit disk { expect store.open().apply(edits).is_accepted() }
   disk
 }
 

@@ -3,7 +3,7 @@ import ./escapes
 import ./medium { page_size }
 import ./reading { Summary }
 import ./reservation { Reservation }
-import ./store { Deletion, Obstacle, Recovery, Step, Verdict }
+import ./store { Deletion, Obstacle, Recovery, Step, Supply, Verdict }
 import ./tree { Listing }
 
 pub fn pages(count: Int) -> Text {
@@ -17,38 +17,42 @@ pub fn space(count: Int) -> Text {
 pub fn listing(record: Listing) -> Text { "{escapes.spell(record.key)} {record.size}" }
 
 pub fn verdict(decided: Verdict) -> List<Text> {
-  if decided.shrunk is some(shrunk) {
-    sizes = "from {shrunk.old_size} to {shrunk.new_size} bytes"
-    return [headline(decided), "  shrinks {escapes.spell(shrunk.key)} {sizes}"]
-  }
-
   needed = decided.reservation
-  var lines = decided.evicted.map(record => "evicted {listing(record)}")
-  lines.append([headline(decided), tree_line(needed), journal_line(needed), reserve_line(needed)])
-  if not decided.is_accepted {
-    lines.push("  Nothing was changed. The delete command needs no free space, and makes room.")
+  match decided.decision {
+    :accepted(evicted) =>
+      evicted.map(record => "evicted {listing(record)}") + [acceptance(needed)] + needs(needed)
+    :swapped(shrunk) => [
+      acceptance(needed),
+      "  shrinks {escapes.spell(shrunk.key)} from {shrunk.old_size} to {shrunk.new_size} bytes",
+    ]
+    :refused(supply) => refusal(needed, supply)
+    :eviction_futile(supply) =>
+      refusal(needed, supply) + ["  Evicting every expendable record wouldn't make enough room."]
   }
-
-  if decided.is_eviction_futile {
-    lines.push("  Evicting every expendable record wouldn't make enough room.")
-  }
-
-  lines
 }
 
-fn headline(decided: Verdict) -> Text {
-  extra = decided.reservation.extra
-  if extra == 0 { return "accepted: it needs no space from the disk" }
-  if decided.is_accepted { return "accepted: {space(extra)} set aside from the disk" }
-  if decided.allowed_pages is some(allowed) and allowed < extra {
-    return "refused: it needs {space(extra)} from the disk, and the limit allows {space(allowed)}"
+fn acceptance(needed: Reservation) -> Text {
+  if needed.extra == 0 { return "accepted: it needs no space from the disk" }
+  "accepted: {space(needed.extra)} set aside from the disk"
+}
+
+fn refusal(needed: Reservation, supply: Supply) -> List<Text> {
+  ["refused: it needs {space(needed.extra)} from the disk, {shortage(needed.extra, supply)}"]
+    + needs(needed)
+    + ["  Nothing was changed. The delete command needs no free space, and makes room."]
+}
+
+fn shortage(extra: Int, supply: Supply) -> Text {
+  if supply.allowed_pages is some(allowed) and allowed < extra {
+    return "and the limit allows {space(allowed)}"
   }
 
-  if decided.free_pages is some(free) and free < extra {
-    return "refused: it needs {space(extra)} from the disk, which has {space(free)} free"
-  }
+  if supply.free_pages is some(free) and free < extra { return "which has {space(free)} free" }
+  "which wouldn't give that many"
+}
 
-  "refused: it needs {space(extra)} from the disk, which wouldn't give that many"
+fn needs(needed: Reservation) -> List<Text> {
+  [tree_line(needed), journal_line(needed), reserve_line(needed)]
 }
 
 fn tree_line(needed: Reservation) -> Text {

@@ -14,8 +14,12 @@ const needed = Reservation {
   reserve_growth: 4,
 }
 
+fn refused(supply: Supply) -> List<Text> {
+  verdict(Verdict { decision: :refused(supply), reservation: needed })
+}
+
 test "a refusal says what the batch needed, and what the disk had" {
-  expect verdict(Verdict { is_accepted: false, reservation: needed, free_pages: 1 }) == [
+  expect refused(Supply { free_pages: 1 }) == [
     "refused: it needs 20 pages (80 KiB) from the disk, which has 1 page (4 KiB) free",
     "  tree: grows by 13 pages, with 12 splits",
     "  journal: 15 pages to roll back with, 3 more than the reserve can lend",
@@ -25,27 +29,19 @@ test "a refusal says what the batch needed, and what the disk had" {
 }
 
 test "a refusal doesn't quote a figure that the disk didn't honor" {
-  expect verdict(Verdict {
-    is_accepted: false,
-    reservation: needed,
-    free_pages: each(none, some(20)),
-  })[0] == "refused: it needs 20 pages (80 KiB) from the disk, which wouldn't give that many"
+  expect refused(Supply { free_pages: each(none, some(20)) })[0]
+    == "refused: it needs 20 pages (80 KiB) from the disk, which wouldn't give that many"
 }
 
 test "a refusal names the limit if that's too low, whatever the disk has" {
-  refusal = Verdict {
-    is_accepted: false,
-    reservation: needed,
-    free_pages: each(none, some(1), some(99)),
-  }
-
-  expect verdict(Verdict { ..refusal, allowed_pages: 19 })[0]
+  supply = Supply { free_pages: each(none, some(1), some(99)) }
+  expect refused(Supply { ..supply, allowed_pages: 19 })[0]
     == "refused: it needs 20 pages (80 KiB) from the disk, and the limit allows 19 pages (76 KiB)"
-  expect verdict(Verdict { ..refusal, allowed_pages: 20 }) == verdict(refusal)
+  expect refused(Supply { ..supply, allowed_pages: 20 }) == refused(supply)
 }
 
 test "an acceptance says what was set aside" {
-  expect verdict(Verdict { is_accepted: true, reservation: needed, free_pages: 20 })[0]
+  expect verdict(Verdict { decision: :accepted([]), reservation: needed })[0]
     == "accepted: 20 pages (80 KiB) set aside from the disk"
 }
 

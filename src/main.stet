@@ -167,7 +167,7 @@ fn recover_and_apply(take edits: List<Edit>, terms: Terms) -> Report {
   // It only says that a batch is saved if the engine accepted it.
   claim if succeeds and result.exit != :broken {
     any store.Store.apply returned verdict {
-      result.exit == if verdict.is_accepted { Exit.done } else { Exit.refused }
+      result.exit == if verdict.is_accepted() { Exit.done } else { Exit.refused }
     }
   }
 
@@ -177,7 +177,7 @@ fn recover_and_apply(take edits: List<Edit>, terms: Terms) -> Report {
     return report_damage(recovered, damage)
   }
 
-  report(recovered + explain.verdict(verdict), if verdict.is_accepted { :done } else { :refused })
+  report(recovered + explain.verdict(verdict), if verdict.is_accepted() { :done } else { :refused })
 }
 
 fn get(path: Path, key: Key) -> Report {

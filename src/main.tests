@@ -97,7 +97,7 @@ test "records can be read from a disk that can't be written at all" with scenari
 fn killed_deletion(changes: Size) -> List<u8> {
   var disk = SimulatedDisk(store.empty_file(), free: 100)
   edits: List<Edit> = [:put(key(1), "x".repeat(60_000).into_bytes()), :put(key(2), value(0))]
-  with Medium = edit disk { expect store.open().apply(edits).is_accepted }
+  with Medium = edit disk { expect store.open().apply(edits).is_accepted() }
   disk.changes_left = changes
   with Medium = edit disk { expect store.open().delete([key(1)]) fails Fault { .. } }
   disk.pages.join([])
@@ -137,7 +137,7 @@ test "after a kill, readers write nothing, and show what recovery will leave" wi
 fn killed_replacement() -> List<u8> {
   var disk = SimulatedDisk(store.empty_file(), free: 100)
   with Medium = edit disk {
-    expect store.open().apply([:put(key(1), "A".repeat(60_000).into_bytes())]).is_accepted
+    expect store.open().apply([:put(key(1), "A".repeat(60_000).into_bytes())]).is_accepted()
   }
 
   disk.changes_left = 35
@@ -538,7 +538,7 @@ type Interrupted = deletion | replacement | addition
 fn interrupted(edit_kind: Interrupted, changes: Size) -> SimulatedDisk {
   var disk = SimulatedDisk(store.empty_file(), free: 100)
   edits: List<Edit> = [:put(key(1), value(40_000)), :put(key(2), value(5))]
-  with Medium = edit disk { expect store.open().apply(edits).is_accepted }
+  with Medium = edit disk { expect store.open().apply(edits).is_accepted() }
   disk.changes_left = changes
   with Medium = edit disk {
     {
@@ -992,7 +992,7 @@ test "a swap and another command at once act as if one ran after the other" with
 fn killed_swap() -> List<u8> {
   var disk = SimulatedDisk(store.empty_file(), free: 100)
   edits: List<Edit> = [:put(key(1), value(60_000)), :put(key(2), value(60_000))]
-  with Medium = edit disk { expect store.open().apply(edits).is_accepted }
+  with Medium = edit disk { expect store.open().apply(edits).is_accepted() }
   disk.free = 0
   disk.changes_left = 16
   with Medium = edit disk {

@@ -70,7 +70,7 @@ pub fn Phone.save(edit self, what: Str, edits: [Edit], prefix: Prefix? = none) {
     @check_evictions(SimulatedDisk(before, free), edits, @expendable(prefix, edits), verdict)
   }
 
-  if verdict.is_accepted {
+  if verdict.is_accepted() {
     (used, reserved) = (@disk.pages_reached, verdict.reservation.total)
     @tell([
       "measured: its writes reached {used} of the {explain.pages(reserved)} reserved in the file",
@@ -90,7 +90,7 @@ fn terms_for(prefix: Prefix?) -> Terms {
   if prefix is some(given) { Terms { expendable: [given] } } else { Terms {} }
 }
 
-fn evicted_keys(verdict: Verdict) -> List<Key> { verdict.evicted.map(record => Key(record.key)) }
+fn evicted_keys(verdict: Verdict) -> List<Key> { verdict.evicted().map(record => Key(record.key)) }
 
 // The records that a batch may evict, in order.
 fn Phone.expendable(self, prefix: Prefix?, edits: [Edit]) -> List<Key> {
@@ -110,18 +110,18 @@ fn Phone.check_evictions(
 ) {
   evicted = evicted_keys(verdict)
   promise(order.starts_with(evicted), "a batch evicted the wrong records")
-  if verdict.is_accepted and evicted.is_empty() { return }
+  if verdict.is_accepted() and evicted.is_empty() { return }
 
-  too_few = if verdict.is_accepted { evicted[..evicted.size - 1] } else { order }
+  too_few = if verdict.is_accepted() { evicted[..evicted.size - 1] } else { order }
   with Medium = edit trial {
     _ = store.open().delete(too_few)
     promise(
-      not store.open().apply(copy edits).is_accepted,
+      not store.open().apply(copy edits).is_accepted(),
       "a batch misjudged what it had to evict",
     )
   }
 
-  tried = if verdict.is_accepted { "one record fewer" } else { "every expendable record" }
+  tried = if verdict.is_accepted() { "one record fewer" } else { "every expendable record" }
   @tell(["checked: it doesn't fit after deleting {tried}"])
 }
 

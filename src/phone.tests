@@ -36,9 +36,9 @@ test "the phone notices an eviction of the wrong record, of too many or of too f
 
   listed = with Medium = edit device.disk { reading.list("") }
   wrong = each(
-    Verdict { ..right, evicted: copy listed[1..2] },
-    Verdict { ..right, evicted: copy listed[..2] },
-    Verdict { ..right, evicted: [], is_accepted: false },
+    Verdict { ..right, decision: :accepted(copy listed[1..2]) },
+    Verdict { ..right, decision: :accepted(copy listed[..2]) },
+    Verdict { ..right, decision: :eviction_futile(store.Supply {}) },
   )
   expect device.check_evictions(device.disk, edits, order, wrong) fails BrokenPromise { .. }
 }

@@ -24,14 +24,26 @@ pub fn Edit.key(self) -> read Key {
 // What the caller lets a batch do to get its space.
 pub data Terms { max_file_pages: Int? = none, expendable: List<Prefix> = [] }
 
-pub data Verdict {
-  is_accepted: Bool,
-  reservation: Reservation,
-  free_pages: Size? = none,    // what the disk said that it had
-  allowed_pages: Int? = none,  // what the limit let the file grow by
-  evicted: List<Listing> = [],
-  is_eviction_futile: Bool = false,  // evicting every expendable record wouldn't be enough
-  shrunk: Shrinkage? = none,  // a swap that went in steps, whose reservation is its first step's
+// The pages that the disk said that it had, and those that the limit lets the file grow by.
+pub data Supply { free_pages: Size? = none, allowed_pages: Int? = none }
+
+// The most that a batch may ask the disk for.
+fn Supply.room(self) -> Int {
+  min(@free_pages else Int.max_value(), @allowed_pages else Int.max_value())
+}
+
+pub data Verdict { decision: Decision, reservation: Reservation }
+
+pub type Decision =
+  | accepted(evicted: List<Listing>)
+  | swapped(Shrinkage)  // it went in a swap's steps, and the reservation is the first one's
+  | refused(Supply)
+  | eviction_futile(Supply)  // refused, since evicting every expendable record wouldn't be enough
+
+pub fn Verdict.is_accepted(self) -> Bool { @decision is :accepted(_) | :swapped(_) }
+
+pub fn Verdict.evicted(self) -> [Listing] {
+  if @decision is :accepted(evicted) { evicted } else { [] }
 }
 
 // A store that has just been recovered. An edit uses it up, so nothing can go on from an edit that
@@ -88,16 +100,16 @@ pub fn Store.apply(take self, take edits: List<Edit>, terms: Terms = Terms {}) -
   claim if succeeds {
     every Medium.grow(size) returned was_given {
       size == result.reservation.total
-        or (not was_given and (result.shrunk is not none or not terms.expendable.is_empty()))
+        or (not was_given and (result.decision is :swapped(_) or not terms.expendable.is_empty()))
     }
   }
 
   // A refused batch changes nothing, and only the disk or the limit can refuse one.
-  claim if succeeds and not result.is_accepted {
+  claim if succeeds and not result.is_accepted() {
     Medium.write never called and Medium.shrink never called and Medium.grow never returned true
   }
 
-  claim if succeeds and not result.is_accepted {
+  claim if succeeds and not result.is_accepted() {
     result.reservation.extra > 0
       and (Medium.grow returned false
         or (terms.max_file_pages is some(limit) and limit < result.reservation.total)
@@ -107,7 +119,7 @@ pub fn Store.apply(take self, take edits: List<Edit>, terms: Terms = Terms {}) -
   }
 
   // An accepted batch is written, and leaves the whole emergency reserve for the new tree.
-  claim if succeeds and result.is_accepted { journal.commit returned _ and trim returned _ }
+  claim if succeeds and result.is_accepted() { journal.commit returned _ and trim returned _ }
   claim before trim(after) {
     resting_pages(after) <= (old self).file_pages()
       or any Medium.grow(size) returned true { resting_pages(after) <= size }
@@ -115,17 +127,15 @@ pub fn Store.apply(take self, take edits: List<Edit>, terms: Terms = Terms {}) -
 
   claim before Medium.shrink(size) { holds_latest(size, (old self).tree) }
 
-  // It only evicts records that the terms allow, and only for a batch that's accepted.
+  // It only evicts records that the terms allow.
   claim if succeeds {
-    every record in result.evicted {
+    every record in result.evicted() {
       has_prefix(record.key, terms.expendable) and not is_named(record.key, old edits)
     }
   }
 
-  claim if succeeds and not result.is_accepted { result.evicted.is_empty() }
-
   // A lone put of up to 4,096 bytes is only refused, and only evicts, if it shortens no value.
-  claim if succeeds and (not result.is_accepted or not result.evicted.is_empty()) {
+  claim if succeeds and (not result.is_accepted() or not result.evicted().is_empty()) {
     if old edits is [:put(key, value)] and value.size <= 4096 {
       any Tree.value_size(searched, found_key) returned size {
         searched == (old self).tree
@@ -147,22 +157,19 @@ pub fn Store.apply(take self, take edits: List<Edit>, terms: Terms = Terms {}) -
       }
   }
 
-  claim if succeeds { (result.shrunk is not none) == (swap_in_steps called) }
-  claim if succeeds and result.shrunk is not none {
-    result.is_accepted
-      and result.evicted.is_empty()
+  claim if succeeds { (result.decision is :swapped(_)) == (swap_in_steps called) }
+  claim if succeeds and result.decision is :swapped(_) {
+    result.is_accepted()
+      and result.evicted().is_empty()
       and result.reservation.extra == 0
       and Medium.grow never returned true
   }
 
   // What any other batch commits is a rehearsal of the records that it reports, and it never so
   // much as rehearses the removal of a record that's neither expendable nor named.
-  claim if succeeds
-      and result.is_accepted
-      and result.shrunk is none
-      and not terms.expendable.is_empty() {
+  claim if succeeds and result.decision is :accepted(_) and not terms.expendable.is_empty() {
     any rehearse(_, evicted, _) returned plan {
-      evicted == result.evicted
+      evicted == result.evicted()
         and every journal.commit(change) returned _ { plan.changes.has(change) }
     }
   }
@@ -172,9 +179,9 @@ pub fn Store.apply(take self, take edits: List<Edit>, terms: Terms = Terms {}) -
   }
 
   // It only evicts if the batch didn't fit without, and wouldn't with one record fewer.
-  claim if succeeds and not result.evicted.is_empty() {
+  claim if succeeds and not result.evicted().is_empty() {
     was_too_few([], terms, (old self).file_pages())
-      and was_too_few(result.evicted[..result.evicted.size - 1], terms, (old self).file_pages())
+      and was_too_few(result.evicted()[..result.evicted().size - 1], terms, (old self).file_pages())
   }
 
   // The whole batch is one change, which only evictions may come before, and only a swap's steps
@@ -193,12 +200,15 @@ pub fn Store.apply(take self, take edits: List<Edit>, terms: Terms = Terms {}) -
   }
 
   claim before Medium.shrink(_) { journal.is_settled() }
-  claim if succeeds and result.is_accepted { has_committed(none, none) and journal.is_settled() }
+  claim if succeeds and result.is_accepted() { has_committed(none, none) and journal.is_settled() }
 
   edits.sort_with((a, b) => a.key() < b.key())  // Keys that arrive in order fill their pages.
-  free_pages = Medium.free_pages()
-  allowed_pages = terms.max_file_pages.map(limit => max(limit - @file_pages(), 0))
-  var room = least(free_pages, allowed_pages)
+  supply = Supply {
+    free_pages: Medium.free_pages(),
+    allowed_pages: terms.max_file_pages.map(limit => max(limit - @file_pages(), 0)),
+  }
+
+  var room = supply.room()
   small_put = sole_small_put(edits)
   may_evict = not terms.expendable.is_empty()
   plan = if may_evict {
@@ -208,17 +218,15 @@ pub fn Store.apply(take self, take edits: List<Edit>, terms: Terms = Terms {}) -
   }
 
   plain = copy plan.reservation
-  if attempt(plan, edit room) { return Verdict { is_accepted: true, reservation: plain } }
+  if attempt(plan, edit room) {
+    return Verdict { decision: :accepted([]), reservation: plain }
+  }
+
   if try_swap(@tree, small_put) is some(verdict) { return verdict }
   need = Need { start: @tree, edits, plain, room }
   if may_evict and need.try_evictions(terms.expendable) is some(verdict) { return verdict }
-  Verdict {
-    is_accepted: false,
-    reservation: plain,
-    free_pages,
-    allowed_pages,
-    is_eviction_futile: may_evict,
-  }
+  decision: Decision = if may_evict { :eviction_futile(supply) } else { :refused(supply) }
+  Verdict { decision, reservation: plain }
 }
 
 // Returns none, and writes nothing, if all the expendable records wouldn't be enough.
@@ -234,7 +242,7 @@ fn Need.attempt_after(edit self, take evicted: List<Listing>) -> Verdict? {
   plan = rehearse(@start, evicted, @edits)
   needed = copy plan.reservation
   if not attempt(plan, edit @room) { return none }
-  Verdict { is_accepted: true, reservation: needed, evicted }
+  Verdict { decision: :accepted(evicted), reservation: needed }
 }
 
 // Carries out the plan if it can first get all the space that it needs, and returns whether it did.
@@ -244,11 +252,6 @@ fn attempt(take plan: Plan, edit room: Int) -> Bool {
   plan.commit()
   trim(plan.tree)
   true
-}
-
-// The most that a batch may ask the disk for.
-fn least(free_pages: Size?, allowed_pages: Int?) -> Int {
-  min(free_pages else Int.max_value(), allowed_pages else Int.max_value())
 }
 
 // Asks the disk for no more than `room` pages. Another app could take those at any moment, so a

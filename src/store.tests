@@ -18,7 +18,7 @@ fn apply(edit disk: SimulatedDisk, edits: [Edit], terms: Terms = Terms {}) -> Ve
 // Returns a full disk, whose store has had these edits.
 fn full_disk(edits: [Edit]) -> SimulatedDisk {
   var disk = SimulatedDisk(empty_file(), free: plenty)
-  expect apply(edit disk, edits).is_accepted
+  expect apply(edit disk, edits).is_accepted()
   disk.free = 0
   disk
 }
@@ -77,7 +77,7 @@ test "a batch is refused one page short of its need, and fits in exactly its nee
 
     if needed.extra > 0 and not is_swap(model, edits) {
       disk.free = needed.extra - 1
-      expect not apply(edit disk, edits).is_accepted
+      expect not apply(edit disk, edits).is_accepted()
       expect disk.pages == before and disk.free == needed.extra - 1
     }
 
@@ -85,7 +85,7 @@ test "a batch is refused one page short of its need, and fits in exactly its nee
     disk.pages_reached = 0
     var written = Written {}
     with Medium = edit disk {
-      with Medium = edit written { expect open().apply(edits).is_accepted }
+      with Medium = edit written { expect open().apply(edits).is_accepted() }
     }
 
     expect disk.pages_reached <= needed.total <= before.size + needed.extra
@@ -111,7 +111,7 @@ test "a limit acts as a disk with just that much room, even for a journal" (seed
     disk.free = plenty
     disk.pages_reached = 0
     verdict = apply(edit disk, edits, Terms { max_file_pages: limit })
-    expect verdict.is_accepted == apply(edit plain, edits).is_accepted
+    expect verdict.is_accepted() == apply(edit plain, edits).is_accepted()
     expect disk.pages == plain.pages and disk.pages_reached <= max(limit, size)
   }
 }
@@ -133,7 +133,7 @@ test "a batch is refused if another app takes the space after the disk reported 
   disk.free = 3
   with Medium = edit disk {
     with Medium = Boastful {} {
-      expect not open().apply([:put(key(1), value(50_000))]).is_accepted
+      expect not open().apply([:put(key(1), value(50_000))]).is_accepted()
     }
   }
 
@@ -150,9 +150,9 @@ Boastful is Medium {
 
 test "on a full disk, puts that need no new page go on, and none takes the reserve" {
   var disk = full_disk([]), count = 0
-  while apply(edit disk, [:put(key(count), value(100))]).is_accepted { count += 1 }
+  while apply(edit disk, [:put(key(count), value(100))]).is_accepted() { count += 1 }
   expect count == 35  // That many fill the first leaf.
-  expect apply(edit disk, [:put(key(0), value(100, seed: 1))]).is_accepted
+  expect apply(edit disk, [:put(key(0), value(100, seed: 1))]).is_accepted()
   expect disk.pages.size == empty_file().size
 }
 
@@ -166,7 +166,7 @@ test "a batch that's killed anywhere is all or nothing, and recovery needs no sp
   while not is_acknowledged {
     var disk = SimulatedDisk(start.pages, free: plenty)
     disk.changes_left = stop
-    is_acknowledged = apply(edit disk, second).is_accepted catch Fault(_) { false }
+    is_acknowledged = apply(edit disk, second).is_accepted() catch Fault(_) { false }
     if rng.chance(0.5) { disk.cut_power(edit rng) }
 
     seen = records(disk)
@@ -199,7 +199,7 @@ test "damage after a kill is reported or harmless, and never shows half of a bat
   while not is_acknowledged {
     var killed = SimulatedDisk(start.pages, free: plenty)
     killed.changes_left = stop
-    is_acknowledged = apply(edit killed, second).is_accepted catch Fault(_) { false }
+    is_acknowledged = apply(edit killed, second).is_accepted() catch Fault(_) { false }
 
     var disk = damaged(killed.pages, rng.below(killed.pages.size), edit rng)
     {
@@ -406,7 +406,7 @@ test "a power cut that undoes the last trim loses nothing, and the space is give
   if each(false, true) {
     _ = delete_when_full(edit start, [key(1)])
   } else {
-    expect apply(edit start, [:delete(key(1))]).is_accepted
+    expect apply(edit start, [:delete(key(1))]).is_accepted()
   }
 
   for _ in 0..10 {
@@ -478,7 +478,7 @@ fn DamagedStore.put(edit self, name: Key, bytes: List<u8>) {
     return
   }
 
-  expect verdict.is_accepted and @get(name) == bytes
+  expect verdict.is_accepted() and @get(name) == bytes
   @model[name] = bytes
 }
 
@@ -560,7 +560,7 @@ test "any number of deletions can meet damage, even with the longest keys" {
   }
 
   disk.free = 0
-  expect apply(edit disk, [:put(key(99), value(5, seed: 1))]).is_accepted
+  expect apply(edit disk, [:put(key(99), value(5, seed: 1))]).is_accepted()
   with Medium = edit disk { expect names.all(name => reading.get(name) is none) }
 }
 
@@ -692,14 +692,14 @@ test "a batch evicts just what it needs, and goes as if that had been deleted" (
     }
   }
 
-  count = verdict.evicted.size
-  expect verdict.evicted
+  count = verdict.evicted().size
+  expect verdict.evicted()
     == order[..count].map(name => Listing { key: name, size: model[name].size })
-  if not verdict.is_accepted {
-    expect count == 0 and verdict.is_eviction_futile and disk.pages == before
+  if not verdict.is_accepted() {
+    expect count == 0 and verdict.decision is :eviction_futile(_) and disk.pages == before
     expect verdict.reservation == after_delete(before, room, [], edits).reservation
     for fewer in 0..=order.size {
-      expect not after_delete(before, room, order[..fewer], edits).is_accepted
+      expect not after_delete(before, room, order[..fewer], edits).is_accepted()
     }
 
     return
@@ -709,10 +709,11 @@ test "a batch evicts just what it needs, and goes as if that had been deleted" (
   expect disk.pages_reached <= before.size + verdict.reservation.extra <= before.size + room
   expect disk.pages.size == resting_size(disk)
   plain = after_delete(before, room, order[..count], edits)
-  expect plain.is_accepted and explain.verdict(verdict)[count + 1..] == explain.verdict(plain)[1..]
+  expect plain.is_accepted()
+    and explain.verdict(verdict)[count + 1..] == explain.verdict(plain)[1..]
   expect verdict.reservation.extra == max(plain.reservation.total - before.size, 0)
   for fewer in 0..count {
-    expect not after_delete(before, room, order[..fewer], edits).is_accepted
+    expect not after_delete(before, room, order[..fewer], edits).is_accepted()
   }
 }
 
@@ -740,16 +741,16 @@ test "a batch uses the pages that the disk has, unless it won't give them all" {
   }
 
   room = if overstated == 0 { 4 } else { 0 }
-  names = verdict.evicted.map(record => Key(record.key))
-  expect verdict.is_accepted and (verdict.reservation.extra > 0) == (room > 0)
-  expect after_delete(before, room, names, edits).is_accepted
-  expect not after_delete(before, room, names[..names.size - 1], edits).is_accepted
+  names = verdict.evicted().map(record => Key(record.key))
+  expect verdict.is_accepted() and (verdict.reservation.extra > 0) == (room > 0)
+  expect after_delete(before, room, names, edits).is_accepted()
+  expect not after_delete(before, room, names[..names.size - 1], edits).is_accepted()
 }
 
 test "a record far larger than the reserve is evicted from a full disk" {
   var disk = full_disk([:put(key(1), value(2_000_000)), :put(key(20), value(2_000_000))])
   verdict = apply(edit disk, [:put(key(30), value(50_000))], evicting(["00000"]))
-  expect verdict.evicted == [Listing { key: key(1), size: 2_000_000 }]
+  expect verdict.evicted() == [Listing { key: key(1), size: 2_000_000 }]
   expect disk.free >= 1_900_000 / medium.page_size
   expect records(disk) == Map.of_pairs([(key(20), value(2_000_000)), (key(30), value(50_000))])
 }
@@ -769,8 +770,8 @@ test "a kill leaves the evictions done up to some point, and all done if the bat
 
   var trial = copy start
   planned = apply(edit trial, edits, terms)
-  if not planned.is_accepted { return }
-  (model, names) = (after(Records(), first), planned.evicted.map(record => Key(record.key)))
+  if not planned.is_accepted() { return }
+  (model, names) = (after(Records(), first), planned.evicted().map(record => Key(record.key)))
   partial = List.filled_by(names.size + 1, count => without(model, names[..count]))
   whole = after(without(model, names), edits)
 
@@ -812,12 +813,12 @@ test "an eviction passes over the records that can't be read, and takes the late
       return
     }
 
-    evicted = verdict.evicted.map(record => Key(record.key))
+    evicted = verdict.evicted().map(record => Key(record.key))
     expect evicted == order[..evicted.size]
-    if verdict.is_accepted {
+    if verdict.is_accepted() {
       damaged.model = after(without(damaged.model, evicted), [:put(name, bytes)])
     } else {
-      expect not after_delete(before, 0, order, [:put(name, bytes)]).is_accepted
+      expect not after_delete(before, 0, order, [:put(name, bytes)]).is_accepted()
     }
 
     damaged.expect_records(names + [name])
@@ -828,8 +829,8 @@ test "it stops at the first count that fits, even if a larger one wouldn't" {
   names = List.filled_by(8, id => key(id + 1))
   var disk = full_disk(names.map(name => Edit.put(name, value(1000))) + [:put(key(99), value(5))])
   edits: List<Edit> = [:put(key(50), value(each(4000, 5000)))]
-  expect not after_delete(disk.pages, 0, names[..each(4, 6, 7)], edits).is_accepted
-  expect apply(edit disk, edits, evicting(["00000"])).evicted.size == 5
+  expect not after_delete(disk.pages, 0, names[..each(4, 6, 7)], edits).is_accepted()
+  expect apply(edit disk, edits, evicting(["00000"])).evicted().size == 5
 }
 
 fn named(prefix: Str, id: Int) -> Key { "{prefix}{id.zero_pad(4)}".into_bytes() }
@@ -839,22 +840,22 @@ fn named(prefix: Str, id: Int) -> Key { "{prefix}{id.zero_pad(4)}".into_bytes() 
 fn scatter(edit disk: SimulatedDisk, prefix: Str, count: Int, size: Size) {
   disk.free = plenty
   for id in 0..count {
-    expect apply(edit disk, [:put(named(prefix, id * 137 % count), value(size))]).is_accepted
+    expect apply(edit disk, [:put(named(prefix, id * 137 % count), value(size))]).is_accepted()
   }
 }
 
 fn evictions_for(take disk: SimulatedDisk, edits: [Edit], prefixes: [Text]) -> Int {
   disk.free = 0
   verdict = apply(edit disk, edits, evicting(prefixes))
-  expect verdict.is_accepted
-  verdict.evicted.size
+  expect verdict.is_accepted()
+  verdict.evicted().size
 }
 
 test "a value that shrinks evicts the same few icons, whatever else is expendable" {
   var disk = full_disk([:put(named("media/", 1), value(1_000_000))])
   scatter(edit disk, "icon/", 1000, 500)
   scatter(edit disk, "photo/{"p".repeat(200)}", 400, 6000)
-  expect apply(edit disk, [:put(named("video/", 1), value(3_000_000))]).is_accepted
+  expect apply(edit disk, [:put(named("video/", 1), value(3_000_000))]).is_accepted()
 
   edits: List<Edit> = [:put(named("video/", 1), value(400_000))]
   needed = evictions_for(disk, edits, List.filled_by(5, digit => "icon/0{digit}"))
@@ -868,7 +869,7 @@ fn crowded(edit rng: random.Rng) -> (SimulatedDisk, List<Edit>) {
   var disk = full_disk([:put(named("media/", 1), value(300_000))])
   scatter(edit disk, "icon/", rng.between(600, 800), Size(rng.between(500, 900)))
   scatter(edit disk, "photo/{"p".repeat(200)}", 400, Size(rng.between(1000, 6000)))
-  expect apply(edit disk, [:put(named("video/", 1), value(2_500_000))]).is_accepted
+  expect apply(edit disk, [:put(named("video/", 1), value(2_500_000))]).is_accepted()
   if rng.chance(0.3) { scatter(edit disk, "word/", rng.below(60), 900) }
   (disk, [:put(named("video/", 1), value(Size(rng.between(250_000, 500_000))))])
 }
@@ -932,7 +933,7 @@ test "evicting a few records reads few pages, however many are expendable" {
     }
   }
 
-  expect verdict.is_accepted and not verdict.evicted.is_empty()
+  expect verdict.is_accepted() and not verdict.evicted().is_empty()
   expect disk.pages.size > 1200 and reads.pages.size < 30
 }
 
@@ -958,7 +959,7 @@ test "evicting a few records for a long video's sake takes at most ten times the
   edits: List<Edit> = [:put(named("video/", 1), value(150_000))]
   (plain, _) = count_reads(SimulatedDisk(disk.pages, free: plenty), edits)
   (reads, verdict) = count_reads(disk, edits, evicting(["cache/"]))
-  expect verdict.is_accepted and 100 < verdict.evicted.size < 200
+  expect verdict.is_accepted() and 100 < verdict.evicted().size < 200
   expect reads <= 10 * plain
 }
 
@@ -993,7 +994,7 @@ test "whatever makes a batch costly to rehearse, choosing its evictions takes fe
   (plain, _) = count_reads(SimulatedDisk(disk.pages, free: plenty), edits)
   disk.free = 0
   (reads, verdict) = count_reads(disk, edits, evicting(["cache/"]))
-  expect verdict.is_accepted == (costly != :hopeless)
+  expect verdict.is_accepted() == (costly != :hopeless)
 
   // The strides double while a batch stays short, so 150 pages of that take seven more.
   expect reads <= (if costly == :long_just_short { 17 } else { 10 }) * plain
@@ -1025,11 +1026,11 @@ test "a swap in steps leaves the records that a put would, in at most a page mor
     old_size = rng.between(1, [10, 5000, 100_000][rng.below(3)])
     edits = random_edits(edit rng, rng.below(20)) + [:put(name, rng.bytes(old_size))]
     disk.free = plenty
-    expect apply(edit disk, edits).is_accepted
+    expect apply(edit disk, edits).is_accepted()
 
     preview = random_preview(name, old_size, edit rng)
     var plain = SimulatedDisk(disk.pages, free: plenty)
-    expect apply(edit plain, [:put(name, preview)]).is_accepted
+    expect apply(edit plain, [:put(name, preview)]).is_accepted()
     swap_when_full(edit disk, name, preview)
     model = after(model, edits + [:put(name, preview)])
     expect records(disk) == model
@@ -1176,12 +1177,15 @@ test "a swap goes as a plain batch if that fits, and otherwise takes no space an
     }
   }
 
-  expect verdict.is_accepted and verdict.evicted.is_empty()
+  expect verdict.is_accepted() and verdict.evicted().is_empty()
   expect records(disk) == after(Records(), first + edits)
   if room == needed.extra {
-    expect verdict.shrunk is none and verdict.reservation == needed and disk.pages == plain.pages
+    expect verdict.decision is :accepted(_)
+      and verdict.reservation == needed
+      and disk.pages == plain.pages
   } else {
-    expect verdict.shrunk == Shrinkage { key: name, old_size, new_size: records(disk)[name].size }
+    expect verdict.decision
+      == :swapped(Shrinkage { key: name, old_size, new_size: records(disk)[name].size })
     expect disk.pages_reached <= size and disk.pages.size <= plain.pages.size + 1
   }
 }
@@ -1211,7 +1215,7 @@ test "damaged pages only stop the swaps that need them, which then change nothin
       continue
     }
 
-    expect verdict.is_accepted and damaged.get(name) == preview
+    expect verdict.is_accepted() and damaged.get(name) == preview
     damaged.model[name] = preview
     damaged.expect_records(names)
   }

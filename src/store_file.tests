@@ -112,7 +112,7 @@ test "shrinking cuts off a torn page, and never makes the file longer" {
 
 fn put(value: [u8]) -> Bool {
   with Medium = open_to_edit("s") {
-    store.open().apply([:put(samples.key(1), copy value)]).is_accepted
+    store.open().apply([:put(samples.key(1), copy value)]).is_accepted()
   }
 }
 
@@ -286,14 +286,14 @@ test "edits go on after a deletion meets a page that can't be read" {
   create("s", store.empty_file())
   with Medium = open_to_edit("s") {
     for (name, size) in [(a, 300_000), (b, 300_000), (z, 5)] {
-      expect store.open().apply([:put(name, samples.value(size))]).is_accepted
+      expect store.open().apply([:put(name, samples.value(size))]).is_accepted()
     }
 
     Fs.free_bytes = 0
     with Medium = BadSectors { pages: Set.of([140]) } {  // This is one of b's.
       expect reading.get(b) fails Damaged { page: 140, .. }
       expect store.open().delete([a]).first_obstacle() is none
-      expect store.open().apply([:put(z, samples.value(1))]).is_accepted
+      expect store.open().apply([:put(z, samples.value(1))]).is_accepted()
       expect store.open().delete([z]).deleted == 1
       expect store.open().recovery.steps.is_empty()
       expect reading.get(b) fails Damaged { page: 140, .. }
@@ -320,7 +320,7 @@ fn random_edits(edit rng: random.Rng) -> List<Edit> {
 // Returns whether all of the edits were made.
 fn make(edits: [Edit], max_file_pages: Int? = none) -> Bool {
   if edits is [:delete(name)] { return store.open().delete([name]).first_obstacle() is none }
-  store.open().apply(copy edits, store.Terms { max_file_pages }).is_accepted
+  store.open().apply(copy edits, store.Terms { max_file_pages }).is_accepted()
 }
 
 // The pages of a store that has every name, and whose last edit may have been killed.

@@ -23,9 +23,8 @@ fn try_swap(start: Tree, small_put: SmallPut?) -> Verdict? {
   old_size = try start.value_size(key)
   if old_size <= value.size { return none }
   Verdict {
-    is_accepted: true,
+    decision: :swapped(Shrinkage { key, old_size, new_size: value.size }),
     reservation: swap_in_steps(start, key, value),
-    shrunk: Shrinkage { key, old_size, new_size: value.size },
   }
 }
 
