@@ -71,136 +71,43 @@ fn change_between(before: Tree, after: Header, take writes: List<PageWrite>) -> 
 
 // Makes all of the edits or none. If two have the same key, the later one wins. If they don't
 // fit, it first evicts as many expendable records as they need, or else none. A swap that doesn't
-// fit goes in steps instead, which need no space.
+// fit goes in steps instead, which need no space. store_promises.stet defines the claims' terms.
 pub fn Store.apply(take self, take edits: List<Edit>, terms: Terms = Terms {}) -> Verdict {
-  // A batch never runs out of space, even one that's then killed: it only writes to pages that the
-  // file already has, and it asks for no more once it has begun.
+  spec start = old @tree
+
+  // It never runs out of space, even if it's then killed, and never asks for more than the limit.
   claim before Medium.write(number, _) {
-    Medium.shrink never called
-      and (number < (old self).file_pages()
-        or any Medium.grow(size) returned true { number < size })
+    Medium.shrink never called and was_given(number + 1, start)
   }
 
   claim before Medium.grow(_) { Medium.write never called and Medium.grow never called }
+  claim before Medium.grow(size) { not terms.is_over_limit(size) }
+  claim if succeeds { result.covers_writes(start) }
+  claim if succeeds { result.matches_requests(terms.expendable) }
 
-  // It never even asks for a file that's larger than the limit.
-  claim before Medium.grow(size) {
-    if terms.max_file_pages is some(limit) { size <= limit }
-  }
+  // A refused batch changes nothing. An accepted one is saved, and leaves the whole reserve.
+  claim if succeeds and not result.is_accepted() { has_left_file_alone() }
+  claim if succeeds and not result.is_accepted() { result.was_denied_space(terms) }
+  claim if succeeds and result.is_accepted() { has_saved_and_trimmed() }
+  claim before trim(after) { was_given(resting_pages(after), start) }
+  claim before Medium.shrink(size) { journal.is_settled() and holds_latest(size, start) }
 
-  // It uses no more than the reservation that it reports.
-  claim if succeeds {
-    result.reservation.extra == max(result.reservation.total - (old self).file_pages(), 0)
-  }
+  // It only evicts what it may and what it has to, and reports all of that.
+  claim before Draft.remove(_, slot) { terms.may_remove(slot.key, old edits) }
+  claim if succeeds { result.evicts_only_expendable(old edits, terms) }
+  claim if succeeds { result.evicts_only_needed(start, terms) }
+  claim if succeeds { result.reports_each_eviction(terms) }
 
-  claim if succeeds {
-    every Medium.write(number, _) returned _ { number < result.reservation.total }
-  }
-
-  claim if succeeds {
-    every Medium.grow(size) returned was_given {
-      size == result.reservation.total
-        or (not was_given and (result.decision is :swapped(_) or not terms.expendable.is_empty()))
-    }
-  }
-
-  // A refused batch changes nothing, and only the disk or the limit can refuse one.
-  claim if succeeds and not result.is_accepted() {
-    Medium.write never called and Medium.shrink never called and Medium.grow never returned true
-  }
-
-  claim if succeeds and not result.is_accepted() {
-    result.reservation.extra > 0
-      and (Medium.grow returned false
-        or (terms.max_file_pages is some(limit) and limit < result.reservation.total)
-        or any Medium.free_pages() returned free {
-          free is some(count) and count < result.reservation.extra
-        })
-  }
-
-  // An accepted batch is written, and leaves the whole emergency reserve for the new tree.
-  claim if succeeds and result.is_accepted() { journal.commit returned _ and trim returned _ }
-  claim before trim(after) {
-    resting_pages(after) <= (old self).file_pages()
-      or any Medium.grow(size) returned true { resting_pages(after) <= size }
-  }
-
-  claim before Medium.shrink(size) { holds_latest(size, (old self).tree) }
-
-  // It only evicts records that the terms allow.
-  claim if succeeds {
-    every record in result.evicted() {
-      has_prefix(record.key, terms.expendable) and not is_named(record.key, old edits)
-    }
-  }
-
-  // A lone put of up to 4,096 bytes is only refused, and only evicts, if it shortens no value.
-  claim if succeeds and (not result.is_accepted() or not result.evicted().is_empty()) {
-    if old edits is [:put(key, value)] and value.size <= 4096 {
-      any Tree.value_size(searched, found_key) returned size {
-        searched == (old self).tree
-          and found_key == key
-          and not (size is some(had) and had > value.size)
-      }
-    }
-  }
-
-  // Nothing else goes in a swap's steps. They take no space, and evict nothing.
+  // A swap is never refused and never evicts, and nothing else goes in a swap's steps.
+  claim if succeeds { result.spares_any_swap(start, old edits) }
+  claim if succeeds { result.reports_swap_without_space() }
+  claim before swap_in_steps(_, key, value) { was_found_to_be_swap(old edits, key, value) }
   claim never uses Draft.shorten except [swap_in_steps]
-  claim before swap_in_steps(_, key, value) {
-    old edits is [:put(put_key, put_value)]
-      and key == put_key
-      and value == put_value
-      and value.size <= 4096
-      and any Tree.value_size(_, found_key) returned size {
-        found_key == key and size is some(had) and had > value.size
-      }
-  }
 
-  claim if succeeds { (result.decision is :swapped(_)) == (swap_in_steps called) }
-  claim if succeeds and result.decision is :swapped(_) {
-    result.is_accepted()
-      and result.evicted().is_empty()
-      and result.reservation.extra == 0
-      and Medium.grow never returned true
-  }
-
-  // What any other batch commits is a rehearsal of the records that it reports, and it never so
-  // much as rehearses the removal of a record that's neither expendable nor named.
-  claim if succeeds and result.decision is :accepted(_) and not terms.expendable.is_empty() {
-    any rehearse(_, evicted, _) returned plan {
-      evicted == result.evicted()
-        and every journal.commit(change) returned _ { plan.changes.has(change) }
-    }
-  }
-
-  claim before Draft.remove(_, slot) {
-    is_named(slot.key, old edits) or has_prefix(slot.key, terms.expendable)
-  }
-
-  // It only evicts if the batch didn't fit without, and wouldn't with one record fewer.
-  claim if succeeds and not result.evicted().is_empty() {
-    was_too_few([], terms, (old self).file_pages())
-      and was_too_few(result.evicted()[..result.evicted().size - 1], terms, (old self).file_pages())
-  }
-
-  // The whole batch is one change, which only evictions may come before, and only a swap's steps
-  // after. Each change's journal covers the whole tree, and it's on the disk before the next,
-  // before the batch is reported as accepted, and before any space is given back.
+  // Every write is journaled, with the second marker where a recovery will look for it.
   claim never uses Medium.write except [journal.commit]
-  claim before journal.commit(change) {
-    (journal.commit never called and change.pages_before == (old self).tree.page_count)
-      or ((not terms.expendable.is_empty() or Draft.shorten called) and comes_next(change))
-  }
-
-  // The journal is told the file's true size, so its second marker is where a recovery will look.
-  claim before journal.commit(_, file_pages) {
-    Medium.grow(file_pages) returned true
-      or (Medium.grow never returned true and file_pages == (old self).file_pages())
-  }
-
-  claim before Medium.shrink(_) { journal.is_settled() }
-  claim if succeeds and result.is_accepted() { has_committed(none, none) and journal.is_settled() }
+  claim before journal.commit(change, _) { is_next_in_batch(change, start, terms) }
+  claim before journal.commit(_, file_pages) { is_file_size(file_pages, start) }
 
   edits.sort_with((a, b) => a.key() < b.key())  // Keys that arrive in order fill their pages.
   supply = Supply {
@@ -214,7 +121,7 @@ pub fn Store.apply(take self, take edits: List<Edit>, terms: Terms = Terms {}) -
   plan = if may_evict {
     rehearse(@tree, [], edits)
   } else {
-    rehearse_once(@tree, replace(edit edits, []))
+    rehearse_once(@tree, replace(edit edits, []))  // Only evictions would need them again.
   }
 
   plain = copy plan.reservation
@@ -231,6 +138,15 @@ pub fn Store.apply(take self, take edits: List<Edit>, terms: Terms = Terms {}) -
 
 // Returns none, and writes nothing, if all the expendable records wouldn't be enough.
 fn Need.try_evictions(take self, prefixes: [Prefix]) -> Verdict? {
+  proved require 0 <= @room < @plain.extra
+  claim if succeeds {
+    if result is some(verdict) {
+      verdict.covers_writes(old @start) and verdict.matches_requests(prefixes)
+    } else {
+      has_left_file_alone()
+    }
+  }
+
   chosen = try @choose_evictions(prefixes)
   if @attempt_after(chosen) is some(verdict) { return verdict }
 

@@ -43,6 +43,80 @@ spec fn has_left(page_count: Int) -> Bool {
     and earlier.pages_after == page_count
 }
 
+// Whether the file had this many pages at rest, or has been grown to hold them.
+spec fn was_given(pages: Int, start: Tree) -> Bool {
+  pages <= resting_pages(start) or any Medium.grow(size) returned true { pages <= size }
+}
+
+spec fn is_file_size(pages: Int, start: Tree) -> Bool {
+  Medium.grow(pages) returned true
+    or (Medium.grow never returned true and pages == resting_pages(start))
+}
+
+spec fn Terms.is_over_limit(self, file_pages: Int) -> Bool {
+  @max_file_pages is some(limit) and file_pages > limit
+}
+
+// The whole batch is one change, which only evictions may come before, and only a swap's steps
+// after. Each change's journal covers the whole tree, and it's on the disk before the next.
+spec fn is_next_in_batch(change: Change, start: Tree, terms: Terms) -> Bool {
+  (journal.commit never called and change.pages_before == start.page_count)
+    or ((not terms.expendable.is_empty() or Draft.shorten called) and comes_next(change))
+}
+
+spec fn has_saved_and_trimmed() -> Bool {
+  has_committed(none, none) and journal.is_settled() and trim returned _
+}
+
+// Whether every write was inside the reservation, which says how far that is past the file at rest.
+spec fn Verdict.covers_writes(self, start: Tree) -> Bool {
+  @reservation.extra == max(@reservation.total - resting_pages(start), 0)
+    and every Medium.write(number, _) returned _ { number < @reservation.total }
+}
+
+// Whether the disk was only asked for the reservation. A swap's steps or evictions may also follow
+// a request that it refused.
+spec fn Verdict.matches_requests(self, prefixes: [Prefix]) -> Bool {
+  every Medium.grow(size) returned has_grown {
+    size == @reservation.total
+      or (not has_grown and (@decision is :swapped(_) or not prefixes.is_empty()))
+  }
+}
+
+spec fn has_left_file_alone() -> Bool {
+  Medium.write never called and Medium.shrink never called and Medium.grow never returned true
+}
+
+// Whether the batch needed pages that the disk or the limit denied it.
+spec fn Verdict.was_denied_space(self, terms: Terms) -> Bool {
+  @reservation.extra > 0
+    and (Medium.grow returned false
+      or terms.is_over_limit(@reservation.total)
+      or any Medium.free_pages() returned free {
+        free is some(count) and count < @reservation.extra
+      })
+}
+
+spec fn Terms.may_remove(self, key: [u8], edits: [Edit]) -> Bool {
+  is_named(key, edits) or has_prefix(key, @expendable)
+}
+
+spec fn Verdict.evicts_only_expendable(self, edits: [Edit], terms: Terms) -> Bool {
+  if @decision is :accepted(evicted) {
+    every record in evicted {
+      has_prefix(record.key, terms.expendable) and not is_named(record.key, edits)
+    }
+  }
+}
+
+// It only evicts if the batch didn't fit without, and wouldn't with one record fewer.
+spec fn Verdict.evicts_only_needed(self, start: Tree, terms: Terms) -> Bool {
+  if @decision is :accepted(evicted) and not evicted.is_empty() {
+    was_too_few([], terms, resting_pages(start))
+      and was_too_few(evicted[..evicted.size - 1], terms, resting_pages(start))
+  }
+}
+
 // Whether a rehearsal that evicted just these records needed a page that wasn't to be had.
 spec fn was_too_few(records: [Listing], terms: Terms, file_pages: Int) -> Bool {
   any rehearse(_, evicted, _) returned plan {
@@ -50,9 +124,48 @@ spec fn was_too_few(records: [Listing], terms: Terms, file_pages: Int) -> Bool {
     evicted == records
       and needed > file_pages
       and (Medium.grow returned false
-        or (terms.max_file_pages is some(limit) and needed > limit)
+        or terms.is_over_limit(needed)
         or any Medium.free_pages() returned free {
           free is some(count) and needed > file_pages + count
         })
   }
+}
+
+// What a batch that may evict has committed is a rehearsal of just the records that it reports.
+spec fn Verdict.reports_each_eviction(self, terms: Terms) -> Bool {
+  if @decision is :accepted(reported) and not terms.expendable.is_empty() {
+    any rehearse(_, evicted, _) returned plan {
+      evicted == reported and every journal.commit(change) returned _ { plan.changes.has(change) }
+    }
+  }
+}
+
+// A lone put of up to 4,096 bytes is only refused, and only evicts, if it shortens no value.
+spec fn Verdict.spares_any_swap(self, start: Tree, edits: [Edit]) -> Bool {
+  is_spared = @decision is :accepted([]) | :swapped(_)
+  if not is_spared and edits is [:put(key, value)] and value.size <= 4096 {
+    any Tree.value_size(searched, found_key) returned size {
+      searched == start and found_key == key and not (size is some(had) and had > value.size)
+    }
+  }
+}
+
+// It says whether the batch went in a swap's steps, and those took nothing from the disk.
+spec fn Verdict.reports_swap_without_space(self) -> Bool {
+  if @decision is :swapped(_) {
+    swap_in_steps called and @reservation.extra == 0 and Medium.grow never returned true
+  } else {
+    swap_in_steps never called
+  }
+}
+
+// Whether this put is the only edit, has up to 4,096 bytes, and a search found a longer value.
+spec fn was_found_to_be_swap(edits: [Edit], key: [u8], value: [u8]) -> Bool {
+  edits is [:put(put_key, put_value)]
+    and key == put_key
+    and value == put_value
+    and value.size <= 4096
+    and any Tree.value_size(_, found_key) returned size {
+      found_key == key and size is some(had) and had > value.size
+    }
 }
