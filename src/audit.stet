@@ -13,8 +13,8 @@ type Audit {
   previous: Slot? = none,
   records: Int = 0,
 
-  // The first empty leaf or stray piece. Edits leave those beside a page that can't be read, so
-  // they're only reported if there's no such page.
+  // The first empty leaf or stray piece. Edits leave those beside a damaged page, so they're only
+  // reported if there's no such page.
   oddity: Damaged? = none,
 }
 

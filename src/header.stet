@@ -1,7 +1,5 @@
 // Page 1, which says where the tree is. Every change rewrites it, through the journal.
 import bytes { Bytes }
-import ./medium { Medium }
-import ./reservation
 import ./node { Slot }
 import ./page { Damaged, PageWrite }
 import ./tree { Tree }
@@ -42,16 +40,4 @@ pub fn read() -> Header {
   saved = bytes.try_decode_at<Header>(body, edit at)
     else fail Damaged { page: header_page, problem: :malformed }
   Header { ..saved, swap: bytes.try_decode_at<Swap>(body, edit at) }  // Zeros read as none.
-}
-
-// Whether a file of this size has all of the tree, and not all of the reserve.
-pub fn Header.lacks_only_reserve(self, file_pages: Int) -> Bool {
-  @tree.page_count <= file_pages < reservation.resting_pages(@tree)
-}
-
-// Returns the number of pages in the file, and fails if it has been cut short.
-pub fn Header.check_file_size(self) -> Size {
-  pages = Medium.page_count()
-  if pages < reservation.resting_pages(@tree) { fail Damaged { page: pages, problem: :missing } }
-  pages
 }

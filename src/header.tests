@@ -1,4 +1,5 @@
 import codec
+import ./medium { Medium }
 import ./simulated_disk { SimulatedDisk }
 
 fn read_back(body: [u8]) -> Header {

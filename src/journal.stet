@@ -3,14 +3,14 @@
 // The pages that a change overwrites are first copied to the spare pages after the tree, and the
 // marker in page 0 says where. Rolling back copies them home again, so it needs no more room.
 //
-// The file's last page has a second marker. It counts only if the first can't be read.
+// The file's last page has a second marker. It counts only if the first is damaged.
 import bytes { Bytes }
 import xxh
 import ./medium { Medium, is_all_synced }
 import ./page { Damaged, PageWrite }
 import ./tree { PageCount }
 
-const marker_page = 0
+pub const marker_page = 0
 
 // `checksum` covers all the copies. It isn't a CRC, since that's the same for every sealed page.
 data Marker { start: u32 = 0, copies: u32 = 0, checksum: u64 = 0 }
@@ -206,13 +206,7 @@ fn clear_first() {
 }
 
 // For each page that an unfinished change may have overwritten, where its copy is.
-pub type Undo {
-  pub readonly copies: Map<Int, Int> = Map(),
-  marker: Marker = Marker {},
-
-  // A file that's been cut short has lost its second marker, so with this it could hide a journal.
-  pub readonly first_marker_damage: Damaged? = none,
-}
+pub type Undo { pub readonly copies: Map<Int, Int> = Map(), marker: Marker = Marker {} }
 
 // Whether this page of the file was read, and is the copy of a page that will be restored.
 spec fn Undo.restores_from(self, at: Int) -> Bool {
@@ -224,9 +218,13 @@ spec fn Undo.restores_from(self, at: Int) -> Bool {
   }
 }
 
+pub fn read_first_marker() -> Finding { read_marker(marker_page) }
+
+pub fn find_undo() -> Undo { undo_from(read_first_marker()) }
+
 // If neither marker is whole, they were being written when the power failed, and there's nothing to
 // undo. A whole one's copies were synced before it, so it fails with Damaged unless they're whole.
-pub fn find_undo() -> Undo {
+pub fn undo_from(first: Finding) -> Undo {
   // It doesn't give up on a journal that the marker names, or on any copy in it.
   claim if succeeds {
     any find_marker(_) returned found {
@@ -244,14 +242,7 @@ pub fn find_undo() -> Undo {
     }
   }
 
-  first = read_marker(marker_page)
-  first_marker_damage: Damaged? = match first {
-    :marker(_) => none
-    :unreadable(damage) => damage
-    :unrelated | :garbled => Damaged { page: marker_page, problem: :bad_checksum }
-  }
-
-  marker = find_marker(first) else return Undo { first_marker_damage }
+  marker = find_marker(first) else return Undo {}
   file_pages = Medium.page_count()
   if marker.start > file_pages { fail Damaged { page: file_pages, problem: :missing } }
   var copies = Map<Int, Int>(), hash = xxh.Xxh64.new()
@@ -269,7 +260,7 @@ pub fn find_undo() -> Undo {
     fail Damaged { page: marker_page, problem: :wrong_journal }
   }
 
-  Undo { copies, marker, first_marker_damage }
+  Undo { copies, marker }
 }
 
 fn find_marker(first: Finding) -> Marker? {
@@ -286,7 +277,7 @@ fn find_marker(first: Finding) -> Marker? {
 }
 
 // What's in a page that may be a marker. It's `unrelated` if it's missing, spare or another page.
-type Finding = marker(Marker) | unrelated | garbled | unreadable(Damaged)
+pub type Finding = marker(Marker) | unrelated | garbled | unreadable(Damaged)
 
 fn read_marker(number: Int) -> Finding {
   read = Medium.read(number) catch Damaged(damage) { return :unreadable(damage) }

@@ -532,6 +532,19 @@ test "a store that has lost its last byte works again after recover" with scenar
   })
 }
 
+test "a file that's cut short and has a garbled page 0 can be read, but isn't mended"
+    with scenarios {
+  with_store(() => {
+    damage_page(0)
+    whole = scenarios.read_file_bytes("s") else panic("the store exists")
+    scenarios.write_file("s", whole[..whole.size - 1])
+    expect run_command("get s name") == CommandResult { stdout: "Adaeze" }
+    expect run_command("recover s")
+      == failure(4, "the store is damaged: page 0 doesn't match its checksum")
+    expect scenarios.read_file_bytes("s") == copy whole[..whole.size - 1]
+  })
+}
+
 type Interrupted = deletion | replacement | addition
 
 // A store whose last edit was killed after this many changes, if it takes more.

@@ -3,6 +3,7 @@
 part store_deletion, store_plan, store_recovery, store_reserve, store_search, store_swap
 part store_progress, store_promises
 
+import ./cut_short
 import ./draft { Draft, Outcome }
 import ./expendable { Prefix, Queue, has_prefix }
 import ./header { Header, Swap }

@@ -69,10 +69,7 @@ fn recover() -> Store {
   undo = journal.find_undo()
   undo.roll_back()
   saved = header.read()
-  file_pages = saved.check_file_size() catch Damaged(damage) {
-    is_mendable = saved.lacks_only_reserve(damage.page)
-    fail if is_mendable { Damaged { ..damage, problem: :lost_reserve } } else { damage }
-  }
+  file_pages = cut_short.size_for_edit(saved.tree)
 
   // The markers may only look clear, if the last run was killed before it synced that. A power cut
   // would then bring their journal back, over pages that this run has reused.

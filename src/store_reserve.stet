@@ -22,15 +22,12 @@ pub fn restore_reserve() -> Bool {
   claim Medium.shrink never called
   claim if succeeds { result == (Medium.grow returned true) }
 
-  undo = journal.find_undo()
-  saved = with Medium = undo { header.read() }
-  file_pages = Medium.page_count()
-  if not saved.lacks_only_reserve(file_pages) { return false }
-  if undo.first_marker_damage is some(damage) { fail damage }
+  lost = cut_short.find_lost_reserve() else return false
+  if not Medium.grow(lost.resting_pages) {
+    fail NoRoomForReserve { pages: lost.resting_pages - lost.file_pages }
+  }
 
-  needed = resting_pages(saved.tree)
-  if not Medium.grow(needed) { fail NoRoomForReserve { pages: needed - file_pages } }
-  Medium.write(file_pages, medium.spare_page())  // What was left of it would look garbled.
-  journal.clear_former_last(file_pages - 1)
+  Medium.write(lost.file_pages, medium.spare_page())  // What was left of it would look garbled.
+  journal.clear_former_last(lost.file_pages - 1)
   true
 }
