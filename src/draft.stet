@@ -1,5 +1,7 @@
 // Rehearses edits to the tree in memory. It reads pages and never writes one, so the store can see
 // what a batch needs before it decides whether to accept it.
+part draft_moves
+
 import ./node { Entry, Key, Node, Slot }
 import ./page { Damaged, PageWrite }
 import ./reservation { removal_cost }
@@ -15,6 +17,7 @@ pub type Draft {
 
   // A bad sector can take seconds to fail, and each merge beside it would try it again.
   unreadable: Set<Int> = Set(),
+  survey: Survey? = none,  // only made while the holes are being closed
 }
 
 // The pages to write, and the tree that they make.
@@ -397,157 +400,6 @@ fn Draft.lower_root(edit self) {
   } else {
     @tree.root = @release(root).entries[0].child()
     @tree.height -= 1
-  }
-}
-
-// Moves the tree's last pages into the holes, so that the freed space can go back to the disk.
-fn Draft.close_holes(edit self) {
-  claim if succeeds { @changed.size <= (old self).cost() }
-  claim @tree.page_count <= old @tree.page_count and @tree.height == old @tree.height
-
-  @holes.sort()
-  var survey: Survey? = none
-  while @holes.pop() is some(hole) {
-    last = @tree.page_count - 1
-    if hole == last or @move_node(last, hole, edit survey) { @tree.page_count -= 1 }
-  }
-}
-
-// Where a branch links to a page.
-data Link { parent: Int, position: Int }
-
-// What a walk of every branch found. That's slow, so it's only done for a page that no slot leads
-// to, and is then kept up to date.
-type Survey {
-  parents: Map<Int, Int> = Map(),    // for each page that the root leads to
-  damaged_branches: List<Int> = [],  // those that have no stand-in on the disk
-}
-
-fn Survey.note_move(edit self, from: Int, to: Int, moved: Node) {
-  if moved.level == 0 { return }
-  for entry in moved.entries {
-    if @parents.get(entry.child()) == from { @parents[entry.child()] = to }
-  }
-}
-
-// Damage never stops a move, or one page at the end of the file would keep all the space before it.
-// A damaged branch can't be updated, though, so before a page moves from under one, it's given a
-// stand-in. It's then never followed, even if it can be read one day.
-//
-// Returns false if the hole was needed for such a stand-in, and the page has yet to move.
-fn Draft.move_node(edit self, from: Int, to: Int, edit survey: Survey?) -> Bool {
-  if not @nodes.has(from) {
-    @nodes[from] = node.read(from) catch Damaged(_) { node.stand_in(from) }
-  }
-
-  var link: Link? = none
-  if from == @tree.root {
-    @tree.root = to
-  } else {
-    link = @link_to_update(from, edit survey)
-
-    // A page that the survey didn't find could be under any of the damaged branches.
-    if link is none and @next_damaged_branch(edit survey) is some((branch, branch_link)) {
-      @place(node.stand_in(branch), to, branch_link, edit survey)
-      return false
-    }
-  }
-
-  moved = @take_node(from)
-  if edit survey is some(known) { known.note_move(from, to, moved) }
-  @place(moved, to, link, edit survey)
-  true
-}
-
-fn Draft.place(edit self, take placed: Node, hole: Int, link: Link?, edit survey: Survey?) {
-  @nodes[hole] = placed
-  @changed.add(hole)
-  Link { parent, position } = link else return
-  @nodes[parent].entries[position].relink(hole)
-  @changed.add(parent)
-  if edit survey is some(known) { known.parents[hole] = parent }
-}
-
-fn Draft.next_damaged_branch(self, edit survey: Survey?) -> (Int, Link)? {
-  edit known = try survey
-  while known.damaged_branches.pop() is some(branch) {
-    if @link_in(known, branch) is some(link) { return (branch, link) }
-  }
-
-  none
-}
-
-// Returns the link that has to follow this page when it moves, or none if damage has cut the page
-// off from the tree. Nodes don't point to their parents, so it follows a slot down from the root.
-fn Draft.link_to_update(edit self, moving: Int, edit survey: Survey?) -> Link? {
-  slot = @slot_under(moving) else return @look_up_link(moving, edit survey)
-  var number = @tree.root, link: Link? = none
-  for level in reverse 1..@tree.height {
-    @load(number, level) catch Damaged(damage) {
-      // The page becomes the stand-in of the branch above it, unless that has one already.
-      if not needs_stand_in(number, damage) { return none }
-      @nodes[moving] = node.stand_in(number)
-      return link
-    }
-
-    position = @nodes[number].route(slot)
-    link = Link { parent: number, position }
-    number = @nodes[number].entries[position].child()
-    if number == moving { return link }
-  }
-
-  @look_up_link(moving, edit survey)
-}
-
-// Whether the link to this page leads to the damaged page itself.
-fn needs_stand_in(number: Int, damage: Damaged) -> Bool {
-  damage.page == number and damage.problem != :misplaced
-}
-
-// A slot that belongs in this page or below it. A stand-in has none, and nor has an empty leaf.
-fn Draft.slot_under(edit self, top: Int) -> Slot? {
-  if @nodes[top].is_stand_in() { return none }
-  var number = top
-  for level in reverse 0..@nodes[top].level {
-    if @nodes[number].entries.get(1) is some(link) { return link.slot }
-    number = @nodes[number].entries[0].child()
-    if not @can_load(number, level) { return none }
-  }
-
-  @nodes[number].entries.first()?.slot
-}
-
-fn Draft.look_up_link(edit self, child: Int, edit survey: Survey?) -> Link? {
-  if survey is none {
-    var made = Survey {}
-    @survey_below(@tree.root, @tree.height - 1, edit made)
-    survey = made
-  }
-
-  @link_in(try survey, child)
-}
-
-// A damaged branch may have lost its link to a stand-in since the survey.
-fn Draft.link_in(self, survey: Survey, child: Int) -> Link? {
-  parent = try survey.parents.get(child)
-  position = try (try @nodes.get(parent)).entries.find_where(link => link.child() == child)
-  Link { parent, position }
-}
-
-fn Draft.survey_below(edit self, number: Int, level: Int, edit survey: Survey) {
-  if level <= 0 { return }
-  @load(number, level) catch Damaged(damage) {
-    if needs_stand_in(number, damage) {
-      @nodes[number] = node.stand_in(number)  // The survey would be wrong if it were read later.
-      survey.damaged_branches.push(number)
-    }
-
-    return
-  }
-
-  for child in @nodes[number].entries.map(link => link.child()) {
-    survey.parents[child] = number
-    @survey_below(child, level - 1, edit survey)
   }
 }
 
