@@ -1,14 +1,13 @@
 // Checks a whole tree: each page is used exactly once, each entry is where a search would look for
 // it, and no record lacks a piece.
-import ./header { Swap }
+import ./header { Unfinished }
 import ./node { Slot }
 import ./page { Damaged }
 import ./tree { Tree }
 
 type Audit {
   tree: Tree,
-  deleting: Slot?,
-  swap: Swap?,
+  unfinished: Unfinished?,
   seen: Set<Int> = Set(),
   previous: Slot? = none,
   records: Int = 0,
@@ -18,10 +17,10 @@ type Audit {
   oddity: Damaged? = none,
 }
 
-// Fails with Damaged unless the tree is sound. A record that's being deleted starts at the slot
-// `deleting`, and isn't counted. After a swap, it's the rest of the old value that starts there.
-pub fn count_records(checked: Tree, deleting: Slot? = none, swap: Swap? = none) -> Int {
-  var audit = Audit { tree: checked, deleting, swap }
+// Fails with Damaged unless the tree is sound. What an unfinished edit has yet to remove is no
+// damage, and isn't counted.
+pub fn count_records(checked: Tree, unfinished: Unfinished? = none) -> Int {
+  var audit = Audit { tree: checked, unfinished }
   audit.visit(checked.root, checked.height - 1, node.blank_slot(), none)
   if audit.oddity is some(damage) { fail damage }
   for number in tree.first_page..checked.page_count {
@@ -59,15 +58,15 @@ fn is_between(slot: Slot, low: Slot, high: Slot?) -> Bool {
 }
 
 fn Audit.awaits_merge(self, low: Slot, high: Slot?) -> Bool {
-  @swap is some(swap) and swap.unmerged.any(slot => is_between(slot, low, high))
+  @unfinished is some(:swap(_, unmerged)) and unmerged.any(slot => is_between(slot, low, high))
 }
 
 fn Audit.can_come_next(self, slot: Slot) -> Bool {
-  if @swap is not none and @deleting == slot {
+  if @unfinished is some(:swap(next, _)) and next == slot {
     return @previous is some(last) and last.key == slot.key and last.piece < slot.piece - 1
   }
 
-  starts_record = slot.piece == 0 or @deleting == slot
+  starts_record = slot.piece == 0 or (@unfinished is some(:deletion(next)) and next == slot)
   previous = @previous else return starts_record
   if starts_record { return previous.key < slot.key }
   previous.key == slot.key and previous.piece == slot.piece - 1

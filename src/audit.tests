@@ -9,12 +9,12 @@ fn leaf(slots: [Slot]) -> Node {
 }
 
 // Audits a root at page 2, which sends slots below "m" to page 3, and the rest to `right`.
-fn audit_leaves(leaves: [Node], right: Int = 4, deleting: Slot? = none, swap: Swap? = none) -> Int {
+fn audit_leaves(leaves: [Node], right: Int = 4, unfinished: Unfinished? = none) -> Int {
   root = Node { level: 1, entries: [Entry.link(slot(""), 3), Entry.link(slot("m"), right)] }
   var pages: List<List<u8>> = [[], [], page.seal(2, root.encode())]
   for each in leaves { pages.push(page.seal(pages.size, each.encode())) }
   with Medium = SimulatedDisk(pages, 0) {
-    count_records(Tree { root: 2, height: 2, page_count: pages.size }, deleting, swap)
+    count_records(Tree { root: 2, height: 2, page_count: pages.size }, unfinished)
   }
 }
 
@@ -37,20 +37,15 @@ test "each kind of unsound tree is found" {
 }
 
 test "a swap excuses only its own gap, and its own empty leaf" {
-  (a, merged) = (leaf([slot("a")]), Swap { unmerged: [] })
-  cut = leaf([slot("z"), slot("z", 2), slot("z", 3)])
-  expect audit_leaves([a, cut], deleting: slot("z", 2), swap: merged) == 2
-  expect audit_leaves([a, leaf([])], swap: Swap { unmerged: [slot("z", 1)] }) == 1
-  expect audit_leaves([a, leaf([])], swap: Swap { unmerged: [slot("a", 1)] }) fails Damaged {
-    page: 4,
-    ..,
-  }
+  (a, next) = (leaf([slot("a")]), slot("z", 2))
+  cut = leaf([slot("z"), next, slot("z", 3)])
+  expect audit_leaves([a, cut], unfinished: :swap(next, [])) == 2
+  expect audit_leaves([a, leaf([])], unfinished: :swap(next, [slot("z", 1)])) == 1
+  elsewhere = Unfinished.swap(next, [slot("a", 1)])
+  expect audit_leaves([a, leaf([])], unfinished: elsewhere) fails Damaged { page: 4, .. }
 
-  expect audit_leaves([a, cut], deleting: slot("z", 2)) fails Damaged { page: 4, .. }
-  for wrong in [leaf([slot("z", 2)]), leaf([slot("z"), slot("z", 1), slot("z", 2)])] {
-    expect audit_leaves([a, wrong], deleting: slot("z", 2), swap: merged) fails Damaged {
-      page: 4,
-      ..,
-    }
+  expect audit_leaves([a, cut], unfinished: :deletion(next)) fails Damaged { page: 4, .. }
+  for wrong in [leaf([next]), leaf([slot("z"), slot("z", 1), next])] {
+    expect audit_leaves([a, wrong], unfinished: :swap(next, [])) fails Damaged { page: 4, .. }
   }
 }

@@ -127,16 +127,13 @@ pub fn recovery(done: Recovery) -> List<Text> {
     lines.push("recovered: rolled back {pages(done.pages_restored)} of an unfinished change")
   }
 
-  if not done.steps.is_empty() {
-    what = if done.is_swap { "a swap" } else { "a deletion" }
-    lines.append(steps("recovered: finished {what}", done.steps))
+  lines + match done.finished {
+    none => []
+    some(:deletion(_)) =>
+      steps("recovered: finished a deletion", done.steps) + done.abandoned.map(abandoned_line)
+    some(:swap(_, _)) =>
+      steps("recovered: finished a swap", done.steps) + done.abandoned.map(swapped_line)
   }
-
-  lines + done.abandoned.map(obstacle => if done.is_swap {
-    swapped_line(obstacle)
-  } else {
-    abandoned_line(obstacle)
-  })
 }
 
 pub fn no_room_for_reserve(count: Int) -> Text {

@@ -1,4 +1,6 @@
+import ./header { Unfinished }
 import ./medium { Medium }
+import ./node { Slot }
 import ./page
 import ./samples { key, value }
 import ./simulated_disk { SimulatedDisk }
@@ -48,7 +50,8 @@ test "an acceptance says what was set aside" {
 test "a recovery says what it did" {
   expect recovery(Recovery { pages_restored: 0 }).is_empty()
   taken = Step { room: 12, journal_pages: 5, pages_freed: 2 }
-  expect recovery(Recovery { pages_restored: 3, steps: [taken] }) == [
+  finished = Unfinished.deletion(Slot { key: key(1), piece: 2 })
+  expect recovery(Recovery { pages_restored: 3, finished, steps: [taken] }) == [
     "recovered: rolled back 3 pages of an unfinished change",
     "recovered: finished a deletion in 1 step, which freed 2 pages (8 KiB)",
     "  step 1: journal used 5 of 12 pages, freed 2",
@@ -58,7 +61,8 @@ test "a recovery says what it did" {
 test "a recovery doesn't say that a swapped record is gone" {
   taken = Step { room: 12, journal_pages: 5, pages_freed: 2 }
   obstacle = store.Obstacle { key: key(1), damage: page.Damaged { page: 9, problem: :missing } }
-  done = Recovery { pages_restored: 0, steps: [taken], abandoned: [obstacle], is_swap: true }
+  finished = Unfinished.swap(Slot { key: key(1), piece: 2 }, [])
+  done = Recovery { pages_restored: 0, finished, steps: [taken], abandoned: [obstacle] }
   expect recovery(done) == [
     "recovered: finished a swap in 1 step, which freed 2 pages (8 KiB)",
     "  step 1: journal used 5 of 12 pages, freed 2",

@@ -34,7 +34,7 @@ pub fn check() -> Summary {
   with Medium = cut_short.undo_for_reading() {
     saved = header.read()
     Summary {
-      records: audit.count_records(saved.tree, saved.deleting, saved.swap),
+      records: audit.count_records(saved.tree, saved.unfinished),
       tree: saved.tree,
       file_pages: cut_short.size_for_check(saved.tree),
     }

@@ -6,7 +6,7 @@ part store_progress, store_promises
 import ./cut_short
 import ./draft { Draft, Outcome }
 import ./expendable { Prefix, Queue, has_prefix }
-import ./header { Header, Swap }
+import ./header { Header, Unfinished }
 import ./journal { Change }
 import ./medium { Fault, Medium, page_size }
 import ./node { Key, Slot }

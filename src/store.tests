@@ -339,9 +339,9 @@ test "a tall tree is emptied in any order, with the disk refilled after each del
   expect records(disk).is_empty() and disk.pages.size == empty_file().size
 }
 
-fn is_deleting(take disk: SimulatedDisk) -> Bool {
+fn has_unfinished_edit(take disk: SimulatedDisk) -> Bool {
   with Medium = take disk {
-    with Medium = journal.find_undo() { header.read().deleting is not none }
+    with Medium = journal.find_undo() { header.read().unfinished is not none }
   }
 }
 
@@ -365,10 +365,10 @@ test "a deletion that's killed anywhere leaves each record whole or gone" (seed:
 
     seen = records(disk)
     expect seen == states[2] or (states.has(seen) and not is_acknowledged)
-    if is_deleting(disk) { was_resumed = true }
+    if has_unfinished_edit(disk) { was_resumed = true }
     recover_when_full(edit disk, edit rng)
     expect records(disk) == seen
-    expect not is_deleting(disk) and disk.pages.size == resting_size(disk)
+    expect not has_unfinished_edit(disk) and disk.pages.size == resting_size(disk)
     stop += 1
   }
 
@@ -788,7 +788,7 @@ test "a kill leaves the evictions done up to some point, and all done if the bat
     expect seen == whole or partial.has(seen)
     recover_when_full(edit disk, edit rng)
     expect records(disk) == seen
-    expect not is_deleting(disk) and disk.pages.size == resting_size(disk)
+    expect not has_unfinished_edit(disk) and disk.pages.size == resting_size(disk)
   }
 }
 
@@ -1034,7 +1034,7 @@ test "a swap in steps leaves the records that a put would, in at most a page mor
     swap_when_full(edit disk, name, preview)
     model = after(model, edits + [:put(name, preview)])
     expect records(disk) == model
-    expect not is_deleting(disk) and disk.pages.size == resting_size(disk)
+    expect not has_unfinished_edit(disk) and disk.pages.size == resting_size(disk)
     expect disk.pages.size <= plain.pages.size + 1
   }
 }
@@ -1080,9 +1080,9 @@ fn kill_swap_everywhere(start: SimulatedDisk, name: Key, preview: [u8], edit rng
     }
 
     seen = records(disk)
-    if is_deleting(disk) { was_resumed = true }
+    if has_unfinished_edit(disk) { was_resumed = true }
     recover_when_full(edit disk, edit rng)
-    expect records(disk) == seen and not is_deleting(disk)
+    expect records(disk) == seen and not has_unfinished_edit(disk)
     expect seen == older or seen == newer
     expect disk.pages.size == if seen == older { start.pages.size } else { whole.pages.size }
   }
@@ -1108,6 +1108,22 @@ test "a swap frees the leaves that it shrank, even with no more of the old value
   expect disk.pages.size == empty_file().size
 }
 
+test "a swap keeps away from what an earlier deletion left just beyond the old value" {
+  size = node.piece_size(key(1))
+  var disk = full_disk([:put(key(1), value(12 * size))])
+  with Medium = edit disk {
+    expect node.read(4).entries[0].slot.piece == 4  // A leaf holds four pieces.
+    Medium.write(4, medium.spare_page())
+  }
+
+  expect delete_when_full(edit disk, [key(1)]).abandoned.size == 1
+
+  // Both values end at a gap where piece 3 would be, and the piece after that is the damaged one.
+  expect apply(edit disk, [:put(key(1), value(3 * size))]).is_accepted()
+  swap_when_full(edit disk, key(1), value(3 * size - 1, seed: 1))
+  with Medium = edit disk { expect reading.get(key(1)) == value(3 * size - 1, seed: 1) }
+}
+
 test "a swap that's killed anywhere leaves the old value, or the new one and its space" (
   seed: u32,
 ) {
@@ -1124,7 +1140,7 @@ test "a page that's damaged after a swap is killed never mixes the two values, o
     (key(1), value(20_000), value(each(0, 4 * node.piece_size(key(1)), 4096), 1))
   start = full_disk([:put(name, older), :put(key(2), value(5))])
   var stop = 0, killed = copy start
-  while not is_deleting(killed) {
+  while not has_unfinished_edit(killed) {
     killed = copy start
     killed.changes_left = stop
     expect swap_when_full(edit killed, name, newer) fails Fault { .. }
@@ -1142,7 +1158,7 @@ test "a page that's damaged after a swap is killed never mixes the two values, o
     var pages = copy killed.pages
     pages[number][100] ^= 1
     with Medium = SimulatedDisk(pages, free: 0) {
-      expect open().recovery.is_swap and open().recovery.steps.is_empty()
+      expect open().recovery.finished is some(:swap(_, _)) and open().recovery.steps.is_empty()
       if span.low <= gap {
         expect reading.get(name) fails Damaged { page: number, .. }
       } else {

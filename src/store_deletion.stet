@@ -62,45 +62,38 @@ pub fn Store.delete(take self, keys: [Key]) -> Deletion {
   }
 
   file_pages = @file_pages()
-  deletion = delete_in_steps(edit @tree, file_pages, Work { deleting: none, keys })
+  deletion = delete_in_steps(edit @tree, file_pages, Work { unfinished: none, keys })
   trim(@tree)
   deletion
 }
 
-// What's left of a deletion: the rest of the record that it has begun, and the records after it.
-// A swap has leaves to merge first, and the rest of its old value as the record.
-type Work { deleting: Slot?, keys: [Key], swap: Swap? = none }
+// What's left to do: the deletion or the swap that's under way, and then the records to delete.
+type Work { unfinished: Unfinished?, keys: [Key] }
 
-fn Work.is_done(self) -> Bool { @deleting is none and @keys.is_empty() }
+fn Work.is_done(self) -> Bool { @unfinished is none and @keys.is_empty() }
 
 // The header from which a recovery would go on with this work.
-fn Work.header(self, after: Tree) -> Header {
-  Header { tree: after, deleting: @deleting, swap: @swap }
-}
+fn Work.header(self, after: Tree) -> Header { Header { tree: after, unfinished: @unfinished } }
 
-// A merge costs no more than a removal.
+// Makes one removal, or one merge, which costs no more.
 fn Work.advance(edit self, edit rehearsal: Draft, edit deletion: Deletion) {
-  if edit @swap is some(swap) and swap.unmerged.pop() is some(slot) {
+  edit begun = @unfinished else return @begin_next_record(edit rehearsal, edit deletion)
+  if edit begun is :swap(_, unmerged) and unmerged.pop() is some(slot) {
     rehearsal.merge_at(slot)
     return
   }
 
-  @remove_next_piece(edit rehearsal, edit deletion)
-  if @deleting is none { @swap = none }
-}
-
-fn Work.remove_next_piece(edit self, edit rehearsal: Draft, edit deletion: Deletion) {
-  if @deleting is some(slot) {
-    // Every edit finishes this work first, so damage has to end it.
-    was_there = rehearsal.remove(slot) catch Damaged(damage) {
-      deletion.abandoned.push(Obstacle { key: slot.key, damage })
-      false
-    }
-
-    @deleting = if was_there { Slot { key: slot.key, piece: slot.piece + 1 } } else { none }
-    return
+  // Every edit finishes this work first, so damage has to end it.
+  edit next = begun.next()
+  was_there = rehearsal.remove(next) catch Damaged(damage) {
+    deletion.abandoned.push(Obstacle { key: next.key, damage })
+    false
   }
 
+  if was_there { next.piece += 1 } else { @unfinished = none }
+}
+
+fn Work.begin_next_record(edit self, edit rehearsal: Draft, edit deletion: Deletion) {
   key = @keys[0]
   @keys = @keys[1..]
   was_there = rehearsal.remove(Slot { key, piece: 0 }) catch Damaged(damage) {
@@ -109,7 +102,7 @@ fn Work.remove_next_piece(edit self, edit rehearsal: Draft, edit deletion: Delet
   }
 
   if was_there {
-    @deleting = Slot { key, piece: 1 }
+    @unfinished = :deletion(Slot { key, piece: 1 })
     deletion.deleted += 1
   } else {
     deletion.missing.push(key)
@@ -136,8 +129,8 @@ fn delete_in_steps(edit current: Tree, file_pages: Int, take work: Work) -> Dele
         or comes_next(change))
   }
 
-  claim if succeeds and (old work).deleting is not none { has_committed(none, none) }
-  claim if succeeds { Work { deleting: none, keys: [] }.follows(old work) }
+  claim if succeeds and (old work).unfinished is not none { has_committed(none) }
+  claim if succeeds { Work { unfinished: none, keys: [] }.follows(old work) }
   claim if succeeds {
     every key in result.missing { was_found(key, 0, false) }
   }
@@ -152,7 +145,7 @@ fn delete_in_steps(edit current: Tree, file_pages: Int, take work: Work) -> Dele
     invariant (journal.commit never called and current == old current)
       or has_left(current.page_count)
     invariant every Medium.write(number, _) returned _ { number < file_pages }
-    invariant work == old work or has_committed(work.deleting, work.swap)
+    invariant work == old work or has_committed(work.unfinished)
     invariant work.follows(old work)
     invariant every key in deletion.missing { was_found(key, 0, false) }
     invariant are_failures_among(deletion.untouched, deletion.abandoned)
@@ -188,9 +181,7 @@ fn take_step(
 
   claim if succeeds { has_left(current.page_count) }
 
-  claim if succeeds {
-    has_committed(work.deleting, work.swap) and journal.is_settled()
-  }
+  claim if succeeds { has_committed(work.unfinished) and journal.is_settled() }
 
   claim if succeeds {
     last Draft.finish(_) returned outcome and current == outcome.tree
@@ -239,9 +230,7 @@ fn rehearse_step(
       and result.fits_in(result.pages_before + room)
   }
 
-  claim if succeeds {
-    is_latest_rehearsal(result, current, work.deleting, work.swap)
-  }
+  claim if succeeds { is_latest_rehearsal(result, current, work.unfinished) }
 
   claim if succeeds {
     deletion.keys_seen() + work.keys.size == (old deletion).keys_seen() + (old work).keys.size

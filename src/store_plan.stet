@@ -18,7 +18,7 @@ spec fn Plan.is_for(self, start: Tree) -> Bool {
   @changes[0].pages_before == start.page_count
     and @reservation.extra == @reservation.total - resting_pages(start)
     and @reservation.extra >= 0
-    and is_latest_rehearsal(@changes[@changes.size - 1], @tree, none, none)
+    and is_latest_rehearsal(@changes[@changes.size - 1], @tree, none)
 }
 
 fn Plan.commit(self) {
@@ -117,11 +117,11 @@ fn rehearse_evictions(edit current: Tree, keys: [Key]) -> Preview {
   }
 
   file_pages = resting_pages(current)
-  var preview = Preview {}, work = Work { deleting: none, keys }, deletion = Deletion {}
+  var preview = Preview {}, work = Work { unfinished: none, keys }, deletion = Deletion {}
   while not work.is_done() {
     decreases (work.keys.size, work.pieces_left())
     invariant preview.leads(old current, current)
-    invariant work.follows(Work { deleting: none, keys })
+    invariant work.follows(Work { unfinished: none, keys })
     invariant are_failures_among(deletion.untouched, deletion.abandoned)
 
     room = step_room(current, file_pages)

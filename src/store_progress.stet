@@ -36,8 +36,8 @@ spec fn has_finished_each_record() -> Bool {
 // The most pieces that the record being deleted could still have, since they're numbered by a u32.
 // Each of a swap's merges counts as one.
 spec fn Work.pieces_left(self) -> Int {
-  merges = if @swap is some(swap) { swap.unmerged.size } else { 0 }
-  merges + if @deleting is some(slot) { (1 << 32) - slot.piece } else { 0 }
+  merges = if @unfinished is some(:swap(_, unmerged)) { unmerged.size } else { 0 }
+  merges + if @unfinished?.next() is some(slot) { (1 << 32) - slot.piece } else { 0 }
 }
 
 // Whether it has got to a later key, or further with the same record.
@@ -48,13 +48,14 @@ spec fn Work.is_ahead_of(self, earlier: Work) -> Bool {
 
 // Whether this piece is one that it's to remove.
 spec fn Work.names(self, slot: Slot) -> Bool {
-  (@deleting is some(next) and slot.key == next.key and slot.piece >= next.piece)
+  (@unfinished?.next() is some(next) and slot.key == next.key and slot.piece >= next.piece)
     or any named in @keys { named == slot.key }
 }
 
 // Whether this piece has been tried, or is the next to be.
 spec fn Work.has_reached(self, key: [u8], piece: Int) -> Bool {
-  was_tried(key, piece) or (@deleting is some(slot) and slot.key == key and slot.piece == piece)
+  was_tried(key, piece)
+    or (@unfinished?.next() is some(slot) and slot.key == key and slot.piece == piece)
 }
 
 // Whether the removals so far have led here from `start`, and skipped no key and no piece.
@@ -62,18 +63,17 @@ spec fn Work.follows(self, start: Work) -> Bool {
   done = start.keys.size - @keys.size
   done >= 0
     and @keys == start.keys[done..]
-    and (@swap is none
-      or (start.swap is not none and (start.deleting is none or @deleting is not none)))
+    and (if @unfinished is some(:swap(_, _)) { start.unfinished is some(:swap(_, _)) })
     and (every key in start.keys[..done] { was_tried(key, 0) })
-    and (if start.deleting is some(slot) { @has_reached(slot.key, slot.piece) })
-    and (if @deleting is some(slot) { start.names(slot) })
+    and (if start.unfinished?.next() is some(slot) { @has_reached(slot.key, slot.piece) })
+    and (if @unfinished?.next() is some(slot) { start.names(slot) })
     and every Draft.remove(_, slot) returned was_there {
       not was_there or @has_reached(slot.key, slot.piece + 1)
     }
 }
 
 spec fn has_done_some(work: Work) -> Bool {
-  Draft.remove called or (work.swap is not none and Draft.merge_at called)
+  Draft.remove called or (work.unfinished is some(:swap(_, _)) and Draft.merge_at called)
 }
 
 spec fn Deletion.has_obstacles_of(self, earlier: Deletion) -> Bool {

@@ -14,19 +14,19 @@ spec fn holds_latest(size: Int, start: Tree) -> Bool {
 }
 
 // Whether all the pages of a rehearsal were committed, along with a header for its tree.
-spec fn has_committed(deleting: Slot?, swap: Swap?) -> Bool {
+spec fn has_committed(unfinished: Unfinished?) -> Bool {
   any journal.commit(change) returned _ {
     any Draft.finish(_) returned outcome {
-      change.writes == outcome.writes + [Header { tree: outcome.tree, deleting, swap }.as_write()]
+      change.writes == outcome.writes + [Header { tree: outcome.tree, unfinished }.as_write()]
     }
   }
 }
 
 // Whether this change has all the pages of the latest rehearsal, and a header for its tree.
-spec fn is_latest_rehearsal(change: Change, after: Tree, deleting: Slot?, swap: Swap?) -> Bool {
+spec fn is_latest_rehearsal(change: Change, after: Tree, unfinished: Unfinished?) -> Bool {
   last Draft.finish(_) returned outcome
     and after == outcome.tree
-    and change.writes == outcome.writes + [Header { tree: outcome.tree, deleting, swap }.as_write()]
+    and change.writes == outcome.writes + [Header { tree: outcome.tree, unfinished }.as_write()]
 }
 
 spec fn is_named(key: [u8], edits: [Edit]) -> Bool {
@@ -65,7 +65,7 @@ spec fn is_next_in_batch(change: Change, start: Tree, terms: Terms) -> Bool {
 }
 
 spec fn has_saved_and_trimmed() -> Bool {
-  has_committed(none, none) and journal.is_settled() and trim returned _
+  has_committed(none) and journal.is_settled() and trim returned _
 }
 
 // Whether every write was inside the reservation, which says how far that is past the file at rest.

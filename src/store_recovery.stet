@@ -4,9 +4,9 @@ part of store
 // A recovery rolls back pages, or takes the steps that a deletion or a swap had left, or both.
 pub data Recovery {
   pages_restored: Int,
+  finished: Unfinished? = none,  // what those steps started from
   steps: List<Step> = [],
   abandoned: List<Obstacle> = [],
-  is_swap: Bool = false,
 }
 
 // Undoes a batch, or finishes a deletion or a swap, that a kill interrupted, and gives back any
@@ -56,13 +56,13 @@ fn recover() -> Store {
   // piece of that one, which is where a swap's new value is.
   claim if succeeds {
     has_finished_each_record() and any header.read() returned found {
-      if found.deleting is some(next) { was_tried(next.key, next.piece) }
+      if found.unfinished?.next() is some(next) { was_tried(next.key, next.piece) }
     }
   }
 
   claim before Draft.remove(_, slot) {
     any header.read() returned found {
-      found.deleting is some(next) and slot.key == next.key and slot.piece >= next.piece
+      found.unfinished?.next() is some(next) and slot.key == next.key and slot.piece >= next.piece
     }
   }
 
@@ -76,16 +76,16 @@ fn recover() -> Store {
   journal.clear(file_pages)
 
   var recovered = saved.tree
-  work = Work { deleting: saved.deleting, keys: [], swap: saved.swap }
+  work = Work { unfinished: saved.unfinished, keys: [] }
   Deletion { steps, abandoned, .. } = delete_in_steps(edit recovered, file_pages, work)
   trim(recovered)
   Store {
     tree: recovered,
     recovery: Recovery {
       pages_restored: undo.copies.size,
+      finished: saved.unfinished,
       steps,
       abandoned,
-      is_swap: saved.swap is not none,
     },
   }
 }

@@ -52,7 +52,7 @@ fn swap_in_steps(start: Tree, key: Key, value: [u8]) -> Reservation {
   claim if succeeds { Draft.remove never failed and has_finished_each_record() }
   claim if succeeds {
     any Draft.shorten returned was_cut {
-      if was_cut { was_tried(key, node.piece_count(key, value) + 1) }
+      was_tried(key, node.piece_count(key, value) + if was_cut { 1 } else { 0 })
     }
   }
 
@@ -72,7 +72,7 @@ fn swap_in_steps(start: Tree, key: Key, value: [u8]) -> Reservation {
         or (Draft.shorten called and comes_next(change)))
   }
 
-  claim if succeeds { has_committed(none, none) and journal.is_settled() }
+  claim if succeeds { has_committed(none) and journal.is_settled() }
 
   file_pages = resting_pages(start)
   var rehearsal = Draft(start)
@@ -101,10 +101,9 @@ fn rehearse_swap(edit rehearsal: Draft, key: Key, value: [u8]) -> Work {
   prove node.piece_count(key, value) <= 9
   was_cut = rehearsal.shorten(key, value)
   gap = Slot { key, piece: u32(node.piece_count(key, value)) }
-  Work {
-    // If the old value ended at the gap too, what's beyond that is no part of it.
-    deleting: if was_cut { Slot { key, piece: gap.piece + 1 } } else { gap },
-    keys: [],
-    swap: Swap { unmerged: [Slot { key, piece: gap.piece - 1 }, gap] },
-  }
+
+  // If the old value ended at the gap too, what's beyond that is no part of it. It may be in a
+  // damaged page that a deletion gave up on, which mustn't stop the swap.
+  next = if was_cut { Slot { key, piece: gap.piece + 1 } } else { gap }
+  Work { unfinished: :swap(next, [Slot { key, piece: gap.piece - 1 }, gap]), keys: [] }
 }
