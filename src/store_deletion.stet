@@ -197,7 +197,6 @@ fn take_step(
   claim before Draft.remove(_, slot) { (old work).names(slot) }
 
   // The emergency reserve always affords a removal, so every step makes progress.
-  claim if succeeds and not (old work).is_done() { has_done_some(old work) }
   claim if succeeds and not (old work).is_done() { work.is_ahead_of(old work) }
 
   room = step_room(current, file_pages)
@@ -244,7 +243,6 @@ fn rehearse_step(
   claim if succeeds { are_failures_among(deletion.untouched, deletion.abandoned) }
   claim deletion.has_obstacles_of(old deletion)
   claim before Draft.remove(_, slot) { (old work).names(slot) }
-  claim if succeeds and not (old work).is_done() { has_done_some(old work) }
   claim if succeeds and not (old work).is_done() { work.is_ahead_of(old work) }
 
   var rehearsal = Draft(current)
@@ -262,7 +260,6 @@ fn rehearse_step(
       and rehearsal.tree.height <= current.height
     invariant deletion.keys_seen() + work.keys.size
       == (old deletion).keys_seen() + (old work).keys.size
-    invariant has_done_some(old work) or (rehearsal.cost() == 0 and work == old work)
     invariant work.is_ahead_of(old work) or (rehearsal.cost() == 0 and work == old work)
 
     work.advance(edit rehearsal, edit deletion)

@@ -33,11 +33,14 @@ spec fn has_finished_each_record() -> Bool {
   }
 }
 
+spec fn Work.merges_left(self) -> Int {
+  if @unfinished is some(:swap(_, unmerged)) { unmerged.size } else { 0 }
+}
+
 // The most pieces that the record being deleted could still have, since they're numbered by a u32.
 // Each of a swap's merges counts as one.
 spec fn Work.pieces_left(self) -> Int {
-  merges = if @unfinished is some(:swap(_, unmerged)) { unmerged.size } else { 0 }
-  merges + if @unfinished?.next() is some(slot) { (1 << 32) - slot.piece } else { 0 }
+  @merges_left() + if @unfinished?.next() is some(slot) { (1 << 32) - slot.piece } else { 0 }
 }
 
 // Whether it has got to a later key, or further with the same record.
@@ -58,22 +61,19 @@ spec fn Work.has_reached(self, key: [u8], piece: Int) -> Bool {
     or (@unfinished?.next() is some(slot) and slot.key == key and slot.piece == piece)
 }
 
-// Whether the removals so far have led here from `start`, and skipped no key and no piece.
+// Whether the removals and merges so far have led here from `start`, and skipped no key or piece.
 spec fn Work.follows(self, start: Work) -> Bool {
   done = start.keys.size - @keys.size
   done >= 0
     and @keys == start.keys[done..]
     and (if @unfinished is some(:swap(_, _)) { start.unfinished is some(:swap(_, _)) })
+    and (@merges_left() == start.merges_left() or Draft.merge_at called)
     and (every key in start.keys[..done] { was_tried(key, 0) })
     and (if start.unfinished?.next() is some(slot) { @has_reached(slot.key, slot.piece) })
     and (if @unfinished?.next() is some(slot) { start.names(slot) })
     and every Draft.remove(_, slot) returned was_there {
       not was_there or @has_reached(slot.key, slot.piece + 1)
     }
-}
-
-spec fn has_done_some(work: Work) -> Bool {
-  Draft.remove called or (work.unfinished is some(:swap(_, _)) and Draft.merge_at called)
 }
 
 spec fn Deletion.has_obstacles_of(self, earlier: Deletion) -> Bool {
