@@ -140,13 +140,6 @@ pub fn Store.apply(take self, take edits: List<Edit>, terms: Terms = Terms {}) -
 // Returns none, and writes nothing, if all the expendable records wouldn't be enough.
 fn Need.try_evictions(take self, prefixes: [Prefix]) -> Verdict? {
   proved require 0 <= @room < @plain.extra
-  claim if succeeds {
-    if result is some(verdict) {
-      verdict.covers_writes(old @start) and verdict.matches_requests(prefixes)
-    } else {
-      has_left_file_alone()
-    }
-  }
 
   chosen = try @choose_evictions(prefixes)
   if @attempt_after(chosen) is some(verdict) { return verdict }
@@ -156,6 +149,12 @@ fn Need.try_evictions(take self, prefixes: [Prefix]) -> Verdict? {
 }
 
 fn Need.attempt_after(edit self, take evicted: List<Listing>) -> Verdict? {
+  claim if succeeds and result is none { has_left_file_alone() }
+  claim if succeeds and result is not none { has_saved_and_trimmed() }
+  claim if succeeds and result is not none { has_evicted_just(old evicted) }
+  claim if succeeds and result is some(verdict) { verdict.covers_writes(old @start) }
+  claim if succeeds and result is some(verdict) { verdict.matches_requests([]) }
+
   plan = rehearse(@start, evicted, @edits)
   needed = copy plan.reservation
   if not attempt(plan, edit @room) { return none }

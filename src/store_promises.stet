@@ -131,12 +131,16 @@ spec fn was_too_few(records: [Listing], terms: Terms, file_pages: Int) -> Bool {
   }
 }
 
-// What a batch that may evict has committed is a rehearsal of just the records that it reports.
 spec fn Verdict.reports_each_eviction(self, terms: Terms) -> Bool {
-  if @decision is :accepted(reported) and not terms.expendable.is_empty() {
-    any rehearse(_, evicted, _) returned plan {
-      evicted == reported and every journal.commit(change) returned _ { plan.changes.has(change) }
-    }
+  if @decision is :accepted(evicted) and not terms.expendable.is_empty() {
+    has_evicted_just(evicted)
+  }
+}
+
+// Whether all that was committed is from a rehearsal that evicted just these records.
+spec fn has_evicted_just(records: [Listing]) -> Bool {
+  any rehearse(_, evicted, _) returned plan {
+    evicted == records and every journal.commit(change) returned _ { plan.changes.has(change) }
   }
 }
 
