@@ -1,5 +1,6 @@
 import random
 import ./audit
+import ./faulty_disks { BadSectors }
 import ./medium { Medium }
 import ./samples { KeyLength, key, value }
 import ./simulated_disk { SimulatedDisk }
@@ -223,28 +224,16 @@ test "a branch isn't followed again once a damaged page may have moved from unde
   panic("a record was read though its last page is lost")
 }
 
-type BadSector { number: Int, tries: Int = 0 }
-
-BadSector is Medium {
-  fn read(edit self, number: Int) -> List<u8>? {
-    if number != @number { return Medium.read(number) }
-    @tries += 1
-    fail Damaged { page: number, problem: :unreadable }
-  }
-
-  forward page_count, free_pages, write, sync, grow, shrink
-}
-
 test "a page that can't be read is tried once, however many merges could use it"
     with Medium = new_disk() {
   saved = two_large_records()
   for number in tree.first_page..saved.page_count {
-    var draft = Draft(saved), bad = BadSector { number }
+    var draft = Draft(saved), bad = BadSectors { pages: Set.of([number]) }
     with Medium = edit bad {
       draft.delete(key(1, :longest)) catch Damaged(_) {}
     }
 
-    expect bad.tries <= 1
+    expect bad.failed_reads <= 1
   }
 }
 

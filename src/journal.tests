@@ -1,4 +1,5 @@
 import random
+import ./faulty_disks { BadSectors }
 import ./simulated_disk { SimulatedDisk }
 
 fn sealed(text: Str, numbers: [Int]) -> List<List<u8>> {
@@ -137,18 +138,6 @@ test "a garbled marker isn't taken for a damaged journal" {
   }
 }
 
-// These pages can't be read, even once they're written.
-type Unreadable { pages: List<Int> }
-
-Unreadable is Medium {
-  fn read(self, number: Int) -> List<u8>? {
-    if @pages.has(number) { fail Damaged { page: number, problem: :unreadable } }
-    Medium.read(number)
-  }
-
-  forward page_count, free_pages, write, sync, grow, shrink
-}
-
 fn half_changed() -> SimulatedDisk {
   var disk = full_disk()
   disk.changes_left = 7
@@ -161,7 +150,9 @@ fn half_changed() -> SimulatedDisk {
 test "a recovery needs only one marker, and none of the pages that it restores" {
   var disk = half_changed()
   with Medium = edit disk {
-    with Medium = Unreadable { pages: [each(marker_page, file_pages - 1), 1, 3] } { recover() }
+    with Medium = BadSectors { pages: Set.of([each(marker_page, file_pages - 1), 1, 3]) } {
+      recover()
+    }
   }
 
   expect is_old(disk)
@@ -171,12 +162,12 @@ test "a recovery needs only one marker, and none of the pages that it restores" 
 test "a marker that can't be read isn't taken for no journal if the other is damaged too" {
   (unreadable, other) = each((marker_page, file_pages - 1), (file_pages - 1, marker_page))
   with Medium = half_changed() {
-    with Medium = Unreadable { pages: [unreadable, other] } {
+    with Medium = BadSectors { pages: Set.of([unreadable, other]) } {
       expect find_undo() fails Damaged { page: marker_page, problem: :unreadable }
     }
 
     Medium.write(other, List.filled(medium.page_size, u8('?')))
-    with Medium = Unreadable { pages: [unreadable] } {
+    with Medium = BadSectors { pages: Set.of([unreadable]) } {
       expect find_undo() fails Damaged { page: unreadable, problem: :unreadable }
     }
   }

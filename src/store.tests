@@ -1,13 +1,13 @@
 import random
 import ./explain
+import ./faulty_disks { Overstated }
 import ./medium { Fault }
+import ./plain_model { Records, after, eviction_order, is_swap, without }
 import ./node { Entry, Node }
 import ./page { Damaged }
 import ./reading
 import ./samples { KeyLength, key, value }
 import ./simulated_disk { SimulatedDisk }
-
-type Records = Map<Key, List<u8>>
 
 const plenty = 1_000_000
 
@@ -37,17 +37,6 @@ fn records(take disk: SimulatedDisk) -> Records {
   }
 }
 
-fn after(take model: Records, edits: [Edit]) -> Records {
-  for step in edits {
-    match step {
-      :put(name, bytes) => model[name] = bytes
-      :delete(name) => _ = model.swap_remove(name)
-    }
-  }
-
-  model
-}
-
 fn random_edits(edit rng: random.Rng, count: Int) -> List<Edit> {
   var edits = List<Edit>()
   for _ in 0..count {
@@ -57,14 +46,6 @@ fn random_edits(edit rng: random.Rng, count: Int) -> List<Edit> {
   }
 
   edits
-}
-
-// The ticket's rule, worked out from a plain Map.
-fn is_swap(model: Records, edits: [Edit]) -> Bool {
-  edits is [:put(name, bytes)]
-    and bytes.size <= 4096
-    and model.get(name) is some(had)
-    and bytes.size < had.size
 }
 
 test "a batch is refused one page short of its need, and fits in exactly its need" (seed: u32) {
@@ -132,20 +113,12 @@ test "a batch is refused if another app takes the space after the disk reported 
   before = copy disk.pages
   disk.free = 3
   with Medium = edit disk {
-    with Medium = Boastful {} {
+    with Medium = Overstated { pages: plenty } {
       expect not open().apply([:put(key(1), value(50_000))]).is_accepted()
     }
   }
 
   expect disk.pages == before and disk.free == 3
-}
-
-type Boastful {}
-
-Boastful is Medium {
-  fn free_pages(self) -> Size? { plenty }
-
-  forward page_count, read, write, sync, grow, shrink
 }
 
 test "on a full disk, puts that need no new page go on, and none takes the reserve" {
@@ -632,23 +605,6 @@ fn evicting(prefixes: [Text]) -> Terms {
   Terms { expendable: prefixes.map(prefix => Prefix(copy prefix.bytes)) }
 }
 
-// The ticket's order, worked out from a plain Map.
-fn eviction_order(model: Records, edits: [Edit], terms: Terms) -> List<Key> {
-  var order = List<Key>()
-  for prefix in terms.expendable {
-    for name in model.keys().sorted() {
-      is_named = edits.any(step => step.key() == name)
-      if name.starts_with(prefix) and not is_named { order.push_unique(name) }
-    }
-  }
-
-  order
-}
-
-fn without(model: Records, names: [Key]) -> Records {
-  after(model, names.map(name => Edit.delete(name)))
-}
-
 // What the batch gets if it follows a `delete`, and no other app takes the space in between.
 fn after_delete(pages: [List<u8>], room: Size, names: [Key], edits: [Edit]) -> Verdict {
   var disk = SimulatedDisk(copy pages, free: room)
@@ -715,14 +671,6 @@ test "a batch evicts just what it needs, and goes as if that had been deleted" (
   for fewer in 0..count {
     expect not after_delete(before, room, order[..fewer], edits).is_accepted()
   }
-}
-
-type Overstated { pages: Size }
-
-Overstated is Medium {
-  fn free_pages(self) -> Size? { Medium.free_pages().map(free => free + @pages) }
-
-  forward page_count, read, write, sync, grow, shrink
 }
 
 // Twenty photos, whose keys have the prefix 00000 or 00001, and a message.

@@ -1,9 +1,11 @@
 // These tests run the real file's layer on a fake disk, whose calls they can fail one by one.
 import random
 import system { FakeDisk, FsError }
+import ./faulty_disks { BadSectors }
 import ./journal
 import ./node { Key }
 import ./page { Damaged }
+import ./plain_model { Records, after }
 import ./reading
 import ./samples
 import ./simulated_disk { SimulatedDisk }
@@ -259,26 +261,8 @@ test "a recovery from a kill anywhere works, even if its first sync finds the di
 }
 
 // Has the disk fail each read of these pages, until they're written again.
-type BadSectors { pages: Set<Int> }
-
-BadSectors is Medium {
-  fn read(self, number: Int) -> List<u8>? {
-    if @pages.has(number) { Disk.failing_calls = List.filled(100, 0) }
-    found = Medium.read(number) catch e {
-      Disk.failing_calls = []
-      fail e
-    }
-
-    Disk.failing_calls = []
-    found
-  }
-
-  fn write(edit self, number: Int, bytes: [u8]) {
-    _ = @pages.swap_remove(number)
-    Medium.write(number, bytes)
-  }
-
-  forward page_count, free_pages, sync, grow, shrink
+fn bad_sectors(take pages: Set<Int>) -> BadSectors {
+  BadSectors { pages, layer: :system_calls(read_tries), is_mended_by_write: true }
 }
 
 test "edits go on after a deletion meets a page that can't be read" {
@@ -290,7 +274,7 @@ test "edits go on after a deletion meets a page that can't be read" {
     }
 
     Fs.free_bytes = 0
-    with Medium = BadSectors { pages: Set.of([140]) } {  // This is one of b's.
+    with Medium = bad_sectors(Set.of([140])) {  // This is one of b's.
       expect reading.get(b) fails Damaged { page: 140, .. }
       expect store.open().delete([a]).first_obstacle() is none
       expect store.open().apply([:put(z, samples.value(1))]).is_accepted()
@@ -364,7 +348,7 @@ test "a page that can't be read does just what one with a flipped bit does" (see
 
     create("s", pages)
     with Medium = open_to_edit("s") {
-      with Medium = BadSectors { pages: Set.of([number]) } { expect story(seed) == expected }
+      with Medium = bad_sectors(Set.of([number])) { expect story(seed) == expected }
     }
 
     io.remove("s")
@@ -410,20 +394,7 @@ fn random_bad_sectors(edit rng: random.Rng) -> BadSectors {
     }
   }
 
-  BadSectors { pages }
-}
-
-type Records = Map<Key, List<u8>>
-
-fn after(take records: Records, edits: [Edit]) -> Records {
-  for step in edits {
-    match step {
-      :put(name, bytes) => records[name] = bytes
-      :delete(name) => _ = records.swap_remove(name)
-    }
-  }
-
-  records
+  bad_sectors(pages)
 }
 
 // Returns those of the states that agree with every record that can be read.
@@ -480,7 +451,7 @@ test "a file that has lost one marker isn't mended, or read, if the other can't 
   create("s", pages)
   with Medium = open_to_edit("s") {
     expect reading.get(samples.key(1)) == samples.value(9000)
-    with Medium = BadSectors { pages: Set.of([0]) } {
+    with Medium = bad_sectors(Set.of([0])) {
       expect reading.get(samples.key(1)) fails Damaged { page: 0, problem: :unreadable }
       expect store.restore_reserve() fails Damaged { page: 0, problem: :unreadable }
     }
