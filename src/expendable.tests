@@ -1,15 +1,13 @@
 import random
 import ./header
 import ./medium { Medium }
+import ./sample_stores { roomy_disk }
 import ./samples { value }
 import ./simulated_disk { SimulatedDisk }
 import ./store { Edit }
 
 fn disk_with(keys: [List<u8>]) -> SimulatedDisk {
-  var disk = SimulatedDisk(store.empty_file(), free: 1000)
-  edits = keys.map(name => Edit.put(name, value(1500)))
-  with Medium = edit disk { expect store.open().apply(edits).is_accepted() }
-  disk
+  roomy_disk(keys.map(name => Edit.put(name, value(1500))))
 }
 
 fn words(text: Str) -> List<List<u8>> { text.words().map(word => copy word.bytes) }

@@ -1,7 +1,7 @@
 import ./header { Unfinished }
-import ./medium { Medium }
 import ./node { Slot }
 import ./page
+import ./sample_stores { apply }
 import ./samples { key, value }
 import ./simulated_disk { SimulatedDisk }
 import ./store { Edit }
@@ -68,10 +68,6 @@ test "a recovery doesn't say that a swapped record is gone" {
     "  step 1: journal used 5 of 12 pages, freed 2",
     "  000001 has its new value, but the rest of the old one's space is given up: page 9 is missing",
   ]
-}
-
-fn apply(edit disk: SimulatedDisk, take edits: List<Edit>) -> Verdict {
-  with Medium = edit disk { store.open().apply(edits) }
 }
 
 test "a batch that lowers the tree is lent the reserve that the tree had" {

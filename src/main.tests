@@ -3,6 +3,9 @@ import server/scenarios { CommandResult, check_all_or_nothing, check_concurrent,
 import ./header
 import ./journal
 import ./reservation
+import ./sample_stores {
+  Stage, full_disk, killed_after, killed_when, page_of_b, roomy_disk, store_of_a_b_z,
+}
 import ./samples { key, value }
 import ./simulated_disk { SimulatedDisk }
 
@@ -93,14 +96,9 @@ test "records can be read from a disk that can't be written at all" with scenari
   })
 }
 
-// The file that a kill leaves after this many changes, while it deletes the first of two records.
-fn killed_deletion(changes: Size) -> List<u8> {
-  var disk = SimulatedDisk(store.empty_file(), free: 100)
-  edits: List<Edit> = [:put(key(1), "x".repeat(60_000).into_bytes()), :put(key(2), value(0))]
-  with Medium = edit disk { expect store.open().apply(edits).is_accepted() }
-  disk.changes_left = changes
-  with Medium = edit disk { expect store.open().delete([key(1)]) fails Fault { .. } }
-  disk.pages.join([])
+// Saves as `s` the file that's left if the edit is killed at this stage.
+fn write_killed(stage: Stage, start: SimulatedDisk, killed: Edit) {
+  scenarios.write_file("s", killed_when(stage, start, [killed]).pages.join([]))
 }
 
 fn changes_tried() -> Int {
@@ -109,15 +107,19 @@ fn changes_tried() -> Int {
   count
 }
 
-table Kill       | changes: Size | listing: Str               | repair: Str {
-  in_first_step  | 10            | "000001 60000\n000002 0\n" | "recovered: rolled back"
-  in_second_step | 17            | "000002 0\n"               | "recovered: finished a deletion"
+fn large_and_empty() -> SimulatedDisk {
+  roomy_disk([:put(key(1), "x".repeat(60_000).into_bytes()), :put(key(2), value(0))])
+}
+
+table Kill      | stage: Stage     | listing: Str               | repair: Str {
+  in_first_step | :journal_written | "000001 60000\n000002 0\n" | "recovered: rolled back"
+  between_steps | :first_step_made | "000002 0\n"               | "recovered: finished a deletion"
 }
 
 test "after a kill, readers write nothing, and show what recovery will leave" with scenarios {
   scenarios.run(main, autostart: false, () => {
     kill = each(Kill.all)
-    scenarios.write_file("s", killed_deletion(kill.changes))
+    write_killed(kill.stage, large_and_empty(), :delete(key(1)))
     set_free_bytes(0)
     before = changes_tried()
     record = run_command("get s 000001")
@@ -133,24 +135,12 @@ test "after a kill, readers write nothing, and show what recovery will leave" wi
   })
 }
 
-// The file that a kill leaves when half of a record's pages have been overwritten.
-fn killed_replacement() -> List<u8> {
-  var disk = SimulatedDisk(store.empty_file(), free: 100)
-  with Medium = edit disk {
-    expect store.open().apply([:put(key(1), "A".repeat(60_000).into_bytes())]).is_accepted()
-  }
-
-  disk.changes_left = 35
-  with Medium = edit disk {
-    expect store.open().apply([:put(key(1), "B".repeat(60_000).into_bytes())]) fails Fault { .. }
-  }
-
-  disk.pages.join([])
-}
+fn put_letters(letter: Str) -> Edit { :put(key(1), letter.repeat(60_000).into_bytes()) }
 
 test "a journal that's cut short after a kill is reported, and left as it is" with scenarios {
   scenarios.run(main, autostart: false, () => {
-    whole = killed_replacement()
+    killed = killed_when(:half_overwritten, roomy_disk([put_letters("A")]), [put_letters("B")])
+    whole = killed.pages.join([])
 
     // That's the second marker, and part of a copy.
     cut = whole[..whole.size - medium.page_size - 1]
@@ -163,7 +153,7 @@ test "a journal that's cut short after a kill is reported, and left as it is" wi
 
 test "damage to page 0 after a kill doesn't mix two values" with scenarios {
   scenarios.run(main, autostart: false, () => {
-    scenarios.write_file("s", killed_replacement())
+    write_killed(:half_overwritten, roomy_disk([put_letters("A")]), put_letters("B"))
     damage_page(0)
     set_free_bytes(0)
     for command in ["check s", "recover s", "check s"] {
@@ -447,7 +437,7 @@ table AfterKill  | arguments: Str       | input: Text        | exit_code: u8 {
 
 test "a recovery that gives up on a deletion says so, whatever comes next" with scenarios {
   scenarios.run(main, autostart: false, () => {
-    scenarios.write_file("s", killed_deletion(Kill.in_second_step.changes))
+    write_killed(:first_step_made, large_and_empty(), :delete(key(1)))
     damage_page(10)
     set_free_bytes(0)
     next = each(AfterKill.all)
@@ -465,13 +455,8 @@ test "a recovery that gives up on a deletion says so, whatever comes next" with 
 
 test "edits go on after a deletion meets a damaged page, even on a full disk" with scenarios {
   scenarios.run(main, autostart: false, () => {
-    expect run_command("create s").exit_code == 0
-    for name in ["a", "b"] {
-      expect run_command("put s {name}", input: value(300_000)).exit_code == 0
-    }
-
-    expect run_command("put s z hello").exit_code == 0
-    damage_page(140)  // This is one of b's.
+    scenarios.write_file("s", store_of_a_b_z().join([]))
+    damage_page(page_of_b)
     deleted = each("a", "b")
     _ = run_command("delete s {deleted}")
 
@@ -481,7 +466,7 @@ test "edits go on after a deletion meets a damaged page, even on a full disk" wi
     expect run_command("get s z").stdout == "howdy"
     expect run_command("get s {deleted}").exit_code == 1
     checked = run_command("check s")
-    expect checked.exit_code == 4 and checked.stderr.contains("damaged: page 140 ")
+    expect checked.exit_code == 4 and checked.stderr.contains("damaged: page {page_of_b} ")
   })
 }
 
@@ -496,13 +481,7 @@ test "a store that has lost part of its reserve isn't called sound" with scenari
 
 test "a store that has lost its last byte works again after recover" with scenarios {
   scenarios.run(main, autostart: false, () => {
-    expect run_command("create s").exit_code == 0
-    for name in ["a", "b"] {
-      expect run_command("put s {name}", input: value(300_000)).exit_code == 0
-    }
-
-    expect run_command("put s z hello").exit_code == 0
-    whole = scenarios.read_file_bytes("s") else panic("the store exists")
+    whole = store_of_a_b_z().join([])
     scenarios.write_file("s", whole[..whole.size - 1])
     for command in ["put s z x", "delete s a", "batch s"] {
       expect run_command(command) == failure(
@@ -547,23 +526,10 @@ test "a file that's cut short and has a garbled page 0 can be read, but isn't me
 
 type Interrupted = deletion | replacement | addition
 
-// A store whose last edit was killed after this many changes, if it takes more.
-fn interrupted(edit_kind: Interrupted, changes: Size) -> SimulatedDisk {
-  var disk = SimulatedDisk(store.empty_file(), free: 100)
-  edits: List<Edit> = [:put(key(1), value(40_000)), :put(key(2), value(5))]
-  with Medium = edit disk { expect store.open().apply(edits).is_accepted() }
-  disk.changes_left = changes
-  with Medium = edit disk {
-    {
-      match edit_kind {
-        :deletion => _ = store.open().delete([key(1)])
-        :replacement => _ = store.open().apply([:put(key(1), value(50_000, seed: 1))])
-        :addition => _ = store.open().apply([:put(key(3), value(20_000))])
-      }
-    } catch Fault(_) {}
-  }
-
-  disk
+table interrupted_edit(kind: Interrupted) -> Edit {
+  :deletion    => :delete(key(1))
+  :replacement => :put(key(1), value(50_000, seed: 1))
+  :addition    => :put(key(3), value(20_000))
 }
 
 type Changes = Int where 0 <= it <= 50
@@ -575,7 +541,8 @@ test "however much a file has lost, recover mends it unless that's the tree's or
   lost_pages: LostPages,
   lost_bytes: u8,
 ) with scenarios {
-  var disk = interrupted(edit_kind, changes)
+  start = roomy_disk([:put(key(1), value(40_000)), :put(key(2), value(5))])
+  var disk = killed_after(changes, start, [interrupted_edit(edit_kind)])
   whole = disk.pages.join([])
   cut = whole[..max(whole.size - lost_pages * medium.page_size - lost_bytes, 0)]
   undo = with Medium = edit disk { journal.find_undo() }
@@ -1001,24 +968,11 @@ test "a swap and another command at once act as if one ran after the other" with
   with_large_photo(() => check_concurrent("put s photo blurred", other, reads: reads))
 }
 
-// The file that a kill leaves when a swap has saved its new value, and freed nothing yet.
-fn killed_swap() -> List<u8> {
-  var disk = SimulatedDisk(store.empty_file(), free: 100)
-  edits: List<Edit> = [:put(key(1), value(60_000)), :put(key(2), value(60_000))]
-  with Medium = edit disk { expect store.open().apply(edits).is_accepted() }
-  disk.free = 0
-  disk.changes_left = 16
-  with Medium = edit disk {
-    expect store.open().apply([:put(key(1), copy "blurred".bytes)]) fails Fault { .. }
-  }
-
-  disk.pages.join([])
-}
-
 test "after a swap is killed, readers see its value, and the next edit frees the old one"
     with scenarios {
   scenarios.run(main, autostart: false, () => {
-    scenarios.write_file("s", killed_swap())
+    start = full_disk([:put(key(1), value(60_000)), :put(key(2), value(60_000))])
+    write_killed(:first_step_made, start, :put(key(1), copy "blurred".bytes))
     set_free_bytes(0)
     before = file_pages()
     for is_recovered in [false, true] {

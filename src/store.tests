@@ -6,22 +6,9 @@ import ./plain_model { Records, after, eviction_order, is_swap, without }
 import ./node { Entry, Node }
 import ./page { Damaged }
 import ./reading
+import ./sample_stores { apply, full_disk, killed_after, plenty, roomy_disk }
 import ./samples { KeyLength, key, value }
 import ./simulated_disk { SimulatedDisk }
-
-const plenty = 1_000_000
-
-fn apply(edit disk: SimulatedDisk, edits: [Edit], terms: Terms = Terms {}) -> Verdict {
-  with Medium = edit disk { open().apply(copy edits, terms) }
-}
-
-// Returns a full disk, whose store has had these edits.
-fn full_disk(edits: [Edit]) -> SimulatedDisk {
-  var disk = SimulatedDisk(empty_file(), free: plenty)
-  expect apply(edit disk, edits).is_accepted()
-  disk.free = 0
-  disk
-}
 
 fn records(take disk: SimulatedDisk) -> Records {
   with Medium = take disk {
@@ -185,21 +172,6 @@ test "damage after a kill is reported or harmless, and never shows half of a bat
   }
 }
 
-// Returns false if it was killed.
-fn run_edits(edit disk: SimulatedDisk, edits: [Edit]) -> Bool {
-  with Medium = edit disk {
-    {
-      if edits is [:delete(name)] {
-        _ = open().delete([name])
-      } else {
-        _ = open().apply(copy edits)
-      }
-    } catch Fault(_) {}
-  }
-
-  not disk.is_killed
-}
-
 // The pages that lead to a journal have to be found without one, so they're at the file's ends.
 test "after any kills, damage at either end of the file mixes nothing and undoes nothing" (
   seed: u32,
@@ -216,9 +188,8 @@ test "after any kills, damage at either end of the file mixes nothing and undoes
   (older, newer) = (after(Records(), first), after(Records(), first + second))
   var stop = 0, is_acknowledged = false
   while not is_acknowledged {
-    var killed = SimulatedDisk(start.pages, free: plenty)
-    killed.changes_left = stop
-    is_acknowledged = run_edits(edit killed, second)
+    var killed = killed_after(stop, SimulatedDisk(start.pages, free: plenty), second)
+    is_acknowledged = not killed.is_killed
     if rng.chance(0.3) { killed.cut_power(edit rng) }
 
     // The recovery may be killed too.
@@ -540,10 +511,7 @@ test "any number of deletions can meet damage, even with the longest keys" {
 // Kills an edit as an earlier release would have left it: with one marker, and perhaps with a copy
 // in the file's last page.
 fn killed_by_earlier_release(first: [Edit], second: [Edit], stop: Size) -> SimulatedDisk {
-  var disk = full_disk(first)
-  disk.free = plenty
-  disk.changes_left = stop
-  _ = run_edits(edit disk, second)
+  disk = killed_after(stop, roomy_disk(first), second)
   var pages = copy disk.pages
   resting = resting_size(disk)
   if page.number_of(pages[pages.size - 1]) == 0 {

@@ -7,6 +7,7 @@ import ./node { Key }
 import ./page { Damaged }
 import ./plain_model { Records, after }
 import ./reading
+import ./sample_stores { killed_after, killed_when, make, page_of_b, roomy_disk, store_of_a_b_z }
 import ./samples
 import ./simulated_disk { SimulatedDisk }
 import ./store { Edit }
@@ -238,15 +239,10 @@ test "a recovery doesn't hide a failing disk, or one that stays full" {
 
 test "a recovery from a kill anywhere works, even if its first sync finds the disk full" {
   (older, newer) = (samples.value(5000), samples.value(30_000, seed: 1))
-  var killed = SimulatedDisk(store.empty_file(), free: 100)
-  with Medium = edit killed { _ = store.open().apply([:put(samples.key(1), older)]) }
   stop = each(0..=33)
-  killed.changes_left = stop
-  with Medium = edit killed {
-    _ = store.open().apply([:put(samples.key(1), newer)]) catch Fault(_) {}
-  }
-
-  expect killed.is_killed == (stop < 33)
+  start = roomy_disk([:put(samples.key(1), older)])
+  killed = killed_after(stop, start, [:put(samples.key(1), newer)])
+  expect killed.is_killed == (stop < 33)  // So the kills cover the whole put.
   create("s", killed.pages)
   found = with Medium = open_to_read("s") { reading.get(samples.key(1)) }
   expect found == older or found == newer
@@ -266,21 +262,17 @@ fn bad_sectors(take pages: Set<Int>) -> BadSectors {
 }
 
 test "edits go on after a deletion meets a page that can't be read" {
-  (a, b, z) = (samples.key(1), samples.key(2), samples.key(3))
-  create("s", store.empty_file())
+  (a, b, z) = (Key(['a']), Key(['b']), Key(['z']))
+  create("s", store_of_a_b_z())
   with Medium = open_to_edit("s") {
-    for (name, size) in [(a, 300_000), (b, 300_000), (z, 5)] {
-      expect store.open().apply([:put(name, samples.value(size))]).is_accepted()
-    }
-
     Fs.free_bytes = 0
-    with Medium = bad_sectors(Set.of([140])) {  // This is one of b's.
-      expect reading.get(b) fails Damaged { page: 140, .. }
+    with Medium = bad_sectors(Set.of([page_of_b])) {
+      expect reading.get(b) fails Damaged { page: page_of_b, .. }
       expect store.open().delete([a]).first_obstacle() is none
       expect store.open().apply([:put(z, samples.value(1))]).is_accepted()
       expect store.open().delete([z]).deleted == 1
       expect store.open().recovery.steps.is_empty()
-      expect reading.get(b) fails Damaged { page: 140, .. }
+      expect reading.get(b) fails Damaged { page: page_of_b, .. }
       expect reading.get(a) is none
     }
   }
@@ -301,12 +293,6 @@ fn random_edits(edit rng: random.Rng) -> List<Edit> {
   keys[..rng.between(1, 2)].map(name => Edit.put(name, random_value(edit rng)))
 }
 
-// Returns whether all of the edits were made.
-fn make(edits: [Edit], max_file_pages: Int? = none) -> Bool {
-  if edits is [:delete(name)] { return store.open().delete([name]).first_obstacle() is none }
-  store.open().apply(copy edits, store.Terms { max_file_pages }).is_accepted()
-}
-
 // The pages of a store that has every name, and whose last edit may have been killed.
 fn random_store(edit rng: random.Rng) -> List<List<u8>> {
   var disk = SimulatedDisk(store.empty_file(), free: 1000)
@@ -314,12 +300,8 @@ fn random_store(edit rng: random.Rng) -> List<List<u8>> {
     with Medium = edit disk { expect make([:put(name, random_value(edit rng))]) }
   }
 
-  disk.changes_left = Size(rng.below(60))
-  with Medium = edit disk {
-    _ = make(random_edits(edit rng)) catch Fault(_) { false }
-  }
-
-  disk.pages
+  changes = Size(rng.below(60))
+  killed_after(changes, disk, random_edits(edit rng)).pages
 }
 
 // Makes some edits, and tells how each one ended and what every record was before it.
@@ -440,13 +422,8 @@ test "whichever reads fail, and work again later, nobody sees half of a batch or
 }
 
 test "a file that has lost one marker isn't mended, or read, if the other can't be" {
-  var disk = SimulatedDisk(store.empty_file(), free: 100)
-  with Medium = edit disk { expect make([:put(samples.key(1), samples.value(9000))]) }
-  disk.changes_left = 11
-  with Medium = edit disk {
-    expect make([:put(samples.key(1), samples.value(9000, seed: 1))]) fails Fault { .. }
-  }
-
+  start = roomy_disk([:put(samples.key(1), samples.value(9000))])
+  disk = killed_when(:journal_written, start, [:put(samples.key(1), samples.value(9000, seed: 1))])
   var pages = copy disk.pages[..disk.pages.size - 1]
   create("s", pages)
   with Medium = open_to_edit("s") {
@@ -465,12 +442,8 @@ test "a file that has lost one marker isn't mended, or read, if the other can't 
 }
 
 test "a reserve that's restored has no torn page, and no marker that's still set" {
-  var disk = SimulatedDisk(store.empty_file(), free: 100)
-  disk.changes_left = 8
-  with Medium = edit disk {
-    expect make([:put(samples.key(1), samples.value(5))]) fails Fault { .. }
-  }
-
+  start = SimulatedDisk(store.empty_file(), free: 100)
+  disk = killed_when(:journal_written, start, [:put(samples.key(1), samples.value(5))])
   whole = disk.pages.join([])
   create("s", [copy whole[..whole.size - each(1, page_size + 1)]])
   with Medium = open_to_edit("s") {
