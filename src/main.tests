@@ -770,8 +770,8 @@ test "whichever change the disk fails, the batch is only there if its eviction i
   })
 }
 
-// Records that are saved out of order, and then a video, which has the file's last pages.
-fn scattered_lines() -> Text {
+// A batch of icons, media and photos, and of a video, which gets the file's last pages.
+fn gallery_lines() -> Text {
   var lines = ""
   for id in 1..=2 { lines.add("put media/{id} {"{id}".repeat(20_000)}\n") }
   for id in 0..200 {
@@ -785,7 +785,7 @@ fn scattered_lines() -> Text {
 test "a video that's compressed evicts the first icons, and no more" with scenarios {
   scenarios.run(main, autostart: false, () => {
     expect run_command("create s").exit_code == 0
-    expect run_command("batch s", input: scattered_lines()).stdout
+    expect run_command("batch s", input: gallery_lines()).stdout
       .starts_with("accepted: 95 pages (380 KiB) set aside from the disk\n")
     video = "w".repeat(80_000)
     needs = """

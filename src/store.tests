@@ -753,7 +753,7 @@ fn named(prefix: Str, id: Int) -> Key { "{prefix}{id.zero_pad(4)}".into_bytes() 
 
 // Saves records one at a time and out of order, so that pages that are side by side in the file
 // have different parents.
-fn scatter(edit disk: SimulatedDisk, prefix: Str, count: Int, size: Size) {
+fn save_out_of_order(edit disk: SimulatedDisk, prefix: Str, count: Int, size: Size) {
   disk.free = plenty
   for id in 0..count {
     expect apply(edit disk, [:put(named(prefix, id * 137 % count), value(size))]).is_accepted()
@@ -769,8 +769,8 @@ fn evictions_for(take disk: SimulatedDisk, edits: [Edit], prefixes: [Text]) -> I
 
 test "a value that shrinks evicts the same few icons, whatever else is expendable" {
   var disk = full_disk([:put(named("media/", 1), value(1_000_000))])
-  scatter(edit disk, "icon/", 1000, 500)
-  scatter(edit disk, "photo/{"p".repeat(200)}", 400, 6000)
+  save_out_of_order(edit disk, "icon/", 1000, 500)
+  save_out_of_order(edit disk, "photo/{"p".repeat(200)}", 400, 6000)
   expect apply(edit disk, [:put(named("video/", 1), value(3_000_000))]).is_accepted()
 
   edits: List<Edit> = [:put(named("video/", 1), value(400_000))]
@@ -783,10 +783,10 @@ test "a value that shrinks evicts the same few icons, whatever else is expendabl
 // Evictions move the video's pages, so the batch may fit after some icons and not after more.
 fn crowded(edit rng: random.Rng) -> (SimulatedDisk, List<Edit>) {
   var disk = full_disk([:put(named("media/", 1), value(300_000))])
-  scatter(edit disk, "icon/", rng.between(600, 800), Size(rng.between(500, 900)))
-  scatter(edit disk, "photo/{"p".repeat(200)}", 400, Size(rng.between(1000, 6000)))
+  save_out_of_order(edit disk, "icon/", rng.between(600, 800), Size(rng.between(500, 900)))
+  save_out_of_order(edit disk, "photo/{"p".repeat(200)}", 400, Size(rng.between(1000, 6000)))
   expect apply(edit disk, [:put(named("video/", 1), value(2_500_000))]).is_accepted()
-  if rng.chance(0.3) { scatter(edit disk, "word/", rng.below(60), 900) }
+  if rng.chance(0.3) { save_out_of_order(edit disk, "word/", rng.below(60), 900) }
   (disk, [:put(named("video/", 1), value(Size(rng.between(250_000, 500_000))))])
 }
 
@@ -900,7 +900,7 @@ test "whatever makes a batch costly to rehearse, choosing its evictions takes fe
   var disk = full_disk(records + [long_video(video)])
   var edits: List<Edit> = [:put(video, value(150_000))]
   match costly {
-    :followed => scatter(edit disk, "word/", 40, 900)
+    :followed => save_out_of_order(edit disk, "word/", 40, 900)
     :deleted => edits = [:put(named("video/", 0), value(150_000)), :delete(video)]
     :among_large_records => edits = [:put(video, value(1_000_000))]
     :hopeless => {}
@@ -956,7 +956,7 @@ test "a swap in steps leaves the records that a put would, in at most a page mor
 }
 
 // A full disk with one record, which has each piece in a leaf of its own.
-fn scattered(name: Key, bytes: [u8]) -> SimulatedDisk {
+fn one_piece_per_leaf(name: Key, bytes: [u8]) -> SimulatedDisk {
   var pages = copy empty_file()[..tree.first_page], height = 0
   var entries =
     List.filled_by(node.piece_count(name, bytes), piece => Entry.piece_of(name, bytes, piece))
@@ -1010,7 +1010,7 @@ test "the reserve affords a swap of the most pieces, each in a leaf of its own" 
   name = Key(copy key(1, :longest)[..each(440, 512)])  // The shorter one's tree has two levels.
   var rng = random.new(1)
   kill_swap_everywhere(
-    scattered(name, value(each(4097, 5000, 9000))),
+    one_piece_per_leaf(name, value(each(4097, 5000, 9000))),
     name,
     value(4096, seed: 1),
     edit rng,
@@ -1019,7 +1019,7 @@ test "the reserve affords a swap of the most pieces, each in a leaf of its own" 
 
 test "a swap frees the leaves that it shrank, even with no more of the old value to remove" {
   size = node.piece_size(key(1))
-  var disk = scattered(key(1), value(2 * size))
+  var disk = one_piece_per_leaf(key(1), value(2 * size))
   swap_when_full(edit disk, key(1), value(each(0, size, size + 1)))
   expect disk.pages.size == empty_file().size
 }
@@ -1124,7 +1124,7 @@ test "a swap goes as a plain batch if that fits, and otherwise takes no space an
 
 test "a value of the same size is no swap, and nor is a new key" {
   name = key(1, :longest)
-  var disk = scattered(name, value(4096))
+  var disk = one_piece_per_leaf(name, value(4096))
   for edits in [[Edit.put(name, value(4096, seed: 1))], [Edit.put(key(2), value(5))]] {
     with Medium = edit disk { expect try_swap(open().tree, sole_small_put(edits)) is none }
   }
