@@ -1,4 +1,5 @@
 // Stores on simulated disks, whole or killed, for the tests of several modules.
+import random
 import ./header
 import ./journal
 import ./medium { Fault, Medium }
@@ -79,4 +80,18 @@ pub fn killed_when(stage: Stage, start: SimulatedDisk, edits: [Edit]) -> Simulat
     if is_reached { return disk }
     changes += 1
   }
+}
+
+// The first try is killed too.
+pub fn recover_when_full(edit disk: SimulatedDisk, edit rng: random.Rng) {
+  disk.restart()
+  disk.free = 0
+  disk.changes_left = Size(rng.below(15))
+  with Medium = edit disk {
+    _ = store.open() catch Fault(_) {}
+  }
+
+  disk.restart()
+  disk.free = 0
+  with Medium = edit disk { _ = store.open() }
 }
