@@ -1,6 +1,6 @@
 # Notes
 
-README.md explains the terms that are used here.
+README.md explains most of the terms that are used here. A value is stored as numbered *pieces* in the tree's *leaves*, and *branches* are the pages that lead to those.
 
 ## Rules that must always hold
 1. Once my batch is accepted, or has evicted a record, it never runs out of space, whatever other apps do.
@@ -37,6 +37,7 @@ Deletions:
 Limits and evictions:
 - If the limit and the disk are both too low, the refusal names the limit. If `--limit` is given twice, the later one counts.
 - A file that's past the limit isn't made to shrink. A batch may use all the pages that the file has, and those that its evictions free.
+- A batch always fits after its evictions, and wouldn't with one record fewer. Only a small case has time to try every smaller number, so it works up from none, in *strides*. A stride frees at most as many pages as the batch is still short of, or if that's more, 1 page for the first stride, 2 for the second, then 4, and so on. A record that frees more than that is a stride by itself. A number that would fit can only be missed if the batch stops fitting again within the same stride.
 - An expendable record that's passed over for its damage isn't reported, and doesn't change the exit code.
 - A batch that's killed, or that the disk fails, may have evicted records without printing them. They stay evicted, and the recovery doesn't name them either.
 
@@ -62,5 +63,5 @@ Damage:
 Time and memory:
 - Writers take turns, and wait for readers, with no time limit.
 - A batch is held in memory with the pages that it touches, so a `put` takes about twice its value's size. `get` and `list` hold their output in memory.
-- Evictions can add as much memory as the evicted records' size, and the batch is rehearsed several times to choose them.
+- Evictions can add as much memory as the evicted records' size, and the batch is rehearsed several times to choose them. One that stays a few pages short for a long way can take over ten times as long as it would with room to spare.
 - A swap is first rehearsed as an ordinary batch, to see whether it fits. That takes the time and memory that it would for any batch, which can be the old value's size.

@@ -1,5 +1,5 @@
 // Commands on a disk that's full, or that fails.
-import server/scenarios { check_all_or_nothing, run_command }
+import server/scenarios { CommandResult, check_all_or_nothing, run_command }
 import ./main { changes_tried, failure, reads, set_free_bytes, with_machine, with_store }
 import ./samples { value }
 import ./medium
@@ -16,6 +16,45 @@ test "a full disk refuses a put and changes nothing, until a deletion makes room
     expect run_command("delete s photo").exit_code == 0
     expect run_command("put s song", input: value(10_000)).exit_code == 0
     expect run_command("list s").stdout == "name 6\nsong 10000\n"
+  })
+}
+
+test "README.md's example prints what it shows" with scenarios {
+  with_machine(() => {
+    expect run_command("create s").exit_code == 0
+    expect run_command("put s photo", input: value(20_000)).exit_code == 0
+    expect run_command("put --limit 80 s voice", input: value(12_000)) == CommandResult {
+      exit_code: 3,
+      stdout: """
+        refused: it needs 3 pages (12 KiB) from the disk, and the limit allows 0 pages (0 KiB)
+          tree: grows by 3 pages, with 3 splits
+          journal: 4 pages to roll back with, lent by the reserve
+          reserve: 12 pages kept for deletions
+          Nothing was changed. The delete command needs no free space, and makes room.
+
+        """,
+    }
+
+    expect run_command("delete s photo") == CommandResult {
+      stdout: """
+        deleted 1 record in 4 steps, which freed 5 pages (20 KiB)
+          step 1: journal used 4 of 12 pages, freed 1
+          step 2: journal used 5 of 13 pages, freed 1
+          step 3: journal used 2 of 14 pages, freed 3
+          step 4: journal used 3 of 17 pages, freed 0
+
+        """,
+    }
+
+    expect run_command("put --limit 80 s voice", input: value(12_000)) == CommandResult {
+      stdout: """
+        accepted: 7 pages (28 KiB) set aside from the disk
+          tree: grows by 3 pages, with 2 splits
+          journal: 3 pages to roll back with, lent by the reserve
+          reserve: 12 pages kept for deletions, 4 more for a taller tree
+
+        """,
+    }
   })
 }
 
