@@ -82,6 +82,29 @@ test "a batch makes all its edits in order, or none" with scenarios {
   })
 }
 
+test "a batch may have escapes, blank lines and CR LF, but no unfinished line" with scenarios {
+  with_machine(() => {
+    expect run_command("create s").exit_code == 0
+    lines = "put photo {"x".repeat(20_000)}\nput name Ada\nput chat/1 How far?\r\n\n"
+      + "put a\\x20b line one\\nline two\nput name Adaeze\n"
+    expect run_command("batch s", input: lines).stdout
+      .starts_with("accepted: 10 pages (40 KiB) set aside from the disk\n")
+    expect run_command("batch s", input: "delete name\ndelete chat/1")
+      == failure(2, "line 2: it has no line end, so it may be cut short")
+    expect run_command("list s").stdout == "a\\x20b 17\nchat/1 8\nname 6\nphoto 20000\n"
+
+    expect run_command("delete s photo nobody").stdout
+      .starts_with("deleted 1 record in 4 steps, which freed 6 pages (24 KiB)\n")
+    expect run_command("get s photo") == failure(1, "there's no record photo")
+    expect run_command("check s").stdout == """
+      sound: 3 records in a file of 11 pages (44 KiB)
+        tree: 3 pages, 1 level
+        reserve: 8 pages kept for deletions
+
+      """
+  })
+}
+
 test "keys are deleted in the order that they're given" with scenarios {
   with_store(() => {
     expect run_command("delete s b name c a").stdout

@@ -3,11 +3,11 @@ import server/scenarios { CommandResult, run_command }
 import ./main {
   changes_tried, damage_page, failure, set_free_bytes, with_machine, with_store, write_killed,
 }
+import ./medium
 import ./sample_stores { Stage, killed_when, page_of_b, roomy_disk, store_of_a_b_z }
 import ./samples { key, value }
 import ./simulated_disk { SimulatedDisk }
 import ./store { Edit }
-import ./medium
 
 fn large_and_empty() -> SimulatedDisk {
   roomy_disk([:put(key(1), "x".repeat(60_000).into_bytes()), :put(key(2), value(0))])

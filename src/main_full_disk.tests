@@ -1,8 +1,8 @@
 // Commands on a disk that's full, or that fails.
 import server/scenarios { CommandResult, check_all_or_nothing, run_command }
 import ./main { changes_tried, failure, reads, set_free_bytes, with_machine, with_store }
-import ./samples { value }
 import ./medium
+import ./samples { value }
 
 test "a full disk refuses a put and changes nothing, until a deletion makes room" with scenarios {
   with_store(() => {

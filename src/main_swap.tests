@@ -3,9 +3,9 @@ import server/scenarios { CommandResult, check_all_or_nothing, check_concurrent,
 import ./main {
   damage_page, failure, reads, set_free_bytes, with_machine, with_store, write_killed,
 }
+import ./medium
 import ./sample_stores { full_disk }
 import ./samples { key, value }
-import ./medium
 
 // Runs a test's commands on a machine whose store, `s`, has a message and three photos.
 fn with_photos(scene: fn()) {
